@@ -1,0 +1,16 @@
+# Notes
+
+## Open questions about the spec
+- **What if an exemption is larger than its holder's share?** A seller who left in January may hold an exemption for the whole year. Giving the rest to the other owners would break "benefits only its holder", and dropping it would break "the shares equal the bill". So the holder keeps all of it, and their share is negative.
+- **What if a final sale keeps an exemption from reaching its holder?** The contract wins. The shares still give the exemption to its holder alone, but a final sale, or a difference below the threshold, moves no money.
+- **Is the threshold for each tax year, or for the sale?** For the sale. It's settled once, when the bills for all of its years are in, so that no later letter asks for the same money again.
+- **Who paid the bill?** The spec doesn't say, and who owes whom depends on it. Unless a bill lists its payments, each lot's part is taken to be paid by whoever owns that lot on the due date.
+- **Who owns the day of closing?** The buyer, unless the sale says otherwise.
+
+## Rules that must always hold
+1. Each day of tax on each lot belongs to exactly one owner.
+2. The shares of a bill add up to the bill, to the cent.
+3. An exemption benefits only its holder.
+4. Nobody is asked to pay on a sale marked final, or for a difference below their contract's threshold.
+5. Nobody is asked to pay until the real bills are in, and then they're asked for exactly the difference.
+6. If every sale is reopened in full, each owner ends up having paid just their own share.
