@@ -1,0 +1,63 @@
+// What a brokerage enters: parcels, sales and bills. The types check each value by itself, and the
+// other modules check that the values agree with one another.
+import json { Json }
+import time
+
+pub type Usd = Decimal(2)
+pub type Amount = Usd where it >= 0, "can't be negative"
+
+// A person's name, or the id of a lot, a sale or a bill. Names are printed in letters, so a line
+// break in one could forge a line.
+pub type Name = Text where is_name(it), "must be one line of text that isn't blank"
+
+// A tax year is named by the calendar year that it starts in. Four digits are required so that 25
+// isn't taken for 2025, and a year that starts in 9999 could end after the last date.
+pub type Year = Int where 1000 <= it <= 9998
+pub type Date = time.Date where 1000 <= it.year <= 9998, "must be in the years 1000 to 9998"
+
+pub data Records { parcels: List<Parcel>, sales: List<Sale> = [], bills: List<Bill> = [] }
+
+pub data Parcel {
+  id: Name,
+  owner: Name,  // Who owned it before any of the sales.
+  tax_year_starts: time.Month = 1,
+}
+
+pub data Sale {
+  id: Name,
+  lot: Name,
+  closing: Date,
+  seller: Name,
+  buyer: Name,
+  closing_day: Party = :buyer,  // Who bears the tax for the day of closing.
+  clause: Clause,
+  estimates: List<Estimate> = [],
+}
+
+pub type Party = seller | buyer
+
+// The contract's adjustment clause.
+pub type Clause = final | adjust(Adjustment)
+pub data Adjustment { threshold: Amount = 0 }
+
+// What the seller credited the buyer at closing. It's negative if the buyer credited the seller.
+pub data Estimate { year: Year, credit: Usd }
+
+pub data Bill {
+  id: Name,
+  lot: Name,
+  year: Year,
+  due: Date,
+  amount: Amount,  // What the county asks for.
+}
+
+pub Records is Json
+pub Clause is Json { tag = :member("type") }
+
+// Reads records from JSON. An unknown field is refused, since skipping a misspelled one would
+// change who owes what.
+pub fn read(source: [u8]) -> Records { json.decode_strict<Records>(source) }
+
+fn is_name(text: Str) -> Bool {
+  not text.is_blank() and not text.chars.any(c => c.is_unsafe_to_print())
+}

@@ -1,0 +1,47 @@
+const sample = `
+  {
+    "parcels": [{"id": "elm", "owner": "Ann"}],
+    "sales": [{
+      "id": "s1", "lot": "elm", "closing": "2025-04-11", "seller": "Ann", "buyer": "Bo",
+      "clause": {"type": "adjust", "threshold": 25},
+      "estimates": [{"year": 2025, "credit": 900.10}]
+    }],
+    "bills": [{"id": "b1", "lot": "elm", "year": 2025, "due": "2026-03-01", "amount": 3650}]
+  }
+  `
+
+fn refusal(good: Str, bad: Str) -> Text {
+  _ = read(sample.replace(good, bad)) catch e { return "{e}" }
+  "accepted"
+}
+
+test "records are read exactly, with their defaults" {
+  records = read(sample)
+  expect records.parcels == [Parcel { id: "elm", owner: "Ann", tax_year_starts: 1 }]
+  expect records.sales[0].closing_day == :buyer
+  expect records.sales[0].clause == :adjust(Adjustment { threshold: 25 })
+  expect records.sales[0].estimates == [Estimate { year: 2025, credit: 900.10 }]
+  expect records.bills[0].amount == 3650
+}
+
+test "a bad value is refused, with its place" {
+  expect refusal("3650", "-1") == `"bills[0].amount": can't be negative`
+  expect refusal("900.10", "900.101")
+    == `"sales[0].estimates[0].credit": must have at most 2 digits after the point`
+  expect refusal("2025-04-11", "2025-02-29")
+    == `"sales[0].closing": must be a date, such as 2026-01-02`
+  expect refusal("2025-04-11", "9999-12-31")
+    == `"sales[0].closing": must be in the years 1000 to 9998`
+  expect refusal(`"year": 2025`, `"year": 25`)
+    == `"sales[0].estimates[0].year": must be 1000 to 9998`
+  expect refusal("threshold", "treshold")
+    == `"sales[0].clause": line 5: treshold isn't allowed here. Did you mean threshold?`
+  expect refusal(`"clause": {"type": "adjust", "threshold": 25},`, "")
+    == `"sales[0].clause": is needed`
+}
+
+test "a name can't be blank or forge a line of a letter" {
+  expect refusal("Bo", each("", " ", `Bo\nAnn owes`, `Bo\r`, `\u001b[2J`, `\u202eBo`))
+    == `"sales[0].buyer": must be one line of text that isn't blank`
+  expect refusal("Bo", "Zoë O'Neil & 李明") == "accepted"
+}
