@@ -1,0 +1,26 @@
+// Runs of whole days, counted as `time.Date.day_number` counts them.
+import time
+
+pub type Day = time.DayNumber
+
+// The days from `start` up to, but not including, `end`. It may be empty.
+pub data Span { start: Day, end: Day } where start <= end
+
+pub fn Span.size(self) -> Int { @end - @start }
+
+pub spec fn Span.has(self, day: Int) -> Bool { @start <= day < @end }
+
+// Returns the twelve months from the first of `first_month` in `year`.
+pub fn tax_year(year: Int, first_month: time.Month) -> Span {
+  require 0 <= year <= 9998
+
+  start = time.Date { year, month: first_month, day: 1 }
+  end = time.Date { year: year + 1, month: first_month, day: 1 }
+  Span { start: start.day_number(), end: end.day_number() }
+}
+
+test "a tax year counts its leap day" {
+  expect tax_year(2024, 1).size() == 366 and tax_year(2025, 1).size() == 365
+  expect tax_year(2023, 7).size() == 366 and tax_year(2024, 7).size() == 365
+  expect tax_year(2100, 1).size() == 365
+}

@@ -1,0 +1,20 @@
+// Short ways to write records in tests.
+import time
+import ./days { Day }
+import ./records { Adjustment, Date, Name, Sale }
+
+pub fn date(text: Str) -> Date { time.Date.parse(text) else panic("{text} isn't a date") }
+
+pub fn day(text: Str) -> Day { date(text).day_number() }
+
+// A sale that's adjusted for any difference. Its id is like "Ann>Bo".
+pub fn sale(lot: Name, closing: Str, seller: Name, buyer: Name) -> Sale {
+  Sale {
+    id: "{seller}>{buyer}",
+    lot,
+    closing: date(closing),
+    seller,
+    buyer,
+    clause: :adjust(Adjustment {}),
+  }
+}

@@ -1,0 +1,86 @@
+// The chain of title: who owns a lot on each day.
+import ./days { Day, Span }
+import ./problems { Problem }
+import ./records { Name, Sale }
+
+// One owner's turn, which lasts until the next one starts. It has no days if they resold at once.
+pub data Tenure {
+  owner: Name,
+  sale: Name?,  // The sale that it began with. The first owner has none.
+  start: Day,
+}
+
+pub type Title { pub readonly tenures: List<Tenure> }
+  claim @tenures.size > 0 and @tenures[0].start == before_any_bill
+  claim every i in 0..@tenures.size {
+    every j in i..@tenures.size { @tenures[i].start <= @tenures[j].start }
+  }
+
+const before_any_bill: Day = -719_528
+
+pub fn Title.new(owner: Name) -> Title {
+  Title { tenures: [Tenure { owner, sale: none, start: before_any_bill }] }
+}
+
+// Says whether `day` is in the tenure at this position.
+pub spec fn Title.holds(self, at: Int, day: Int) -> Bool {
+  0 <= at < @tenures.size
+    and @tenures[at].start <= day
+    and (at + 1 == @tenures.size or day < @tenures[at + 1].start)
+}
+
+// Returns the position of the tenure that `day` is in.
+pub fn Title.holder_on(self, day: Day) -> Size {
+  claim @holds(result, day)
+
+  @tenures.find_last_where(tenure => tenure.start <= day)
+    else panic("the first tenure starts before any day")
+}
+
+// Returns the days of `year` that are in the tenure at this position.
+pub fn Title.days_held(self, at: Size, year: Span) -> Span {
+  require at < @tenures.size
+  claim every day: Int { result.has(day) == (year.has(day) and @holds(at, day)) }
+
+  end = if @tenures.get(at + 1) is some(next) { next.start } else { year.end }
+  Span {
+    start: @tenures[at].start.clamp(year.start, year.end),
+    end: end.clamp(year.start, year.end),
+  }
+}
+
+// Adds a lot's sales, which may be listed in any order.
+pub fn Title.record_sales(edit self, sales: [Sale]) {
+  var waiting = sales.sorted_by(sale => sale.closing).reversed()
+  while waiting.last() is some(earliest) {
+    // Dates can't order the sales of one day, so the one that the owner makes comes first.
+    closing = earliest.closing
+    same_day = waiting.partition_point(sale => sale.closing > closing)
+    by_owner = waiting[same_day..].find_last_where(sale => sale.seller == @latest().owner)
+    @record_sale(
+      waiting.remove(if by_owner is some(at) { same_day + at } else { waiting.size - 1 })
+    )
+  }
+}
+
+fn Title.record_sale(edit self, sale: Sale) {
+  owner = @latest().owner
+  if sale.seller != owner {
+    fail Problem.seller_is_not_owner(sale.id, sale.seller, owner)
+  }
+
+  if sale.buyer == owner { fail Problem.sold_to_self(sale.id) }
+
+  start = buyers_first_day(sale)
+  if start < @latest().start { fail Problem.closing_day_claimed_twice(sale.id) }
+  @tenures.push(Tenure { owner: sale.buyer, sale: sale.id, start })
+}
+
+fn Title.latest(self) -> read Tenure { @tenures[@tenures.size - 1] }
+
+pub fn buyers_first_day(sale: Sale) -> Day {
+  match sale.closing_day {
+    :buyer => sale.closing.day_number()
+    :seller => sale.closing.day_number() + 1
+  }
+}
