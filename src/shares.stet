@@ -1,0 +1,72 @@
+// One lot's tax for one year, divided among its owners.
+import ./days { Day, Span }
+import ./records { Name, Usd }
+import ./title { Title }
+
+pub data Share {
+  owner: Name,
+  sale: Name?,  // The sale that made them the owner.
+  days: Span,
+  tax: Usd,  // The tax for those days.
+}
+
+// There's a share for each tenure in the lot's title, in order, even those with no day in the year.
+pub type LotTax {
+  pub readonly lot: Name,
+  pub readonly year: Span,
+  pub readonly shares: List<Share>,
+}
+  // Each day of the year belongs to exactly one owner, and no other day to anyone.
+  claim every day: Int {
+    @shares.count(share => share.days.has(day)) == if @year.has(day) { 1 } else { 0 }
+  }
+
+pub fn LotTax.divide(lot: Name, title: Title, year: Span, tax: Usd) -> LotTax {
+  require tax >= 0 and year.start < year.end
+  claim result.lot == lot and result.year == year
+  claim result.shares.sum(share => share.tax) == tax
+
+  // Each owner gets the days that they owned, and pays for those to within a cent.
+  claim result.shares.size == title.tenures.size
+  claim every at, share in result.shares {
+    share.owner == title.tenures[at].owner
+      and share.sale == title.tenures[at].sale
+      and every day: Int {
+        share.days.has(day) == (year.has(day) and title.holds(at, day))
+      }
+  }
+
+  claim every share in result.shares { share.tax >= 0 and is_within_a_cent(share, year, tax) }
+
+  var shares = List<Share>()
+  spec var reached = year.start
+  for at, tenure in title.tenures {
+    invariant shares.size == at
+    invariant reached
+      == if at < title.tenures.size { title.days_held(at, year).start } else { year.end }
+    invariant shares.sum(share => share.tax) == accrued(tax, year, reached)
+    invariant every day: Int {
+      shares.count(share => share.days.has(day)) == if year.start <= day < reached { 1 } else { 0 }
+    }
+
+    held = title.days_held(at, year)
+    for_days = accrued(tax, year, held.end) - accrued(tax, year, held.start)
+    shares.push(Share { owner: tenure.owner, sale: tenure.sale, days: held, tax: for_days })
+    spec reached = held.end
+  }
+
+  LotTax { lot, year, shares }
+}
+
+// Returns the tax for the days before `day`. Rounding this running total, and not each share, gives
+// the figure that a closing agent gets by hand, whatever other sales the year has.
+fn accrued(tax: Usd, year: Span, day: Day) -> Usd {
+  require tax >= 0 and year.start < year.end and year.start <= day <= year.end
+
+  tax.mul_div(day - year.start, year.size(), :half_up) else never
+}
+
+spec fn is_within_a_cent(share: Share, year: Span, tax: Usd) -> Bool {
+  length = year.end - year.start
+  -length < share.tax.units * length - tax.units * (share.days.end - share.days.start) < length
+}
