@@ -1,7 +1,7 @@
 // Short ways to write records in tests.
 import time
 import ./days { Day }
-import ./records { Adjustment, Date, Name, Sale }
+import ./records { Adjustment, Date, Name, NewLot, Parcel, Sale, Split, Weight }
 
 pub fn date(text: Str) -> Date { time.Date.parse(text) else panic("{text} isn't a date") }
 
@@ -17,4 +17,10 @@ pub fn sale(lot: Name, closing: Str, seller: Name, buyer: Name) -> Sale {
     buyer,
     clause: :adjust(Adjustment {}),
   }
+}
+
+pub const elm = Parcel { id: "elm", owner: "Ann" }
+
+pub fn split(lot: Name, on: Str, into: [(Name, Weight)]) -> Split {
+  Split { lot, date: date(on), into: into.map(((id, weight)) => NewLot { id, weight }) }
 }

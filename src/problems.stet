@@ -2,10 +2,18 @@
 // someone's tax on someone else.
 import ./records { Name }
 
+pub type Kind = lot | sale | bill
+
 pub type Problem =
   | seller_is_not_owner(sale: Name, seller: Name, owner: Name)
   | sold_to_self(sale: Name)
   | closing_day_claimed_twice(sale: Name)
+  | repeated_id(kind: Kind, id: Name)
+  | unknown_lot(lot: Name)
+  | split_twice(lot: Name)
+  | split_before_it_exists(lot: Name)
+  | sold_before_it_exists(sale: Name, lot: Name)
+  | sold_after_split(sale: Name, lot: Name)
 
 pub Problem is Shown {
   fn text(self) -> Text {
@@ -14,6 +22,14 @@ pub Problem is Shown {
         "sale {sale}: the seller is {seller}, but {owner} owns the lot then"
       :sold_to_self(sale) => "sale {sale}: the buyer is also the seller"
       :closing_day_claimed_twice(sale) => "sale {sale}: it gives the buyer the day of closing, which an earlier sale that day gave to its seller"
+      :repeated_id(kind, id) => "there's more than one {kind.name} {id}"
+      :unknown_lot(lot) => "{lot} isn't a parcel, or a lot that was split from one"
+      :split_twice(lot) => "lot {lot} is split more than once"
+      :split_before_it_exists(lot) => "lot {lot} is split before the split that made it"
+      :sold_before_it_exists(sale, lot) =>
+        "sale {sale}: it closes before the split that made lot {lot}"
+      :sold_after_split(sale, lot) =>
+        "sale {sale}: it closes after lot {lot} was split, so it has to name a new lot"
     }
   }
 }

@@ -15,13 +15,27 @@ pub type Name = Text where is_name(it), "must be one line of text that isn't bla
 pub type Year = Int where 1000 <= it <= 9998
 pub type Date = time.Date where 1000 <= it.year <= 9998, "must be in the years 1000 to 9998"
 
-pub data Records { parcels: List<Parcel>, sales: List<Sale> = [], bills: List<Bill> = [] }
+pub data Records {
+  parcels: List<Parcel>,
+  splits: List<Split> = [],
+  sales: List<Sale> = [],
+  bills: List<Bill> = [],
+}
 
 pub data Parcel {
   id: Name,
   owner: Name,  // Who owned it before any of the sales.
   tax_year_starts: time.Month = 1,
 }
+
+// A parcel, or a lot from an earlier split, that's replaced by new lots.
+pub data Split { lot: Name, date: Date, into: NewLots }
+pub type NewLots = List<NewLot> where not it.is_empty(), "can't be empty"
+
+// The new lots share a bill for the undivided land by weight, such as their assessed values.
+pub data NewLot { id: Name, weight: Weight }
+pub type Measure = Decimal(6)
+pub type Weight = Measure where it > 0, "must be more than 0"
 
 pub data Sale {
   id: Name,
