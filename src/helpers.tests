@@ -1,7 +1,7 @@
 // Short ways to write records in tests.
 import time
 import ./days { Day }
-import ./records { Adjustment, Date, Name, NewLot, Parcel, Sale, Split, Weight }
+import ./records { Adjustment, Amount, Bill, Date, Name, NewLot, Parcel, Sale, Split, Weight, Year }
 
 pub fn date(text: Str) -> Date { time.Date.parse(text) else panic("{text} isn't a date") }
 
@@ -23,4 +23,9 @@ pub const elm = Parcel { id: "elm", owner: "Ann" }
 
 pub fn split(lot: Name, on: Str, into: [(Name, Weight)]) -> Split {
   Split { lot, date: date(on), into: into.map(((id, weight)) => NewLot { id, weight }) }
+}
+
+// A bill that's due on March 1 of the next year. Its id is like "elm-2025".
+pub fn bill(lot: Name, year: Year, amount: Amount) -> Bill {
+  Bill { id: "{lot}-{year}", lot, year, due: date("{year + 1}-03-01"), amount }
 }

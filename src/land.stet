@@ -1,5 +1,6 @@
 // Parcels, the lots that they're split into, and the title to each.
 import time
+import ./days { Day }
 import ./problems { Problem }
 import ./records { Date, Name, Records, Sale, Split, Usd }
 import ./title { Title }
@@ -62,7 +63,7 @@ pub fn Land.find(self, name: Name) -> LotId {
 }
 
 // Divides the tax on `whole` among the lots that it has become by the end of `as_of`.
-pub fn Land.apportion(self, whole: LotId, tax: Usd, as_of: Date) -> List<Portion> {
+pub fn Land.apportion(self, whole: LotId, tax: Usd, as_of: Day) -> List<Portion> {
   claim result.sum(portion => portion.tax) == tax
 
   var portions = List<Portion>()
@@ -70,7 +71,7 @@ pub fn Land.apportion(self, whole: LotId, tax: Usd, as_of: Date) -> List<Portion
   while waiting.pop() is some(portion) {
     invariant portions.sum(done => done.tax) + waiting.sum(left => left.tax) == tax
 
-    if @lots[portion.lot].subdivision is some(split) and split.date <= as_of {
+    if @lots[portion.lot].subdivision is some(split) and split.date.day_number() <= as_of {
       waiting.append(split.divide(portion.tax).reversed())
     } else {
       portions.push(portion)

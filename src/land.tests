@@ -1,5 +1,5 @@
 import ./records
-import ./helpers { date, elm, sale, split }
+import ./helpers { day, elm, sale, split }
 
 fn halved() -> Split { split("elm", "2025-06-01", [("east", 1), ("west", 1)]) }
 
@@ -12,7 +12,7 @@ fn Land.owners(self, lot: Name) -> List<Name> {
 }
 
 fn Land.taxes(self, tax: Usd, as_of: Str) -> List<Text> {
-  @apportion(@find("elm"), tax, date(as_of))
+  @apportion(@find("elm"), tax, day(as_of))
     .map(portion => "{@lots[portion.lot].name} {portion.tax}")
 }
 

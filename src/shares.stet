@@ -21,10 +21,13 @@ pub type LotTax {
     @shares.count(share => share.days.has(day)) == if @year.has(day) { 1 } else { 0 }
   }
 
+// Returns what the shares add up to, in cents.
+pub spec fn LotTax.total(self) -> Int { @shares.sum(share => share.tax.units) }
+
 pub fn LotTax.divide(lot: Name, title: Title, year: Span, tax: Usd) -> LotTax {
   require tax >= 0 and year.start < year.end
   claim result.lot == lot and result.year == year
-  claim result.shares.sum(share => share.tax) == tax
+  claim result.total() == tax.units
 
   // Each owner gets the days that they owned, and pays for those to within a cent.
   claim result.shares.size == title.tenures.size

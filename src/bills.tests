@@ -1,0 +1,49 @@
+import ./helpers { bill, date, elm, sale, split }
+import ./records { Parcel, Records }
+
+// Lists each share that has any days, as "lot owner days amount".
+fn shares_of(records: Records, of: Bill) -> List<Text> {
+  divide(Land.new(records), of).lots.flat_map(lot => {
+    lot.shares
+      .filter(share => share.days.size() > 0)
+      .map(share => "{lot.lot} {share.owner} {share.days.size()} {share.tax}")
+  })
+}
+
+// Ann keeps the house, and sells the field to Bo.
+fn field_sold() -> Records {
+  Records {
+    parcels: [elm],
+    splits: [split("elm", "2025-04-01", [("house", 3), ("field", 1)])],
+    sales: [sale("field", "2025-04-11", "Ann", "Bo")],
+  }
+}
+
+test "a bill for the whole parcel is divided by lot, and then by day" {
+  expect shares_of(field_sold(), bill("elm", 2025, 14_600))
+    == ["house Ann 365 10950.00", "field Ann 100 1000.00", "field Bo 265 2650.00"]
+}
+
+test "a new lot's own bill covers the days before the split too" {
+  expect shares_of(field_sold(), bill("field", 2025, 365))
+    == ["field Ann 100 100.00", "field Bo 265 265.00"]
+}
+
+test "a split counts if it comes by the end of the year or by the due date" {
+  expect shares_of(field_sold(), Bill { ..bill("elm", 2025, 400), due: date("2025-01-15") }).size
+    == 3
+  expect shares_of(field_sold(), Bill { ..bill("elm", 2024, 400), due: date("2025-04-01") })
+    == ["house Ann 366 300.00", "field Ann 366 100.00"]
+  expect shares_of(field_sold(), Bill { ..bill("elm", 2024, 400), due: date("2025-03-31") })
+    == ["elm Ann 366 400.00"]
+}
+
+test "a new lot keeps its parcel's tax year" {
+  fiscal = Records { ..field_sold(), parcels: [Parcel { ..elm, tax_year_starts: 7 }] }
+  expect shares_of(fiscal, bill("field", 2024, 365))
+    == ["field Ann 284 284.00", "field Bo 81 81.00"]
+}
+
+test "a bill has to be for known land" {
+  expect shares_of(field_sold(), bill("oak", 2025, 1)) fails :unknown_lot("oak")
+}
