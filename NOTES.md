@@ -2,6 +2,7 @@
 
 ## Open questions about the spec
 - **What if an exemption is larger than its holder's share?** A seller who left in January may hold an exemption for the whole year. Giving the rest to the other owners would break "benefits only its holder", and dropping it would break "the shares equal the bill". So the holder keeps all of it, and their share is negative.
+- **What if an exemption's holder owned the land on no day of that year?** The records are refused. It's most likely a misspelled name, or an exemption that the county left on by mistake and will take back.
 - **What if a final sale keeps an exemption from reaching its holder?** The contract wins. The shares still give the exemption to its holder alone, but a final sale, or a difference below the threshold, moves no money.
 - **Is the threshold for each tax year, or for the sale?** For the sale. It's settled once, when the bills for all of its years are in, so that no later letter asks for the same money again.
 - **Who paid the bill?** The spec doesn't say, and who owes whom depends on it. Unless a bill lists its payments, each lot's part is taken to be paid by whoever owns that lot on the due date.

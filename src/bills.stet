@@ -1,12 +1,23 @@
 // A real bill, divided among the lots that it covers and their owners.
 import ./days { Span }
 import ./land { Land }
-import ./records { Bill }
+import ./money
+import ./problems { Problem }
+import ./records { Bill, Exemption, Name, Usd }
 import ./shares { LotTax }
 
 pub type Division { pub readonly bill: Bill, pub readonly lots: List<LotTax> }
   // The shares add up to the bill, to the cent.
   claim @lots.sum(lot => lot.total()) == @bill.amount.units
+
+  // What's taken off a person's tax is their own exemptions, in full, and nobody else's.
+  claim every person: Name {
+    @lots.sum(lot => lot.relief(person)) == held_by(@bill.exemptions, person)
+  }
+
+spec fn held_by(exemptions: [Exemption], person: Name) -> Int {
+  exemptions.sum(exemption => if exemption.holder == person { exemption.amount.units } else { 0 })
+}
 
 pub fn divide(land: Land, bill: Bill) -> Division {
   claim if succeeds { result.bill == bill }
@@ -16,10 +27,66 @@ pub fn divide(land: Land, bill: Bill) -> Division {
 
   // A split that comes after the year is over and paid for mustn't move a cent of this bill.
   as_of = max(year.end - 1, bill.due.day_number())
-  lots = land.apportion(whole, bill.amount, as_of).map(portion => {
+
+  // The tax is divided as if nobody had an exemption, so that one can't lower another owner's
+  // share.
+  full_tax = bill.amount + bill.exemptions.sum(exemption => exemption.amount)
+  var lots = land.apportion(whole, full_tax, as_of).map(portion => {
     lot = land.lots[portion.lot]
     LotTax.divide(lot.name, lot.title, year, portion.tax)
   })
 
+  for at, exemption in bill.exemptions {
+    invariant lots.sum(lot => lot.total())
+      == full_tax.units - bill.exemptions[..at].sum(done => done.amount.units)
+    invariant every person: Name {
+      lots.sum(lot => lot.relief(person)) == held_by(bill.exemptions[..at], person)
+    }
+
+    stakes = stakes_within(land, exemption.lot, lots, lot => lot.tax_of(exemption.holder))
+    if stakes.all(stake => stake is none) {
+      fail Problem.holder_is_not_owner(bill.id, exemption.holder)
+    }
+
+    exempt(edit lots, exemption, stakes)
+  }
+
   Division { bill, lots }
+}
+
+// Returns each lot's stake, leaving out the lots that are no part of `within`, if that's given.
+fn stakes_within(
+  land: Land,
+  within: Name?,
+  lots: [LotTax],
+  stake: fn(LotTax) -> Usd?,
+) -> List<Usd?> {
+  claim if succeeds { result.size == lots.size }
+
+  name = within else return lots.map(stake)
+  overlapping = land.overlapping(land.find(name))
+  lots.map(lot => if overlapping.has(lot.lot) { stake(lot) } else { none })
+}
+
+fn exempt(edit lots: List<LotTax>, exemption: Exemption, stakes: [Usd?]) {
+  require stakes.size == lots.size
+  claim lots.sum(lot => lot.total()) == (old lots).sum(lot => lot.total()) - exemption.amount.units
+  claim every person: Name {
+    lots.sum(lot => lot.relief(person))
+      == (old lots).sum(lot => lot.relief(person))
+        + if person == exemption.holder { exemption.amount.units } else { 0 }
+  }
+
+  parts = money.spread(exemption.amount, stakes)
+  for at, part in parts {
+    invariant lots.sum(lot => lot.total())
+      == (old lots).sum(lot => lot.total()) - parts[..at].sum().units
+    invariant every person: Name {
+      lots.sum(lot => lot.relief(person))
+        == (old lots).sum(lot => lot.relief(person))
+          + if person == exemption.holder { parts[..at].sum().units } else { 0 }
+    }
+
+    if part != 0 { lots[at].exempt(exemption.holder, part) }
+  }
 }

@@ -1,12 +1,12 @@
 import ./helpers { bill, date, elm, sale, split }
-import ./records { Parcel, Records }
+import ./records { Amount, Parcel, Records }
 
 // Lists each share that has any days, as "lot owner days amount".
 fn shares_of(records: Records, of: Bill) -> List<Text> {
   divide(Land.new(records), of).lots.flat_map(lot => {
     lot.shares
       .filter(share => share.days.size() > 0)
-      .map(share => "{lot.lot} {share.owner} {share.days.size()} {share.tax}")
+      .map(share => "{lot.lot} {share.owner} {share.days.size()} {share.amount()}")
   })
 }
 
@@ -46,4 +46,48 @@ test "a new lot keeps its parcel's tax year" {
 
 test "a bill has to be for known land" {
   expect shares_of(field_sold(), bill("oak", 2025, 1)) fails :unknown_lot("oak")
+}
+
+fn exempted(amount: Amount, exemptions: [Exemption]) -> Bill {
+  Bill { ..bill("elm", 2025, amount), exemptions }
+}
+
+fn sold_to_bo(closing: Str) -> Records {
+  Records { parcels: [elm], sales: [sale("elm", closing, "Ann", "Bo")] }
+}
+
+test "an exemption lowers only its holder's share" {
+  homestead = Exemption { holder: "Ann", amount: 400 }
+  veteran = Exemption { holder: "Bo", amount: 50 }
+  records = sold_to_bo("2025-04-11")
+  expect shares_of(records, exempted(3250, [homestead]))
+    == ["elm Ann 100 600.00", "elm Bo 265 2650.00"]
+  expect shares_of(records, exempted(3150, [veteran, homestead, veteran]))
+    == ["elm Ann 100 600.00", "elm Bo 265 2550.00"]
+}
+
+test "the holder keeps an exemption that's more than their tax" {
+  expect shares_of(
+    sold_to_bo("2025-01-11"),
+    exempted(3250, [Exemption { holder: "Ann", amount: 400 }]),
+  ) == ["elm Ann 10 -300.00", "elm Bo 355 3550.00"]
+}
+
+test "an exemption follows its holder's tax across lots, unless it names one" {
+  homestead = Exemption { holder: "Ann", amount: 1195 }
+  expect shares_of(field_sold(), exempted(13_405, [homestead]))
+    == ["house Ann 365 9855.00", "field Ann 100 900.00", "field Bo 265 2650.00"]
+  expect shares_of(field_sold(), exempted(13_405, [Exemption { ..homestead, lot: "house" }]))
+    == ["house Ann 365 9755.00", "field Ann 100 1000.00", "field Bo 265 2650.00"]
+}
+
+test "an exemption's holder has to own that land in the year" {
+  expect shares_of(
+    sold_to_bo("2025-01-01"),
+    exempted(1, [Exemption { holder: "Ann", amount: 1 }]),
+  ) fails :holder_is_not_owner("elm-2025", "Ann")
+  expect shares_of(
+    field_sold(),
+    exempted(1, [Exemption { holder: "Bo", amount: 1, lot: "house" }]),
+  ) fails :holder_is_not_owner("elm-2025", "Bo")
 }

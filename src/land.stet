@@ -62,6 +62,25 @@ pub fn Land.find(self, name: Name) -> LotId {
   @by_name.get(name) else fail Problem.unknown_lot(name)
 }
 
+// Returns a lot, and then each lot that it came from, back to the parcel.
+pub fn Land.lineage(self, lot: LotId) -> List<LotId> {
+  var lineage: List<LotId> = [lot]
+  while @lots[lineage[lineage.size - 1]].origin is some(origin) { lineage.push(origin.parent) }
+  lineage
+}
+
+// Returns the names of the lots that share ground with this one, including its own.
+pub fn Land.overlapping(self, lot: LotId) -> Set<Name> {
+  var names = Set.of(@lineage(lot).map(whole => @lots[whole].name))
+  var waiting: List<LotId> = [lot]
+  while waiting.pop() is some(part) {
+    _ = names.add(@lots[part].name)
+    if @lots[part].subdivision is some(split) { waiting.extend(split.lots) }
+  }
+
+  names
+}
+
 // Divides the tax on `whole` among the lots that it has become by the end of `as_of`.
 pub fn Land.apportion(self, whole: LotId, tax: Usd, as_of: Day) -> List<Portion> {
   claim result.sum(portion => portion.tax) == tax

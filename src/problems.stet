@@ -14,6 +14,7 @@ pub type Problem =
   | split_before_it_exists(lot: Name)
   | sold_before_it_exists(sale: Name, lot: Name)
   | sold_after_split(sale: Name, lot: Name)
+  | holder_is_not_owner(bill: Name, holder: Name)
 
 pub Problem is Shown {
   fn text(self) -> Text {
@@ -30,6 +31,7 @@ pub Problem is Shown {
         "sale {sale}: it closes before the split that made lot {lot}"
       :sold_after_split(sale, lot) =>
         "sale {sale}: it closes after lot {lot} was split, so it has to name a new lot"
+      :holder_is_not_owner(bill, holder) => "bill {bill}: {holder} has an exemption, but didn't own that land on any day of the tax year"
     }
   }
 }

@@ -62,7 +62,15 @@ pub data Bill {
   lot: Name,
   year: Year,
   due: Date,
-  amount: Amount,  // What the county asks for.
+  amount: Amount,  // What the county asks for, after exemptions.
+  exemptions: List<Exemption> = [],
+}
+
+// A personal exemption, such as a homestead or a veteran's.
+pub data Exemption {
+  holder: Name,
+  amount: Amount,     // The tax that it took off the bill, and not the assessed value.
+  lot: Name? = none,  // The lot that it's for, if the bill covers several of the holder's.
 }
 
 pub Records is Json

@@ -1,5 +1,6 @@
 // One lot's tax for one year, divided among its owners.
 import ./days { Day, Span }
+import ./money
 import ./records { Name, Usd }
 import ./title { Title }
 
@@ -7,8 +8,12 @@ pub data Share {
   owner: Name,
   sale: Name?,  // The sale that made them the owner.
   days: Span,
-  tax: Usd,  // The tax for those days.
+  tax: Usd,  // The tax for those days, before exemptions.
+  exemption: Usd = 0,
 }
+
+// Returns what the owner bears. It's negative if their exemption is more than their tax.
+pub fn Share.amount(self) -> Usd { @tax - @exemption }
 
 // There's a share for each tenure in the lot's title, in order, even those with no day in the year.
 pub type LotTax {
@@ -22,12 +27,20 @@ pub type LotTax {
   }
 
 // Returns what the shares add up to, in cents.
-pub spec fn LotTax.total(self) -> Int { @shares.sum(share => share.tax.units) }
+pub spec fn LotTax.total(self) -> Int {
+  @shares.sum(share => share.tax.units - share.exemption.units)
+}
+
+// Returns the cents that exemptions take off one person's shares.
+pub spec fn LotTax.relief(self, person: Name) -> Int {
+  @shares.sum(share => if share.owner == person { share.exemption.units } else { 0 })
+}
 
 pub fn LotTax.divide(lot: Name, title: Title, year: Span, tax: Usd) -> LotTax {
   require tax >= 0 and year.start < year.end
   claim result.lot == lot and result.year == year
   claim result.total() == tax.units
+  claim every share in result.shares { share.exemption == 0 }
 
   // Each owner gets the days that they owned, and pays for those to within a cent.
   claim result.shares.size == title.tenures.size
@@ -60,6 +73,45 @@ pub fn LotTax.divide(lot: Name, title: Title, year: Span, tax: Usd) -> LotTax {
 
   LotTax { lot, year, shares }
 }
+
+// Returns the tax for a person's days, or none if they have no day in the year.
+pub fn LotTax.tax_of(self, person: Name) -> Usd? {
+  own = @shares.filter(share => share.is_held_by(person))
+  if own.is_empty() { none } else { own.sum(share => share.tax) }
+}
+
+// Takes an exemption off its holder's shares. The holder has to have a day in the year.
+pub fn LotTax.exempt(edit self, holder: Name, amount: Usd) {
+  claim @total() == (old self).total() - amount.units
+  claim every person: Name {
+    @relief(person) == (old self).relief(person) + if person == holder { amount.units } else { 0 }
+  }
+
+  // Nobody else's share changes, and nor does anyone's tax before exemptions.
+  claim @shares.size == (old @shares).size
+  claim every at, before in old @shares {
+    @shares[at]
+      == if before.owner == holder {
+        Share { ..before, exemption: @shares[at].exemption }
+      } else {
+        before
+      }
+  }
+
+  stakes: List<Usd?> = @shares.map(share => if share.is_held_by(holder) { share.tax } else { none })
+  parts = money.spread(amount, stakes)
+  for at, part in parts {
+    invariant @total() == (old self).total() - parts[..at].sum().units
+    invariant every person: Name {
+      @relief(person)
+        == (old self).relief(person) + if person == holder { parts[..at].sum().units } else { 0 }
+    }
+
+    @shares[at].exemption += part
+  }
+}
+
+fn Share.is_held_by(self, person: Name) -> Bool { @owner == person and @days.size() > 0 }
 
 // Returns the tax for the days before `day`. Rounding this running total, and not each share, gives
 // the figure that a closing agent gets by hand, whatever other sales the year has.
