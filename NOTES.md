@@ -15,3 +15,10 @@
 4. Nobody is asked to pay on a sale marked final, or for a difference below their contract's threshold.
 5. Nobody is asked to pay until the real bills are in, and then they're asked for exactly the difference.
 6. If every sale is reopened in full, each owner ends up having paid just their own share.
+
+## Other rules
+- A bill is divided among the lots that exist at the end of its tax year or on its due date, whichever is later.
+- Odd cents between lots go to the largest remainders, and then to the lot that's listed first. Between owners, the tax up to each closing is rounded to the nearest cent, with a half going up.
+- An exemption that names no lot is spread over its holder's shares in proportion to their tax.
+- A payment that names no lot goes toward the lots that the payer owns on the due date, or if there are none, toward all that they ever own, in proportion to those lots' parts of the bill.
+- If a payer owned a lot twice, the payment counts for the last time that they took it by the due date.

@@ -2,6 +2,7 @@
 import ./days { Span }
 import ./land { Land }
 import ./money
+import ./payments { Outlay }
 import ./problems { Problem }
 import ./records { Bill, Exemption, Name, Usd }
 import ./shares { LotTax }
@@ -9,6 +10,9 @@ import ./shares { LotTax }
 pub type Division { pub readonly bill: Bill, pub readonly lots: List<LotTax> }
   // The shares add up to the bill, to the cent.
   claim @lots.sum(lot => lot.total()) == @bill.amount.units
+
+  // So does what the owners are credited with paying.
+  claim @lots.sum(lot => lot.paid()) == @bill.amount.units
 
   // What's taken off a person's tax is their own exemptions, in full, and nobody else's.
   claim every person: Name {
@@ -43,7 +47,8 @@ pub fn divide(land: Land, bill: Bill) -> Division {
       lots.sum(lot => lot.relief(person)) == held_by(bill.exemptions[..at], person)
     }
 
-    stakes = stakes_within(land, exemption.lot, lots, lot => lot.tax_of(exemption.holder))
+    scope = land.scope(exemption.lot)
+    stakes = lots.map(lot => if scope.has(lot.lot) { lot.tax_of(exemption.holder) } else { none })
     if stakes.all(stake => stake is none) {
       fail Problem.holder_is_not_owner(bill.id, exemption.holder)
     }
@@ -51,25 +56,14 @@ pub fn divide(land: Land, bill: Bill) -> Division {
     exempt(edit lots, exemption, stakes)
   }
 
+  credit_payers(edit lots, payments.outlays(land, bill, lots))
+
   Division { bill, lots }
-}
-
-// Returns each lot's stake, leaving out the lots that are no part of `within`, if that's given.
-fn stakes_within(
-  land: Land,
-  within: Name?,
-  lots: [LotTax],
-  stake: fn(LotTax) -> Usd?,
-) -> List<Usd?> {
-  claim if succeeds { result.size == lots.size }
-
-  name = within else return lots.map(stake)
-  overlapping = land.overlapping(land.find(name))
-  lots.map(lot => if overlapping.has(lot.lot) { stake(lot) } else { none })
 }
 
 fn exempt(edit lots: List<LotTax>, exemption: Exemption, stakes: [Usd?]) {
   require stakes.size == lots.size
+  claim lots.sum(lot => lot.paid()) == (old lots).sum(lot => lot.paid())
   claim lots.sum(lot => lot.total()) == (old lots).sum(lot => lot.total()) - exemption.amount.units
   claim every person: Name {
     lots.sum(lot => lot.relief(person))
@@ -89,4 +83,15 @@ fn exempt(edit lots: List<LotTax>, exemption: Exemption, stakes: [Usd?]) {
 
     if part != 0 { lots[at].exempt(exemption.holder, part) }
   }
+}
+
+fn credit_payers(edit lots: List<LotTax>, outlays: [Outlay]) {
+  claim lots.sum(lot => lot.paid())
+    == (old lots).sum(lot => lot.paid()) + outlays.sum(outlay => outlay.amount.units)
+  claim lots.sum(lot => lot.total()) == (old lots).sum(lot => lot.total())
+  claim every person: Name {
+    lots.sum(lot => lot.relief(person)) == (old lots).sum(lot => lot.relief(person))
+  }
+
+  for outlay in outlays { lots[outlay.lot].pay(outlay.tenure, outlay.amount) }
 }

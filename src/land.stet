@@ -69,8 +69,21 @@ pub fn Land.lineage(self, lot: LotId) -> List<LotId> {
   lineage
 }
 
-// Returns the names of the lots that share ground with this one, including its own.
-pub fn Land.overlapping(self, lot: LotId) -> Set<Name> {
+pub fn Land.title(self, lot: Name) -> read Title { @lots[@find(lot)].title }
+
+// The lots that an exemption or a payment may be for.
+pub type Scope = any_lot | only(Set<Name>)
+
+pub fn Scope.has(self, lot: Name) -> Bool {
+  match self {
+    :any_lot => true
+    :only(names) => names.has(lot)
+  }
+}
+
+// Returns the lots that share ground with the named one, or every lot if none is named.
+pub fn Land.scope(self, named: Name?) -> Scope {
+  lot = @find(named else return :any_lot)
   var names = Set.of(@lineage(lot).map(whole => @lots[whole].name))
   var waiting: List<LotId> = [lot]
   while waiting.pop() is some(part) {
@@ -78,7 +91,7 @@ pub fn Land.overlapping(self, lot: LotId) -> Set<Name> {
     if @lots[part].subdivision is some(split) { waiting.extend(split.lots) }
   }
 
-  names
+  :only(names)
 }
 
 // Divides the tax on `whole` among the lots that it has become by the end of `as_of`.

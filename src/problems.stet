@@ -1,6 +1,6 @@
 // The ways that records can contradict one another. Each is refused, since any guess would put
 // someone's tax on someone else.
-import ./records { Name }
+import ./records { Name, Usd }
 
 pub type Kind = lot | sale | bill
 
@@ -15,6 +15,8 @@ pub type Problem =
   | sold_before_it_exists(sale: Name, lot: Name)
   | sold_after_split(sale: Name, lot: Name)
   | holder_is_not_owner(bill: Name, holder: Name)
+  | payer_is_not_owner(bill: Name, payer: Name)
+  | payments_differ(bill: Name, paid: Usd, amount: Usd)
 
 pub Problem is Shown {
   fn text(self) -> Text {
@@ -32,6 +34,10 @@ pub Problem is Shown {
       :sold_after_split(sale, lot) =>
         "sale {sale}: it closes after lot {lot} was split, so it has to name a new lot"
       :holder_is_not_owner(bill, holder) => "bill {bill}: {holder} has an exemption, but didn't own that land on any day of the tax year"
+      :payer_is_not_owner(bill, payer) =>
+        "bill {bill}: {payer} made a payment, but isn't among that land's owners"
+      :payments_differ(bill, paid, amount) =>
+        "bill {bill}: its payments add up to {paid}, and not to {amount}"
     }
   }
 }

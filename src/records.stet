@@ -64,7 +64,12 @@ pub data Bill {
   due: Date,
   amount: Amount,  // What the county asks for, after exemptions.
   exemptions: List<Exemption> = [],
+  // If there are none, each lot's owner on the due date pays its part.
+  payments: List<Payment> = [],
 }
+
+// What one owner paid the county, or will pay, such as an installment.
+pub data Payment { by: Name, amount: Amount, lot: Name? = none }
 
 // A personal exemption, such as a homestead or a veteran's.
 pub data Exemption {

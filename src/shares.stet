@@ -10,6 +10,7 @@ pub data Share {
   days: Span,
   tax: Usd,  // The tax for those days, before exemptions.
   exemption: Usd = 0,
+  paid: Usd = 0,  // What they paid the county toward this lot.
 }
 
 // Returns what the owner bears. It's negative if their exemption is more than their tax.
@@ -31,6 +32,9 @@ pub spec fn LotTax.total(self) -> Int {
   @shares.sum(share => share.tax.units - share.exemption.units)
 }
 
+// Returns the cents that the lot's owners paid the county.
+pub spec fn LotTax.paid(self) -> Int { @shares.sum(share => share.paid.units) }
+
 // Returns the cents that exemptions take off one person's shares.
 pub spec fn LotTax.relief(self, person: Name) -> Int {
   @shares.sum(share => if share.owner == person { share.exemption.units } else { 0 })
@@ -40,7 +44,7 @@ pub fn LotTax.divide(lot: Name, title: Title, year: Span, tax: Usd) -> LotTax {
   require tax >= 0 and year.start < year.end
   claim result.lot == lot and result.year == year
   claim result.total() == tax.units
-  claim every share in result.shares { share.exemption == 0 }
+  claim every share in result.shares { share.exemption == 0 and share.paid == 0 }
 
   // Each owner gets the days that they owned, and pays for those to within a cent.
   claim result.shares.size == title.tenures.size
@@ -74,6 +78,9 @@ pub fn LotTax.divide(lot: Name, title: Title, year: Span, tax: Usd) -> LotTax {
   LotTax { lot, year, shares }
 }
 
+// Returns the lot's part of the bill, after exemptions.
+pub fn LotTax.amount(self) -> Usd { @shares.sum(share => share.amount()) }
+
 // Returns the tax for a person's days, or none if they have no day in the year.
 pub fn LotTax.tax_of(self, person: Name) -> Usd? {
   own = @shares.filter(share => share.is_held_by(person))
@@ -82,7 +89,7 @@ pub fn LotTax.tax_of(self, person: Name) -> Usd? {
 
 // Takes an exemption off its holder's shares. The holder has to have a day in the year.
 pub fn LotTax.exempt(edit self, holder: Name, amount: Usd) {
-  claim @total() == (old self).total() - amount.units
+  claim @total() == (old self).total() - amount.units and @paid() == (old self).paid()
   claim every person: Name {
     @relief(person) == (old self).relief(person) + if person == holder { amount.units } else { 0 }
   }
@@ -109,6 +116,13 @@ pub fn LotTax.exempt(edit self, holder: Name, amount: Usd) {
 
     @shares[at].exemption += part
   }
+}
+
+pub fn LotTax.pay(edit self, tenure: Size, amount: Usd) {
+  claim @paid() == (old self).paid() + amount.units and @total() == (old self).total()
+  claim every person: Name { @relief(person) == (old self).relief(person) }
+
+  @shares[tenure].paid += amount
 }
 
 fn Share.is_held_by(self, person: Name) -> Bool { @owner == person and @days.size() > 0 }

@@ -37,6 +37,12 @@ pub fn Title.holder_on(self, day: Day) -> Size {
     else panic("the first tenure starts before any day")
 }
 
+// Returns the position of a person's latest tenure that has begun by `day`, or else of their first.
+pub fn Title.tenure_of(self, person: Name, day: Day) -> Size? {
+  @tenures.find_last_where(tenure => tenure.owner == person and tenure.start <= day)
+    else @tenures.find_where(tenure => tenure.owner == person)
+}
+
 // Returns the days of `year` that are in the tenure at this position.
 pub fn Title.days_held(self, at: Size, year: Span) -> Span {
   require at < @tenures.size

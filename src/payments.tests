@@ -1,0 +1,61 @@
+import ./bills
+import ./helpers { bill, date, elm, sale, split }
+import ./records { Exemption, Records }
+
+// Ann sells two lots to Bo, who sells one of them on to Cy.
+fn who_paid(of: Bill) -> List<Text> {
+  land = Land.new(Records {
+    parcels: [elm],
+    splits: [split("elm", "2025-01-01", [("a", 1), ("b", 1), ("c", 2)])],
+    sales: [
+      sale("b", "2025-04-11", "Ann", "Bo"),
+      sale("c", "2025-04-11", "Ann", "Bo"),
+      sale("c", "2026-03-01", "Bo", "Cy"),
+    ],
+  })
+
+  bills.divide(land, of).lots.flat_map(lot => {
+    lot.shares.filter(share => share.paid != 0).map(share => "{lot.lot} {share.owner} {share.paid}")
+  })
+}
+
+fn paid(payments: [Payment]) -> Bill { Bill { ..bill("elm", 2025, 400), payments } }
+
+test "each lot's part is paid by its owner on the due date, unless the bill says otherwise" {
+  expect who_paid(paid([])) == ["a Ann 100.00", "b Bo 100.00", "c Cy 200.00"]
+  expect who_paid(Bill { ..paid([]), due: date("2026-02-28") })
+    == ["a Ann 100.00", "b Bo 100.00", "c Bo 200.00"]
+}
+
+test "a neighbor's part isn't lowered by an exemption" {
+  exemptions: List<Exemption> = [Exemption { holder: "Ann", amount: 40, lot: "a" }]
+  expect who_paid(Bill { ..bill("elm", 2025, 360), exemptions })
+    == ["a Ann 60.00", "b Bo 100.00", "c Cy 200.00"]
+}
+
+test "a payment goes toward the payer's lots on the due date, or the lot that it names" {
+  expect who_paid(paid([Payment { by: "Bo", amount: 150 }, Payment { by: "Ann", amount: 250 }]))
+    == ["a Ann 250.00", "b Bo 150.00"]
+  expect who_paid(paid([Payment { by: "Bo", amount: 400, lot: "c" }])) == ["c Bo 400.00"]
+}
+
+test "a later owner may pay a bill that's overdue" {
+  overdue = Bill { ..paid([Payment { by: "Bo", amount: 400 }]), due: date("2025-02-01") }
+  expect who_paid(overdue) == ["b Bo 133.33", "c Bo 266.67"]
+}
+
+test "payments have to come from owners, and add up to the bill" {
+  expect who_paid(paid([Payment { by: "Bo", amount: 399.99 }])) fails :payments_differ(
+    "elm-2025",
+    399.99,
+    400,
+  )
+  expect who_paid(paid([Payment { by: "Di", amount: 400 }])) fails :payer_is_not_owner(
+    "elm-2025",
+    "Di",
+  )
+  expect who_paid(paid([Payment { by: "Cy", amount: 400, lot: "a" }])) fails :payer_is_not_owner(
+    "elm-2025",
+    "Cy",
+  )
+}
