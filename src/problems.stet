@@ -17,6 +17,7 @@ pub type Problem =
   | holder_is_not_owner(bill: Name, holder: Name)
   | payer_is_not_owner(bill: Name, payer: Name)
   | payments_differ(bill: Name, paid: Usd, amount: Usd)
+  | billed_twice(first: Name, second: Name)
 
 pub Problem is Shown {
   fn text(self) -> Text {
@@ -38,6 +39,8 @@ pub Problem is Shown {
         "bill {bill}: {payer} made a payment, but isn't among that land's owners"
       :payments_differ(bill, paid, amount) =>
         "bill {bill}: its payments add up to {paid}, and not to {amount}"
+      :billed_twice(first, second) =>
+        "bills {first} and {second} tax the same land for the same year"
     }
   }
 }
