@@ -1,0 +1,42 @@
+// What a contract's adjustment clause makes of the difference between an estimate and the real tax.
+import ./records { Clause, Usd }
+
+pub type Outcome =
+  | seller_pays(Usd)
+  | buyer_pays(Usd)
+  | final
+  | awaiting_bills
+  | exact
+  | below_threshold(difference: Usd, threshold: Usd)
+
+// Returns what the seller pays the buyer, which is negative if the buyer pays.
+pub fn Outcome.payment(self) -> Usd {
+  match self {
+    :seller_pays(amount) => amount
+    :buyer_pays(amount) => -amount
+    :final | :awaiting_bills | :exact | :below_threshold(_, _) => 0
+  }
+}
+
+// `difference` is how far the seller's credit fell short. It's none until all the bills are in.
+pub fn decide(clause: Clause, difference: Usd?) -> Outcome {
+  // The reason that's given is the true one.
+  claim (result is :final) == (clause is :final)
+  claim (result is :awaiting_bills) == (clause is :adjust(_) and difference is none)
+  claim if result is :exact { difference == 0 }
+  claim if result is :below_threshold(short, threshold) {
+    difference == short
+      and clause is :adjust(terms)
+      and threshold == terms.threshold
+      and -threshold < short < threshold
+  }
+
+  // Nobody is told to pay nothing, or a negative amount.
+  claim if result is :seller_pays(amount) | :buyer_pays(amount) { amount > 0 }
+
+  :adjust(adjustment) = clause else return :final
+  owed = difference else return :awaiting_bills
+  if owed == 0 { return :exact }
+  if owed.abs() < adjustment.threshold { return :below_threshold(owed, adjustment.threshold) }
+  if owed > 0 { :seller_pays(owed) } else { :buyer_pays(-owed) }
+}
