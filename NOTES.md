@@ -22,3 +22,4 @@
 - An exemption that names no lot is spread over its holder's shares in proportion to their tax.
 - A payment that names no lot goes toward the lots that the payer owns on the due date, or if there are none, toward all that they ever own, in proportion to those lots' parts of the bill.
 - If a payer owned a lot twice, the payment counts for the last time that they took it by the due date.
+- A sale is settled over the tax year of the seller's last day, each year that it has an estimate for, and any other billed year in which one side paid the other's tax. A year with no estimate counts as a credit of 0.

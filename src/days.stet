@@ -19,6 +19,12 @@ pub fn tax_year(year: Int, first_month: time.Month) -> Span {
   Span { start: start.day_number(), end: end.day_number() }
 }
 
+// Returns the tax year that `day` is in.
+pub fn tax_year_of(day: Day, first_month: time.Month) -> Int {
+  date = time.Date.from_day_number(day)
+  if date.month >= first_month { date.year } else { date.year - 1 }
+}
+
 test "a tax year counts its leap day" {
   expect tax_year(2024, 1).size() == 366 and tax_year(2025, 1).size() == 365
   expect tax_year(2023, 7).size() == 366 and tax_year(2024, 7).size() == 365

@@ -18,6 +18,7 @@ pub type Problem =
   | payer_is_not_owner(bill: Name, payer: Name)
   | payments_differ(bill: Name, paid: Usd, amount: Usd)
   | billed_twice(first: Name, second: Name)
+  | estimated_twice(sale: Name, year: Int)
 
 pub Problem is Shown {
   fn text(self) -> Text {
@@ -41,6 +42,7 @@ pub Problem is Shown {
         "bill {bill}: its payments add up to {paid}, and not to {amount}"
       :billed_twice(first, second) =>
         "bills {first} and {second} tax the same land for the same year"
+      :estimated_twice(sale, year) => "sale {sale}: it has more than one estimate for {year}"
     }
   }
 }
