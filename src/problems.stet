@@ -19,6 +19,7 @@ pub type Problem =
   | payments_differ(bill: Name, paid: Usd, amount: Usd)
   | billed_twice(first: Name, second: Name)
   | estimated_twice(sale: Name, year: Int)
+  | too_much_money
 
 pub Problem is Shown {
   fn text(self) -> Text {
@@ -43,6 +44,8 @@ pub Problem is Shown {
       :billed_twice(first, second) =>
         "bills {first} and {second} tax the same land for the same year"
       :estimated_twice(sale, year) => "sale {sale}: it has more than one estimate for {year}"
+      :too_much_money =>
+        "the amounts add up to more than can be counted, about 46 quadrillion dollars"
     }
   }
 }

@@ -1,0 +1,60 @@
+// The library's entry point: it divides every bill, and settles every sale.
+import ./accounts { Books }
+import ./bills { Division }
+import ./coverage { Coverage }
+import ./land { Land }
+import ./problems { Kind, Problem }
+import ./records { Name, Records }
+import ./settlements { Settlement }
+
+// Both lists are in the order of the records.
+pub data Report { divisions: List<Division>, settlements: List<Settlement> }
+
+pub fn settle(records: Records) -> Report fails Problem {
+  // No bill or sale is left out, or taken twice.
+  claim if succeeds {
+    result.divisions.map(division => division.bill) == records.bills
+  }
+
+  claim if succeeds {
+    result.settlements.map(settlement => settlement.sale) == records.sales
+  }
+
+  check_unique(:sale, records.sales.map(sale => sale.id))
+  check_unique(:bill, records.bills.map(bill => bill.id))
+  check_total(records)
+
+  land = Land.new(records)
+  coverage = Coverage.new(land, records.bills)
+  divisions = records.bills.map(bill => bills.divide(land, bill))
+  books = Books.new(divisions, coverage)
+  settlements = records.sales.map(sale => Settlement.new(sale, books.accounts(land, sale)))
+  Report { divisions, settlements }
+}
+
+fn check_unique(kind: Kind, ids: [Name]) {
+  var seen = Set<Name>()
+  for id in ids {
+    if not seen.add(id) { fail Problem.repeated_id(kind, id) }
+  }
+}
+
+// No figure counts an amount more than twice, so under this total they all fit in a Usd.
+const max_total_cents = Int.max_value() / 2
+
+fn check_total(records: Records) {
+  var cents: i128 = 0
+  for sale in records.sales {
+    for estimate in sale.estimates {
+      cents += max(i128(estimate.credit.units), -i128(estimate.credit.units))
+    }
+  }
+
+  for bill in records.bills {
+    cents += bill.amount.units
+    for exemption in bill.exemptions { cents += exemption.amount.units }
+    for payment in bill.payments { cents += payment.amount.units }
+  }
+
+  if cents > max_total_cents { fail Problem.too_much_money }
+}

@@ -1,0 +1,92 @@
+import ./clauses { Outcome }
+import ./helpers { bill, date, elm, sale, split }
+import ./records { Adjustment, Amount, Bill, Estimate, Exemption, Payment, Sale, Usd }
+
+fn outcomes(records: Records) -> List<Outcome> {
+  settle(records).settlements.map(settlement => settlement.outcome)
+}
+
+fn credited(credit: Usd, of: Sale) -> Sale {
+  Sale { ..of, estimates: [Estimate { year: 2025, credit }] }
+}
+
+fn to_bo() -> Sale { credited(900, sale("elm", "2025-04-11", "Ann", "Bo")) }
+
+fn to_cy() -> Sale { credited(2187, sale("elm", "2025-09-01", "Bo", "Cy")) }
+
+// The estimates were $9 a day, and the bill is $10 a day.
+fn sold_twice() -> Records {
+  Records { parcels: [elm], sales: [to_bo(), to_cy()], bills: [bill("elm", 2025, 3650)] }
+}
+
+test "a higher bill is passed back from sale to sale, and a lower one forward" {
+  expect outcomes(sold_twice()) == [:seller_pays(100), :seller_pays(243)]
+  expect outcomes(Records { ..sold_twice(), bills: [bill("elm", 2025, 2920)] })
+    == [:buyer_pays(100), :buyer_pays(243)]
+  expect outcomes(Records { ..sold_twice(), bills: [bill("elm", 2025, 3285)] }) == [:exact, :exact]
+}
+
+test "one sale's clause doesn't change what's owed on another" {
+  expect outcomes(Records { ..sold_twice(), sales: [Sale { ..to_bo(), clause: :final }, to_cy()] })
+    == [:final, :seller_pays(243)]
+
+  lenient = Sale { ..to_cy(), clause: :adjust(Adjustment { threshold: 250 }) }
+  expect outcomes(Records { ..sold_twice(), sales: [to_bo(), lenient] })
+    == [:seller_pays(100), :below_threshold(243, 250)]
+}
+
+test "a seller's exemption comes back to them through the later sales" {
+  exempted = Bill {
+    ..bill("elm", 2025, 3250),
+    exemptions: [Exemption { holder: "Ann", amount: 400 }],
+  }
+
+  expect outcomes(Records { ..sold_twice(), bills: [exempted] })
+    == [:buyer_pays(300), :buyer_pays(157)]
+}
+
+test "a sale is settled once, on the total for all of its years" {
+  two_years = Sale {
+    ..to_bo(),
+    clause: :adjust(Adjustment { threshold: 150 }),
+    estimates: to_bo().estimates + [Estimate { year: 2024, credit: 2900 }],
+  }
+
+  earlier = Bill { ..bill("elm", 2024, 3000), due: date("2025-08-01") }
+  records = Records { parcels: [elm], sales: [two_years], bills: [earlier] }
+  expect outcomes(records) == [:awaiting_bills]
+  expect outcomes(Records { ..records, bills: [earlier, bill("elm", 2025, 3650)] })
+    == [:seller_pays(200)]
+}
+
+test "a buyer who paid the whole parcel's bill collects the neighbor's part through the seller" {
+  expect outcomes(Records {
+    parcels: [elm],
+    splits: [split("elm", "2025-01-01", [("east", 1), ("west", 1)])],
+    sales: [sale("east", "2025-04-11", "Ann", "Bo"), sale("west", "2025-04-11", "Ann", "Cy")],
+    bills: [Bill { ..bill("elm", 2025, 730), payments: [Payment { by: "Bo", amount: 730 }] }],
+  }) == [:seller_pays(465), :buyer_pays(265)]
+}
+
+test "sales and bills each have their own id" {
+  expect settle(Records {
+    ..sold_twice(),
+    sales: [to_bo(), Sale { ..to_cy(), id: "Ann>Bo" }],
+  }) fails :repeated_id(:sale, "Ann>Bo")
+
+  same_id = Bill { ..bill("elm", 2024, 1), id: "elm-2025" }
+  expect settle(Records {
+    ..sold_twice(),
+    bills: [bill("elm", 2025, 1), same_id],
+  }) fails :repeated_id(:bill, "elm-2025")
+}
+
+test "huge amounts are settled exactly, or refused" {
+  most: Amount = 46_116_860_184_273_879.03
+  first_day = sale("elm", "2026-01-01", "Ann", "Bo")
+  records = Records { parcels: [elm], sales: [first_day], bills: [bill("elm", 2025, most)] }
+  expect outcomes(records) == [:seller_pays(most)]
+
+  extra = credited(each(0.01, -0.01, Usd.units(Int.min_value())), first_day)
+  expect settle(Records { ..records, sales: [extra] }) fails :too_much_money
+}
