@@ -8,7 +8,7 @@ import ./coverage { Coverage }
 import ./days { Span }
 import ./land { Land }
 import ./problems { Problem }
-import ./records { Name, Party, Sale, Usd }
+import ./records { Date, Name, Party, Sale, Usd }
 import ./shares { Share }
 import ./title
 
@@ -21,7 +21,13 @@ pub data Account {
   unbilled: List<Name>,  // The lots whose bills are still to come.
 }
 
-pub data Line { bill: Name, lot: Name, side: Party, share: Share }
+pub data Line {
+  bill: Name,
+  lot: Name,
+  side: Party,
+  share: Share,
+  assumed_paid_on: Date?,  // The due date, if the bill doesn't say who paid it.
+}
 
 pub fn Account.buyers_paid(self) -> Usd {
   @lines.sum(line => if line.side is :buyer { line.share.paid } else { 0 })
@@ -84,15 +90,16 @@ pub fn Books.accounts(self, land: Land, sale: Sale) -> List<Account> {
   })
 }
 
-// Returns a lot's shares, apart from those with no days and no payment.
+// Returns a lot's shares, apart from the idle ones.
 fn Books.lines(self, boundary: Boundary) -> List<Line> {
   division = @divisions[boundary.division]
   tax = division.lots[boundary.lot]
+  assumed_paid_on = if division.bill.payments.is_empty() { some(division.bill.due) } else { none }
   var lines = List<Line>()
   for at, share in tax.shares {
-    if share.days.size() == 0 and share.paid == 0 { continue }
+    if share.is_idle() { continue }
     side: Party = if at < boundary.buyer { :seller } else { :buyer }
-    lines.push(Line { bill: division.bill.id, lot: tax.lot, side, share })
+    lines.push(Line { bill: division.bill.id, lot: tax.lot, side, share, assumed_paid_on })
   }
 
   lines

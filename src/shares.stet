@@ -16,6 +16,9 @@ pub data Share {
 // Returns what the owner bears. It's negative if their exemption is more than their tax.
 pub fn Share.amount(self) -> Usd { @tax - @exemption }
 
+// Says whether the owner has nothing to do with this bill: no days, and no payment.
+pub fn Share.is_idle(self) -> Bool { @days.size() == 0 and @paid == 0 }
+
 // There's a share for each tenure in the lot's title, in order, even those with no day in the year.
 pub type LotTax {
   pub readonly lot: Name,

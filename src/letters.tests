@@ -1,0 +1,113 @@
+import ./helpers { bill, date, elm, sale, split }
+import ./proration
+import ./records { Adjustment, Bill, Clause, Estimate, Exemption, Payment, Records, Sale }
+
+fn to_bo(credit: Usd, clause: Clause = :adjust(Adjustment { threshold: 25 })) -> Sale {
+  Sale {
+    ..sale("elm", "2025-04-11", "Ann", "Bo"),
+    clause,
+    estimates: [Estimate { year: 2025, credit }],
+  }
+}
+
+fn first_letter(records: Records) -> Text { write(proration.settle(records).settlements[0]) }
+
+// Returns the verdict and the reason, on one line.
+fn opening(of: Sale, bills: [Bill] = [bill("elm", 2025, 3650)]) -> Text {
+  blocks = first_letter(Records { parcels: [elm], sales: [of], bills }).split_text("\n\n").list()
+  "{blocks[2]} {blocks[3]}".replace("\n", " ")
+}
+
+test "a letter shows who owes whom, and every figure behind it" {
+  exempted = Bill {
+    ..bill("elm", 2025, 3250),
+    exemptions: [Exemption { holder: "Ann", amount: 400 }],
+  }
+
+  sales: List<Sale> = [to_bo(900), sale("elm", "2025-09-01", "Bo", "Cy")]
+  expect first_letter(Records { parcels: [elm], sales, bills: [exempted] }) == `
+    Property tax after closing: sale Ann>Bo
+    Lot elm, closed April 11, 2025
+
+    Dear Ann (seller) and Bo (buyer),
+
+    Bo owes Ann $300.00.
+
+    At closing there was a credit of $900.00 to the buyer. The real bills call for
+    a credit of $600.00 to the buyer. Your contract calls for the difference to be
+    paid.
+
+    Each owner bears the tax for their own days, and the day of closing is the
+    buyer's. The buyer's side, marked *, is the buyer and any later owners. Other
+    owners settle under their own contracts.
+
+    Tax year 2025: January 1, 2025 to December 31, 2025
+
+    Bill elm-2025, lot elm
+    Owner  From        Days        Tax  Exemption      Share       Paid
+    Ann    2025-01-01   100  $1,000.00    $400.00    $600.00      $0.00
+    Bo *   2025-04-11   143  $1,430.00      $0.00  $1,430.00      $0.00
+    Cy *   2025-09-01   122  $1,220.00      $0.00  $1,220.00  $3,250.00
+    We assume that the owner on the due date, March 1, 2026, paid.
+
+    Paid to the county by the buyer's side  $3,250.00
+    Less the buyer's side's own share       $2,650.00
+    Credit that the buyer should have had     $600.00
+    Less the credit at closing                $900.00
+    Difference in the buyer's favor          -$300.00
+
+    `
+}
+
+test "a seller who credited too little is told to pay" {
+  expect opening(to_bo(-50))
+    == "Ann owes Bo $1,050.00. At closing there was a credit of $50.00 to the seller. The real bills call for a credit of $1,000.00 to the buyer. Your contract calls for the difference to be paid."
+}
+
+test "a letter says why the estimate stands" {
+  stands = "The estimate stands, and no payment is due."
+  expect opening(to_bo(1, :final))
+    == "{stands} Your contract made the tax split at closing final, whatever the real bills say."
+  expect opening(to_bo(1000))
+    == "{stands} At closing there was a credit of $1,000.00 to the buyer. The real bills call for a credit of $1,000.00 to the buyer. There is no difference."
+  expect opening(to_bo(1024.99))
+    == "{stands} At closing there was a credit of $1,024.99 to the buyer. The real bills call for a credit of $1,000.00 to the buyer. The difference of $24.99 is below your contract's threshold of $25.00."
+  expect opening(to_bo(900), [])
+    == "The estimate stands for now, and no payment is due yet. The real tax for 2025 isn't known yet. This sale will be settled once, when all of its bills are in."
+}
+
+test "a letter names the lots that it waits for, and shows no difference for their year" {
+  letter = first_letter(Records {
+    parcels: [elm],
+    splits: [split("elm", "2025-06-01", [("east", 1), ("west", 1)])],
+    sales: [to_bo(900)],
+    bills: [bill("east", 2025, 365)],
+  })
+
+  expect letter.contains("Bill east-2025, lot east")
+    and letter.contains("No bill has come yet for: west.")
+  expect not letter.contains("Difference")
+}
+
+test "a letter explains a negative share, and assumes no payer if one is given" {
+  exempted = Bill {
+    ..bill("elm", 2025, 1650),
+    exemptions: [Exemption { holder: "Ann", amount: 2000 }],
+    payments: [Payment { by: "Bo", amount: 1650 }],
+  }
+
+  letter = first_letter(Records { parcels: [elm], sales: [to_bo(0)], bills: [exempted] })
+  expect letter.contains("Bo owes Ann $1,000.00.") and letter.contains("A share is negative")
+  expect not letter.contains("We assume")
+}
+
+test "a credit for a bill that was paid before the lot existed is given back" {
+  letter = first_letter(Records {
+    parcels: [elm],
+    splits: [split("elm", "2026-04-01", [("east", 1), ("west", 1)])],
+    sales: [Sale { ..to_bo(900), lot: "east", closing: date("2026-04-11") }],
+    bills: [bill("elm", 2025, 3650), bill("elm", 2026, 730)],
+  })
+
+  expect letter.contains("Bo owes Ann $800.00.") and letter.contains("before the lot was split off")
+}
