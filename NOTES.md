@@ -4,7 +4,8 @@
 - **What if an exemption is larger than its holder's share?** A seller who left in January may hold an exemption for the whole year. Giving the rest to the other owners would break "benefits only its holder", and dropping it would break "the shares equal the bill". So the holder keeps all of it, and their share is negative.
 - **What if an exemption's holder owned the land on no day of that year?** The records are refused. It's most likely a misspelled name, or an exemption that the county left on by mistake and will take back.
 - **What if a final sale keeps an exemption from reaching its holder?** The contract wins. The shares still give the exemption to its holder alone, but a final sale, or a difference below the threshold, moves no money.
-- **Is the threshold for each tax year, or for the sale?** For the sale. It's settled once, when the bills for all of its years are in, so that no later letter asks for the same money again.
+- **Is the threshold for each tax year, or for the sale?** For the sale. It's settled in one payment, when the bills for all of its years are in.
+- **What if a bill comes for a year that a sale has no estimate for?** If one side paid the other's tax, that year is added to the sale, even one that had looked settled. Payments between owners aren't recorded, so each letter gives the whole amount since closing, and says that it replaces earlier ones. An estimate with a credit of 0 makes a sale wait for that year.
 - **Who paid the bill?** The spec doesn't say, and who owes whom depends on it. Unless a bill lists its payments, each lot's part is taken to be paid by whoever owns that lot on the due date.
 - **Who owns the day of closing?** The buyer, unless the sale says otherwise.
 
@@ -23,3 +24,4 @@
 - A payment that names no lot goes toward the lots that the payer owns on the due date, or if there are none, toward all that they ever own, in proportion to those lots' parts of the bill.
 - If a payer owned a lot twice, the payment counts for the last time that they took it by the due date.
 - A sale is settled over the tax year of the seller's last day, each year that it has an estimate for, and any other billed year in which one side paid the other's tax. A year with no estimate counts as a credit of 0.
+- Sales of one lot on one day are put in the order that makes each seller the owner. If an owner sells it twice that day, the one that's listed first comes first.

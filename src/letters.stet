@@ -18,6 +18,15 @@ pub fn write(settlement: Settlement) -> Text {
     paragraph(reason(settlement)),
   ]
 
+  // A corrected or unexpected bill changes the letter, and nobody should then pay twice.
+  if settlement.outcome is not :final {
+    blocks.push(
+      paragraph(
+        "This letter replaces any earlier one for this sale. It doesn't count money that has changed hands since closing, so allow for any that has."
+      )
+    )
+  }
+
   lines = settlement.accounts.flat_map(account => account.lines)
   if not lines.is_empty() {
     blocks.push(
@@ -55,7 +64,7 @@ fn reason(settlement: Settlement) -> Text {
     :awaiting_bills => {
       waiting = settlement.accounts.filter(account => not account.unbilled.is_empty())
       years = waiting.map(account => "{account.year}").join(" and ")
-      "The real tax for {years} isn't known yet. This sale will be settled once, when all of its bills are in."
+      "The real tax for {years} isn't known yet. This sale will be settled when all of its bills are in."
     }
     :exact => "{comparison(settlement)} There is no difference."
     :below_threshold(difference, threshold) => "{comparison(settlement)} The difference of {dollars(difference.abs())} is below your contract's threshold of {dollars(threshold)}."

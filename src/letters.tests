@@ -37,6 +37,9 @@ test "a letter shows who owes whom, and every figure behind it" {
     a credit of $600.00 to the buyer. Your contract calls for the difference to be
     paid.
 
+    This letter replaces any earlier one for this sale. It doesn't count money
+    that has changed hands since closing, so allow for any that has.
+
     Each owner bears the tax for their own days, and the day of closing is the
     buyer's. The buyer's side, marked *, is the buyer and any later owners. Other
     owners settle under their own contracts.
@@ -73,7 +76,7 @@ test "a letter says why the estimate stands" {
   expect opening(to_bo(1024.99))
     == "{stands} At closing there was a credit of $1,024.99 to the buyer. The real bills call for a credit of $1,000.00 to the buyer. The difference of $24.99 is below your contract's threshold of $25.00."
   expect opening(to_bo(900), [])
-    == "The estimate stands for now, and no payment is due yet. The real tax for 2025 isn't known yet. This sale will be settled once, when all of its bills are in."
+    == "The estimate stands for now, and no payment is due yet. The real tax for 2025 isn't known yet. This sale will be settled when all of its bills are in."
 }
 
 test "a letter names the lots that it waits for, and shows no difference for their year" {

@@ -90,3 +90,18 @@ test "huge amounts are settled exactly, or refused" {
   extra = credited(each(0.01, -0.01, Usd.units(Int.min_value())), first_day)
   expect settle(Records { ..records, sales: [extra] }) fails :too_much_money
 }
+
+test "a bill for a year with no estimate adds to the total, and a credit of 0 waits for it" {
+  unexpected = Bill { ..bill("elm", 2024, 3000), due: date("2025-08-01") }
+  records = Records { ..sold_twice(), sales: [to_bo()] }
+  expect outcomes(records) == [:seller_pays(100)]
+  expect outcomes(Records { ..records, bills: records.bills + [unexpected] })
+    == [:seller_pays(3100)]
+
+  forewarned = Sale {
+    ..to_bo(),
+    estimates: to_bo().estimates + [Estimate { year: 2024, credit: 0 }],
+  }
+
+  expect outcomes(Records { ..records, sales: [forewarned] }) == [:awaiting_bills]
+}
