@@ -1,0 +1,64 @@
+#!/usr/bin/env python3
+"""Runs large records through the built program: many parcels, a wide split and a deep one."""
+import json
+import os
+import subprocess
+import time
+
+
+def sale(lot, closing, seller, buyer, credit):
+    return {"id": f"{lot}/{buyer}", "lot": lot, "closing": closing, "seller": seller, "buyer": buyer,
+            "clause": {"type": "adjust"}, "estimates": [{"year": 2025, "credit": credit}]}
+
+
+def bill(lot, amount, **more):
+    return {"id": lot, "lot": lot, "year": 2025, "due": "2026-03-01", "amount": amount, **more}
+
+
+def split(lot, weights):
+    into = [{"id": name, "weight": weight} for name, weight in weights]
+    return {"lot": lot, "date": "2025-01-01", "into": into}
+
+
+# In each shape, every lot's tax is $10 a day, and Ann credited $900 for her 100 days.
+def many_parcels(count):
+    lots = [f"p{n}" for n in range(count)]
+    return {"parcels": [{"id": lot, "owner": "Ann"} for lot in lots],
+            "sales": [sale(lot, "2025-04-11", "Ann", "Bo", 900) for lot in lots],
+            "bills": [bill(lot, 3650) for lot in lots]}
+
+
+def subdivided(count, splits):
+    """Each lot's buyer has an exemption, and pays for their own lot."""
+    buyers = [(f"lot{n}", f"Bo {n}") for n in range(count)]
+    exemptions = [{"holder": buyer, "amount": 50} for _, buyer in buyers]
+    payments = [{"by": buyer, "amount": 3600} for _, buyer in buyers]
+    return {"parcels": [{"id": "rest0", "owner": "Ann"}], "splits": splits,
+            "sales": [sale(lot, "2025-04-11", "Ann", buyer, 900) for lot, buyer in buyers],
+            "bills": [bill("rest0", 3600 * count, exemptions=exemptions, payments=payments)]}
+
+
+def wide_split(count):
+    return subdivided(count, [split("rest0", [(f"lot{n}", 1) for n in range(count)])])
+
+
+def deep_split(count):
+    """One lot at a time is split off from the rest."""
+    splits = [split(f"rest{n}", [(f"lot{n}", 1), (f"rest{n + 1}", count - n - 1)])
+              for n in range(count - 1)]
+    return subdivided(count, splits + [split(f"rest{count - 1}", [(f"lot{count - 1}", 1)])])
+
+
+def run(command, records):
+    return subprocess.run([os.environ["PROGRAM"], command, "-"], input=json.dumps(records),
+                          capture_output=True, text=True, check=True).stdout.splitlines()
+
+
+scale = int(os.environ.get("SCALE", 1))
+for shape, count in [(many_parcels, 20_000 * scale), (wide_split, 2_000 * scale), (deep_split, 2_000 * scale)]:
+    records = shape(count)
+    started = time.monotonic()
+    verdicts = [line for line in run("letters", records) if " owes " in line]
+    assert verdicts == [f"Ann owes {sold['buyer']} $100.00." for sold in records["sales"]]
+    assert sum(line.startswith("Lot ") for line in run("shares", records)) == count
+    print(f"{shape.__name__}({count}): {time.monotonic() - started:.1f} s")
