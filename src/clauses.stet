@@ -31,8 +31,9 @@ pub fn decide(clause: Clause, difference: Usd?) -> Outcome {
       and -threshold < short < threshold
   }
 
-  // Nobody is told to pay nothing, or a negative amount.
-  claim if result is :seller_pays(amount) | :buyer_pays(amount) { amount > 0 }
+  // Whoever is told to pay is the one who's behind, and it's never for nothing.
+  claim if result is :seller_pays(amount) { amount > 0 and difference == amount }
+  claim if result is :buyer_pays(amount) { amount > 0 and difference == -amount }
 
   :adjust(adjustment) = clause else return :final
   owed = difference else return :awaiting_bills
