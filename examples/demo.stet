@@ -1,0 +1,29 @@
+// Uses the library directly: it builds the records in code, settles them and prints the letter.
+import time
+import /src/letters
+import /src/proration
+import /src/records { Adjustment, Bill, Estimate, Parcel, Records, Sale }
+
+fn main() {
+  sale = Sale {
+    id: "S-1",
+    lot: "elm",
+    closing: time.Date { year: 2025, month: 4, day: 11 },
+    seller: "Ann",
+    buyer: "Bo",
+    clause: :adjust(Adjustment { threshold: 25 }),
+    estimates: [Estimate { year: 2025, credit: 900 }],
+  }
+
+  due = time.Date { year: 2026, month: 3, day: 1 }
+  report = proration.settle(Records {
+    parcels: [Parcel { id: "elm", owner: "Ann" }],
+    sales: [sale],
+    bills: [Bill { id: "T-1", lot: "elm", year: 2025, due, amount: 3650 }],
+  })
+
+  for settlement in report.settlements {
+    Console.print("The seller pays {settlement.outcome.payment()}.\n")
+    Console.print(letters.write(settlement))
+  }
+}
