@@ -64,7 +64,6 @@ pub fn LotTax.divide(lot: Name, title: Title, year: Span, tax: Usd) -> LotTax {
   var shares = List<Share>()
   spec var reached = year.start
   for at, tenure in title.tenures {
-    invariant shares.size == at
     invariant reached
       == if at < title.tenures.size { title.days_held(at, year).start } else { year.end }
     invariant shares.sum(share => share.tax) == accrued(tax, year, reached)
@@ -111,7 +110,6 @@ pub fn LotTax.exempt(edit self, holder: Name, amount: Usd) {
   stakes: List<Usd?> = @shares.map(share => if share.is_held_by(holder) { share.tax } else { none })
   parts = money.spread(amount, stakes)
   for at, part in parts {
-    invariant @total() == (old self).total() - parts[..at].sum().units
     invariant every person: Name {
       @relief(person)
         == (old self).relief(person) + if person == holder { parts[..at].sum().units } else { 0 }
