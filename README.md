@@ -20,7 +20,7 @@ They're one JSON object with four lists, as in [examples/elm-street.json](exampl
 | `bills`? | `id`, `lot`, `year`, `due`, `amount` (after exemptions), `exemptions`?: [`holder`, `amount` (the tax saved), `lot`?], `payments`?: [`by`, `amount`, `lot`?] |
 
 - A `clause` is `{"type": "final"}` or `{"type": "adjust", "threshold": 50}`. The threshold is 0 if it's left out. A difference that reaches it is paid in full.
-- Land has one bill for a year, on the parcel or on its lots. Enter installments as that bill's `payments`, which have to add up to it, and a correction by changing the bill. With no `payments`, each lot's part is taken to be paid by its owner on the due date.
+- Land has one bill for a year, on the parcel or on its lots. Enter installments as that bill's `payments`, which have to add up to it, and a correction by changing the bill. With no `payments`, each lot's part is taken to be paid by its owner on the due date. For a bill that was paid late, give the day that it was paid as `due`.
 - A sale is of one lot, and lots can't be merged.
 
 ## How a sale is settled
