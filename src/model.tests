@@ -1,4 +1,4 @@
-// Generated histories of one parcel, checked against a slow model that goes a day at a time. The
+// Generated histories of a few parcels, checked against a slow model that goes a day at a time. The
 // model is written from the spec, and calls none of the library's code.
 import time
 import ./helpers { date }
@@ -13,31 +13,38 @@ type Person = ann | bo | cy | di
 type Pick = Int where 0 <= it <= 11
 type Cents = Int where 0 <= it <= 1_000_000
 type Gap = Int where 0 <= it <= 150
-type Event = sell(Deal) | subdivide(lot: Pick, gap: Gap, first: Pick, second: Pick)
+type Weights = List<Pick> where 1 <= it.size <= 4
+type Event = sell(Deal) | subdivide(lot: Pick, gap: Gap, weights: Weights)
 
 data Deal {
   lot: Pick,
   gap: Gap,
   buyer: Person,
   closing_day: Party,
-  credit: Cents,
+  credits: [Cents?; 3],  // The estimates for the year after closing, its own and the one before.
   threshold: Cents?,
 }
 
-// One year's bills, which are for the whole parcel or for each of its last lots.
-data Levy {
-  is_by_lot: Bool,
-  amount: Cents,
-  due: Pick,
-  exemptions: [(Pick, Cents); 2],
-  payer: Pick?,
-}
+// One year's bills, which are for the lots that `depth` splits make, or else for the last ones.
+data Levy { depth: Pick, amount: Cents, due: Pick, exemptions: Entries, payments: Entries }
 
-data Story { events: Events, first_month: time.Month, levies: [Levy; 3] }
-type Events = List<Event> where it.size <= 8
+// An exemption or a payment. `named` picks a lot that shares ground with the owner's.
+data Entry { owner: Pick, cents: Cents, named: Pick? }
+type Entries = List<Entry> where it.size <= 3
+
+data Story { parcels: Beginnings, events: Events, levies: [Levy; 3] }
+type Beginnings = List<(Person, time.Month)> where 1 <= it.size <= 3
+type Events = List<Event> where it.size <= 10
 
 // What the model knows of a lot: the lots that it came from, and its fraction of the parcel.
-data Plot { name: Name, lineage: List<Name>, fraction: F64, made: Date, ended: Date? = none }
+data Plot {
+  name: Name,
+  parcel: Parcel,
+  lineage: List<Name>,
+  fraction: F64,
+  made: Date,
+  ended: Date? = none,
+}
 
 data World { records: Records, plots: List<Plot> }
 
@@ -46,7 +53,7 @@ const first_year = 2023
 fn later(from: Date, days: Int) -> Date { from.plus_days(days) else panic("stories are short") }
 
 fn World.owner_on(self, plot: Plot, day: Date) -> Name {
-  var owner: Name = "ann"
+  var owner = plot.parcel.owner
   for sale in @records.sales {
     has_closed = if sale.closing_day is :buyer { sale.closing <= day } else { sale.closing < day }
     if plot.lineage.has(sale.lot) and has_closed { owner = sale.buyer }
@@ -55,10 +62,14 @@ fn World.owner_on(self, plot: Plot, day: Date) -> Name {
   owner
 }
 
-fn World.days_of(self, year: Int) -> List<Date> {
-  month = @records.parcels[0].tax_year_starts
+fn Plot.days_of(self, year: Int) -> List<Date> {
+  month = @parcel.tax_year_starts
   first = date("{year}-{month.zero_pad(2)}-01")
   first.through(later(date("{year + 1}-{month.zero_pad(2)}-01"), -1)).map(day => day)
+}
+
+fn Plot.shares_ground(self, other: Plot) -> Bool {
+  @lineage.has(other.name) or other.lineage.has(@name)
 }
 
 fn World.plot(self, name: Name) -> Plot {
@@ -67,7 +78,7 @@ fn World.plot(self, name: Name) -> Plot {
 
 // Returns the lots that a bill is divided among.
 fn World.plots_of(self, lot: Name, year: Int, due: Date) -> List<Plot> {
-  as_of = max(due, @days_of(year).last() else panic("a year has days"))
+  as_of = max(due, @plot(lot).days_of(year).last() else panic("a year has days"))
   @plots.filter(plot => {
     has_begun = plot.name == lot or plot.made <= as_of
     has_ended = plot.ended is some(ended) and ended <= as_of
@@ -94,6 +105,12 @@ fn World.sell(edit self, deal: Deal, closing: Date) {
     :final
   }
 
+  var estimates = List<Estimate>()
+  for at, credit in deal.credits {
+    cents = credit else continue
+    estimates.push(Estimate { year: closing.year + 1 - at, credit: Usd.units(cents - 1000) })
+  }
+
   @records.sales.push(Sale {
     id: "sale {@records.sales.size}",
     lot: plot.name,
@@ -102,7 +119,7 @@ fn World.sell(edit self, deal: Deal, closing: Date) {
     buyer: deal.buyer.name,
     closing_day: if is_day_taken { :seller } else { deal.closing_day },
     clause,
-    estimates: [Estimate { year: first_year + 1, credit: Usd.units(deal.credit - 1000) }],
+    estimates,
   })
 }
 
@@ -112,7 +129,7 @@ fn World.subdivide(edit self, pick: Pick, on: Date, weights: [Int]) {
   for at, weight in weights {
     name: Name = "{parent.name}.{at}"
     fraction = parent.fraction * F64(weight) / F64(weights.sum())
-    @plots.push(Plot { name, lineage: parent.lineage + [name], fraction, made: on })
+    @plots.push(Plot { ..parent, name, lineage: parent.lineage + [name], fraction, made: on })
     into.push(NewLot { id: name, weight: records.Measure(weight) })
   }
 
@@ -124,41 +141,51 @@ fn World.subdivide(edit self, pick: Pick, on: Date, weights: [Int]) {
 }
 
 fn World.levy(edit self, year: Int, levy: Levy) {
-  days = @days_of(year)
-  due = later(days[0], levy.due * 70)
-  for billed in @plots.filter(plot => if levy.is_by_lot {
-    plot.ended is none
-  } else {
-    plot.name == "elm"
-  }) {
-    plots = @plots_of(billed.name, year, due)
-    owners = List.filled_by(12, pick => @owner_on(plots[pick % plots.size], days[pick * 33]))
-    amount = Usd.units(levy.amount)
-    exemptions = levy.exemptions.map(((pick, cents)) => Exemption {
-      holder: owners[pick],
-      amount: Usd.units(cents),
-    })
-
-    var bill = Bill { id: "{billed.name} {year}", lot: billed.name, year, due, amount, exemptions }
-    if levy.payer is some(pick) {
-      half = amount.div(2, :down)
-      bill.payments = [
-        Payment { by: owners[pick], amount: half },
-        Payment { by: owners[11 - pick], amount: amount - half },
-      ]
+  depth = levy.depth % 4
+  for at, plot in @plots {
+    splits = plot.lineage.size - 1
+    if splits == depth or (splits < depth and plot.ended is none) {
+      @records.bills.push(@bill_for(plot, year, levy, levy.amount * (at % 3 + 1)))
     }
-
-    @records.bills.push(bill)
   }
+}
+
+fn World.bill_for(self, billed: Plot, year: Int, levy: Levy, cents: Int) -> Bill {
+  days = billed.days_of(year)
+  due = later(days[0], levy.due * 70)
+  plots = @plots_of(billed.name, year, due)
+  exemptions = levy.exemptions.map(entry => {
+    (holder, lot) = @owner_and_lot(entry, plots, days[entry.owner * 33])
+    Exemption { holder, amount: Usd.units(entry.cents), lot }
+  })
+
+  // A payer may have sold before the year began, or bought after the bill was due.
+  var payments = List<Payment>(), left = cents
+  for at, entry in levy.payments {
+    (payer, lot) = @owner_and_lot(entry, plots, later(days[0], (entry.owner - 2) * 100))
+    part = if at == levy.payments.size - 1 { left } else { min(entry.cents, left / 2) }
+    payments.push(Payment { by: payer, amount: Usd.units(part), lot })
+    left -= part
+  }
+
+  id: Name = "{billed.name} {year}"
+  Bill { id, lot: billed.name, year, due, amount: Usd.units(cents), exemptions, payments }
+}
+
+fn World.owner_and_lot(self, entry: Entry, plots: [Plot], day: Date) -> (Name, Name?) {
+  plot = plots[entry.owner % plots.size]
+  related = @plots.filter(other => other.shares_ground(plot)).reversed()
+  (@owner_on(plot, day), entry.named.map(pick => related[pick % related.size].name))
 }
 
 fn world_of(story: Story) -> World {
   var today = date("{first_year + 1}-01-01")
-  var world = World {
-    records: Records {
-      parcels: [Parcel { id: "elm", owner: "ann", tax_year_starts: story.first_month }],
-    },
-    plots: [Plot { name: "elm", lineage: ["elm"], fraction: 1.0, made: today }],
+  var world = World { records: Records { parcels: [] }, plots: [] }
+  for at, (owner, tax_year_starts) in story.parcels {
+    name: Name = ["elm", "oak", "yew"][at]
+    parcel = Parcel { id: name, owner: owner.name, tax_year_starts }
+    world.records.parcels.push(parcel)
+    world.plots.push(Plot { name, parcel, lineage: [name], fraction: 1.0, made: today })
   }
 
   for event in story.events {
@@ -167,15 +194,15 @@ fn world_of(story: Story) -> World {
         today = later(today, deal.gap)
         world.sell(deal, today)
       }
-      :subdivide(lot, gap, first, second) => {
+      :subdivide(lot, gap, weights) => {
         today = later(today, gap)
-        world.subdivide(lot, today, [first + 1, second + 1])
+        world.subdivide(lot, today, weights.map(weight => weight + 1))
       }
     }
   }
 
-  // Every year up to the last event is billed.
-  for year in first_year..=today.year { world.levy(year, story.levies[year % 3]) }
+  // Every year that a sale could wait for is billed.
+  for year in first_year..=today.year + 1 { world.levy(year, story.levies[year % 3]) }
   world
 }
 
@@ -196,7 +223,7 @@ test "each day on each lot is its owner's, at the lot's daily rate before exempt
   world = world_of(story)
   for division in proration.settle(world.records).divisions {
     bill = division.bill
-    days = world.days_of(bill.year)
+    days = world.plot(bill.lot).days_of(bill.year)
     plots = world.plots_of(bill.lot, bill.year, bill.due)
     expect division.lots.map(lot => lot.lot).sorted() == plots.map(plot => plot.name).sorted()
 
