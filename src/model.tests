@@ -52,14 +52,17 @@ const first_year = 2023
 
 fn later(from: Date, days: Int) -> Date { from.plus_days(days) else panic("stories are short") }
 
-fn World.owner_on(self, plot: Plot, day: Date) -> Name {
-  var owner = plot.parcel.owner
-  for sale in @records.sales {
-    has_closed = if sale.closing_day is :buyer { sale.closing <= day } else { sale.closing < day }
-    if plot.lineage.has(sale.lot) and has_closed { owner = sale.buyer }
-  }
+// Returns the sales of a lot and of the land that it came from, oldest first.
+fn World.chain(self, plot: Plot) -> List<Sale> {
+  @records.sales.filter(sale => plot.lineage.has(sale.lot))
+}
 
-  owner
+fn has_closed(sale: Sale, day: Date) -> Bool {
+  if sale.closing_day is :buyer { sale.closing <= day } else { sale.closing < day }
+}
+
+fn World.owner_on(self, plot: Plot, day: Date) -> Name {
+  @chain(plot).last_where(sale => has_closed(sale, day))?.buyer else plot.parcel.owner
 }
 
 fn Plot.days_of(self, year: Int) -> List<Date> {
@@ -206,6 +209,112 @@ fn world_of(story: Story) -> World {
   world
 }
 
+// One owner's turn on one lot of a bill, in cents. The first owner's turn is 0.
+data Stint { lot: Name, turn: Int, owner: Name, days: Int, tax: Int, exemption: Int, paid: Int }
+
+// Divides cents by the largest remainders, or equally if no stake is above zero.
+fn by_stakes(cents: Int, stakes: [Int]) -> List<Int> {
+  weights = stakes.map(stake => if stakes.any(other => other > 0) { max(stake, 0) } else { 1 })
+  var parts = weights.map(weight => cents * weight / weights.sum())
+  var remainders = weights.map(weight => cents * weight % weights.sum())
+  while parts.sum() < cents {
+    at = remainders.find(remainders.max() else 0) else panic("there's a stake")
+    parts[at] += 1
+    remainders[at] = -1
+  }
+
+  parts
+}
+
+// Returns a lot's part of a bill, before exemptions.
+fn World.tax_on(self, plot: Plot, bill: Bill) -> Int {
+  if plot.name == bill.lot {
+    return bill.amount.units + bill.exemptions.sum(exemption => exemption.amount.units)
+  }
+
+  parent = @plot(plot.lineage[plot.lineage.size - 2])
+  split = @records.splits.first_where(split => split.lot == parent.name) else panic("it was split")
+  at = split.into.find_where(new => new.id == plot.name) else panic("the split made it")
+  by_stakes(@tax_on(parent, bill), split.into.map(new => new.weight.units / 1_000_000))[at]
+}
+
+fn World.stints_on(self, plot: Plot, bill: Bill) -> List<Stint> {
+  chain = @chain(plot)
+  turns = plot.days_of(bill.year).map(day => chain.count(sale => has_closed(sale, day)))
+  tax = @tax_on(plot, bill)
+  var stints = List<Stint>()
+  for turn, owner in [plot.parcel.owner] + chain.map(sale => sale.buyer) {
+    so_far = (2 * tax * turns.count(other => other <= turn) + turns.size) / (2 * turns.size)
+    days = turns.count(other => other == turn)
+    own = so_far - stints.sum(earlier => earlier.tax)
+    stints.push(Stint { lot: plot.name, turn, owner, days, tax: own, exemption: 0, paid: 0 })
+  }
+
+  stints
+}
+
+fn World.is_meant(self, named: Name?, lot: Name) -> Bool {
+  @plot(named else return true).shares_ground(@plot(lot))
+}
+
+fn World.exempt(self, edit lots: List<List<Stint>>, exemption: Exemption) {
+  held = lots
+    .map(lot => lot.filter(stint => stint.owner == exemption.holder and stint.days > 0))
+    .filter(own => not own.is_empty() and @is_meant(exemption.lot, own[0].lot))
+  parts = by_stakes(exemption.amount.units, held.map(own => own.sum(stint => stint.tax)))
+  for at, own in held {
+    for nth, cents in by_stakes(parts[at], own.map(stint => stint.tax)) {
+      edit lot = lots.first_where(lot => lot[0].lot == own[0].lot) else panic("it's from lots")
+      lot[own[nth].turn].exemption += cents
+    }
+  }
+}
+
+fn World.turn_on(self, lot: Name, day: Date) -> Int {
+  @chain(@plot(lot)).count(sale => has_closed(sale, day))
+}
+
+// Returns the lots that a payment goes toward, each with the payer's turn.
+fn World.paid_for(self, lots: [List<Stint>], payment: Payment, due: Date) -> List<(Int, Int)> {
+  var owned = List<(Int, Int)>()
+  for at, lot in lots {
+    own = lot.filter(stint => stint.owner == payment.by and @is_meant(payment.lot, stint.lot))
+    begun = own.filter(stint => stint.turn <= @turn_on(stint.lot, due))
+    if (begun.last() else own.first()) is some(stint) { owned.push((at, stint.turn)) }
+  }
+
+  when_due = owned.filter(((at, turn)) => turn == @turn_on(lots[at][0].lot, due))
+  if when_due.is_empty() { owned } else { when_due }
+}
+
+fn pay(edit lots: List<List<Stint>>, amount: Usd, payers: [(Int, Int)]) {
+  stakes = payers.map(((at, _)) => lots[at].sum(stint => stint.tax - stint.exemption))
+  for nth, cents in by_stakes(amount.units, stakes) {
+    (at, turn) = payers[nth]
+    lots[at][turn].paid += cents
+  }
+}
+
+// Returns each owner's figures for a bill. Sorting the lots by name puts them in the order listed.
+fn World.stints(self, bill: Bill) -> List<Stint> {
+  plots = @plots_of(bill.lot, bill.year, bill.due).sorted_by(plot => plot.name)
+  var lots = plots.map(plot => @stints_on(plot, bill))
+  for exemption in bill.exemptions { @exempt(edit lots, exemption) }
+  for payment in bill.payments {
+    pay(edit lots, payment.amount, @paid_for(lots, payment, bill.due))
+  }
+
+  if bill.payments.is_empty() {
+    pay(
+      edit lots,
+      bill.amount,
+      List.filled_by(lots.size, at => (at, @turn_on(plots[at].name, bill.due))),
+    )
+  }
+
+  lots.flat_map(lot => lot)
+}
+
 fn reopened_in_full(original: Records) -> Records {
   Records {
     ..original,
@@ -246,20 +355,42 @@ test "each day on each lot is its owner's, at the lot's daily rate before exempt
   }
 }
 
+test "each owner's tax, exemption and payment are the model's, to the cent" (story: Story) {
+  world = world_of(story)
+  for division in proration.settle(world.records).divisions {
+    found = division.lots.flat_map(lot => List.filled_by(lot.shares.size, turn => {
+      share = lot.shares[turn]
+      Stint {
+        lot: lot.lot,
+        turn,
+        owner: share.owner,
+        days: share.days.end - share.days.start,
+        tax: share.tax.units,
+        exemption: share.exemption.units,
+        paid: share.paid.units,
+      }
+    }))
+
+    expect found == world.stints(division.bill)
+  }
+}
+
+// Only the payments between owners come from the library.
 test "once every sale is reopened in full, each owner has paid just their own share" (
   story: Story,
 ) {
-  report = proration.settle(reopened_in_full(world_of(story).records))
+  world = world_of(story)
+  report = proration.settle(reopened_in_full(world.records))
   var spent = Map<Name, Usd>()
-  for division in report.divisions {
-    for payment in division.bill.payments { spent.get_or_insert(payment.by, 0) += payment.amount }
-    for exemption in division.bill.exemptions {
+  for bill in world.records.bills {
+    for payment in bill.payments { spent.get_or_insert(payment.by, 0) += payment.amount }
+    for exemption in bill.exemptions {
       spent.get_or_insert(exemption.holder, 0) += exemption.amount
     }
 
-    for share in division.lots.flat_map(lot => lot.shares) {
-      if division.bill.payments.is_empty() { spent.get_or_insert(share.owner, 0) += share.paid }
-      spent.get_or_insert(share.owner, 0) -= share.tax
+    for stint in world.stints(bill) {
+      if bill.payments.is_empty() { spent.get_or_insert(stint.owner, 0) += Usd.units(stint.paid) }
+      spent.get_or_insert(stint.owner, 0) -= Usd.units(stint.tax)
     }
   }
 

@@ -33,6 +33,11 @@ test "a neighbor's part isn't lowered by an exemption" {
     == ["a Ann 60.00", "b Bo 100.00", "c Cy 200.00"]
 }
 
+test "a lot whose part is below zero pays nothing, and the others pay the bill" {
+  exemptions: List<Exemption> = [Exemption { holder: "Ann", amount: 130, lot: "a" }]
+  expect who_paid(Bill { ..bill("elm", 2025, 270), exemptions }) == ["b Bo 90.00", "c Cy 180.00"]
+}
+
 test "a payment goes toward the payer's lots on the due date, or the lot that it names" {
   expect who_paid(paid([Payment { by: "Bo", amount: 150 }, Payment { by: "Ann", amount: 250 }]))
     == ["a Ann 250.00", "b Bo 150.00"]
