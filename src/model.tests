@@ -315,6 +315,56 @@ fn World.stints(self, bill: Bill) -> List<Stint> {
   lots.flat_map(lot => lot)
 }
 
+// A sale's figures for one year, in cents. `unbilled` has only lots that were never split.
+data Reckoning { year: Int, estimate: Int, true_credit: Int, unbilled: List<Name> }
+
+// Returns the lots that were never split, and lie within any of these.
+fn World.ground(self, lots: [Name]) -> List<Name> {
+  @plots
+    .filter(plot => plot.ended is none and lots.any(lot => plot.lineage.has(lot)))
+    .map(plot => plot.name)
+}
+
+// Returns what the buyer's side paid beyond its shares, on each lot of a bill that was in the sale.
+fn World.overpaid(self, sale: Sale, stints: [Stint]) -> List<Int> {
+  stints.chunks_by(stint => stint.lot).filter_map(lot => {
+    sellers_turn = try @chain(@plot(lot[0].lot)).find(sale)
+    lot[sellers_turn + 1..].sum(stint => stint.paid - stint.tax + stint.exemption)
+  })
+}
+
+// `stints` has those of each bill in the records.
+fn World.reckonings(self, sale: Sale, stints: [List<Stint>]) -> List<Reckoning> {
+  sellers_last_day = if sale.closing_day is :seller {
+    sale.closing
+  } else {
+    later(sale.closing, -1)
+  }
+
+  var reckonings = List<Reckoning>()
+  for year in first_year - 1..first_year + 8 {
+    var overpaid = List<Int>(), billed = List<Name>()
+    for at, bill in @records.bills {
+      if bill.year != year { continue }
+      overpaid.append(@overpaid(sale, stints[at]))
+      billed.append(@ground([bill.lot]))
+    }
+
+    estimate = sale.estimates.first_where(estimate => estimate.year == year)
+    is_sellers_last = @plot(sale.lot).days_of(year).has(sellers_last_day)
+    if is_sellers_last or estimate is not none or overpaid.any(cents => cents != 0) {
+      reckonings.push(Reckoning {
+        year,
+        estimate: estimate?.credit.units else 0,
+        true_credit: overpaid.sum(),
+        unbilled: @ground([sale.lot]).filter(lot => not billed.has(lot)),
+      })
+    }
+  }
+
+  reckonings
+}
+
 fn reopened_in_full(original: Records) -> Records {
   Records {
     ..original,
@@ -401,6 +451,56 @@ test "once every sale is reopened in full, each owner has paid just their own sh
   }
 
   expect spent.all((_, beyond_share) => beyond_share == 0)
+}
+
+test "with any bills still to come, each sale's figures and payment are the model's" (
+  story: Story,
+  is_late: [Bool; 7],
+) {
+  var world = world_of(story)
+  all = world.records.bills
+  world.records.bills =
+    List.filled_by(all.size, at => at).filter(at => not is_late[at % 7]).map(at => all[at])
+  stints = world.records.bills.map(bill => world.stints(bill))
+  for settled in proration.settle(world.records).settlements {
+    expected = world.reckonings(settled.sale, stints)
+    expect expected == settled.accounts.map(account => Reckoning {
+      year: account.year,
+      estimate: account.estimate.units,
+      true_credit: account.true_credit().units,
+      unbilled: world.ground(account.unbilled),
+    })
+
+    difference = expected.sum(year => year.true_credit - year.estimate)
+    is_due = expected.all(year => year.unbilled.is_empty())
+      and settled.sale.clause is :adjust(terms)
+      and difference.abs() >= terms.threshold.units
+    expect settled.outcome.payment().units == if is_due { difference } else { 0 }
+  }
+}
+
+test "taking away a person's exemptions changes nobody else's share" (
+  story: Story,
+  holder: Person,
+) {
+  original = world_of(story).records
+  without = original.bills.map(bill => Bill {
+    ..bill,
+    amount: bill.amount
+      + bill.exemptions.filter(held => held.holder == holder.name).sum(held => held.amount),
+    exemptions: bill.exemptions.filter(held => held.holder != holder.name),
+    payments: [],
+  })
+
+  expect others_shares(Records { ..original, bills: without }, holder)
+    == others_shares(original, holder)
+}
+
+fn others_shares(of: Records, holder: Person) -> List<List<Usd>> {
+  lots = proration.settle(of).divisions.flat_map(division => division.lots)
+  lots.map(
+    lot => lot.shares.filter(share => share.owner != holder.name).map(share => share.amount())
+  )
 }
 
 test "a clause holds back its own sale's payment and no other, and the letter agrees" (
