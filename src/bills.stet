@@ -24,6 +24,7 @@ spec fn held_by(exemptions: [Exemption], person: Name) -> Int {
 }
 
 pub fn divide(land: Land, bill: Bill) -> Division {
+  proved require land.is_forest()
   claim if succeeds { result.bill == bill }
 
   whole = land.find(bill.lot)

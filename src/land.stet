@@ -25,10 +25,81 @@ pub data Subdivision { date: Date, lots: List<LotId>, weights: List<Int> }
 pub data Portion { lot: LotId, tax: Usd }
 
 pub type Land { pub readonly lots: List<Lot>, by_name: Map<Name, LotId> }
+  // Each lot is found by its name, so no two have the same one.
+  claim every at, lot in @lots { @by_name.get(lot.name) is some(id) and Int(id) == at }
+  claim every name: Name {
+    if @by_name.get(name) is some(id) { Int(id) < @lots.size and @lots[id].name == name }
+  }
+
+// Says that a split's lots are just those that name it as their origin. They come after their
+// parent, next to one another, and have its tax year. It isn't so while a split is half recorded.
+pub spec fn Land.is_forest(self) -> Bool {
+  (every at, lot in @lots {
+    if lot.origin is some(origin) {
+      Int(origin.parent) < at
+        and lot.tax_year_starts == @lots[origin.parent].tax_year_starts
+        and @lots[origin.parent].subdivision is some(split)
+        and split.lots.size > 0
+        and Int(split.lots[0]) <= at < Int(split.lots[0]) + split.lots.size
+    }
+  })
+    and every at, lot in @lots {
+      if lot.subdivision is some(split) {
+        split.lots.size > 0 and every nth, part in split.lots {
+          Int(part) == Int(split.lots[0]) + nth
+            and Int(part) < @lots.size
+            and @lots[part].origin is some(origin)
+            and Int(origin.parent) == at
+        }
+      }
+    }
+}
+
+// Returns the position of the named lot, or -1 if there's none.
+pub spec fn Land.position(self, name: Name) -> Int {
+  if @by_name.get(name) is some(id) { Int(id) } else { -1 }
+}
+
+// Says whether `part` is `whole`, or came from it by any number of splits.
+pub spec fn Land.contains(self, whole: Int, part: Int) -> Bool {
+  decreases max(part, 0)
+  claim if result { whole <= part }
+
+  if part == whole { return true }
+  0 <= part < @lots.size
+    and @lots[part].origin is some(origin)
+    and Int(origin.parent) < part
+    and @contains(whole, Int(origin.parent))
+}
+
+// Says whether a lot is never split. Such lots don't overlap, and together they're all of the land.
+pub spec fn Land.is_ground(self, at: Int) -> Bool {
+  0 <= at < @lots.size and @lots[at].subdivision is none
+}
+
+// Says whether a lot is one of those that `whole` has become by the end of `day`.
+pub spec fn Land.is_piece(self, at: Int, whole: Int, day: Int) -> Bool {
+  @is_made(at, whole, day)
+    and not (@lots[at].subdivision is some(split) and split.date.day_number() <= day)
+}
+
+spec fn Land.is_made(self, at: Int, whole: Int, day: Int) -> Bool {
+  0 <= at < @lots.size
+    and @contains(whole, at)
+    and (at == whole
+      or (@lots[at].origin is some(origin)
+        and Int(origin.parent) < at
+        and @lots[origin.parent].subdivision is some(split)
+        and split.date.day_number() <= day))
+}
 
 pub fn Land.new(records: Records) -> Land {
+  claim if succeeds { result.is_forest() }
+
   var land = Land { lots: [], by_name: Map() }
   for parcel in records.parcels {
+    invariant every lot in land.lots { lot.origin is none and lot.subdivision is none }
+
     _ = land.add(Lot {
       name: parcel.id,
       tax_year_starts: parcel.tax_year_starts,
@@ -41,6 +112,9 @@ pub fn Land.new(records: Records) -> Land {
   splits = records.splits.group_by(split => split.lot)
   var next = 0
   while next < land.lots.size {
+    invariant land.is_forest()
+    invariant every at in next..land.lots.size { land.lots[at].subdivision is none }
+
     id = LotId.at(land.lots, next)
     name = land.lots[id].name
     if splits.get(name) is some(of_lot) {
@@ -59,6 +133,9 @@ pub fn Land.new(records: Records) -> Land {
 }
 
 pub fn Land.find(self, name: Name) -> LotId {
+  claim fails == (@position(name) < 0)
+  claim if succeeds { Int(result) == @position(name) and Int(result) < @lots.size }
+
   @by_name.get(name) else fail Problem.unknown_lot(name)
 }
 
@@ -96,15 +173,41 @@ pub fn Land.scope(self, named: Name?) -> Scope {
 
 // Divides the tax on `whole` among the lots that it has become by the end of `as_of`.
 pub fn Land.apportion(self, whole: LotId, tax: Usd, as_of: Day) -> List<Portion> {
+  proved require @is_forest() and Int(whole) < @lots.size
   claim result.sum(portion => portion.tax) == tax
+  claim every portion in result { @is_piece(Int(portion.lot), Int(whole), as_of) }
+
+  // All of the ground is there, and none of it twice.
+  claim every ground in 0..@lots.size {
+    if @is_ground(ground) {
+      @times_in(result, ground) == if @contains(Int(whole), ground) { 1 } else { 0 }
+    }
+  }
 
   var portions = List<Portion>()
   var waiting: List<Portion> = [Portion { lot: whole, tax }]
   while waiting.pop() is some(portion) {
     invariant portions.sum(done => done.tax) + waiting.sum(left => left.tax) == tax
+    invariant every done in portions { @is_piece(Int(done.lot), Int(whole), as_of) }
+    invariant every left in waiting { @is_made(Int(left.lot), Int(whole), as_of) }
+    invariant every ground in 0..@lots.size {
+      if @is_ground(ground) {
+        @times_in(portions, ground) + @times_in(waiting, ground)
+          == if @contains(Int(whole), ground) { 1 } else { 0 }
+      }
+    }
 
     if @lots[portion.lot].subdivision is some(split) and split.date.day_number() <= as_of {
-      waiting.append(split.divide(portion.tax).reversed())
+      parts = split.divide(portion.tax)
+      prove every ground in 0..@lots.size {
+        if @is_ground(ground) {
+          @times_in(parts, ground) == if @contains(Int(portion.lot), ground) { 1 } else { 0 }
+        }
+      } by {
+        in_one_part(self, Int(portion.lot), split.lots, ground)
+      }
+
+      waiting.append(parts.reversed())
     } else {
       portions.push(portion)
     }
@@ -113,7 +216,12 @@ pub fn Land.apportion(self, whole: LotId, tax: Usd, as_of: Day) -> List<Portion>
   portions
 }
 
+pub spec fn Land.times_in(self, portions: [Portion], ground: Int) -> Int {
+  portions.count(portion => @contains(Int(portion.lot), ground))
+}
+
 fn Subdivision.divide(self, tax: Usd) -> List<Portion> {
+  claim result.map(portion => portion.lot) == @lots
   claim result.sum(portion => portion.tax) == tax
 
   taxes = tax.split_by_weights(@weights) else panic("a split has a lot, and weights are positive")
@@ -121,6 +229,10 @@ fn Subdivision.divide(self, tax: Usd) -> List<Portion> {
 }
 
 fn Land.add(edit self, take lot: Lot) -> LotId {
+  claim if succeeds {
+    @lots == old @lots + [old lot] and Int(result) == (old @lots).size
+  }
+
   if @by_name.has(lot.name) { fail Problem.repeated_id(:lot, lot.name) }
 
   name = lot.name
@@ -131,6 +243,13 @@ fn Land.add(edit self, take lot: Lot) -> LotId {
 }
 
 fn Land.record_sales(edit self, id: LotId, sales: [Sale], split_on: Date?) {
+  proved require @is_forest() and Int(id) < @lots.size
+  claim @is_forest()
+  claim @lots == (old @lots).with_item_at(Int(id), Lot {
+    ..(old @lots)[Int(id)],
+    title: @lots[Int(id)].title,
+  })
+
   edit lot = @lots[id]
   for sale in sales {
     if lot.is_made_after(sale.closing) { fail Problem.sold_before_it_exists(sale.id, lot.name) }
@@ -143,13 +262,63 @@ fn Land.record_sales(edit self, id: LotId, sales: [Sale], split_on: Date?) {
 }
 
 fn Land.record_split(edit self, id: LotId, split: Split) {
+  proved require @is_forest()
+  proved require Int(id) < @lots.size and @lots[Int(id)].subdivision is none
+  claim if succeeds { @is_forest() }
+  claim if succeeds { @lots.size == (old @lots).size + split.into.size }
+  claim if succeeds {
+    every at, before in old @lots {
+      @lots[at]
+        == if at == Int(id) { Lot { ..before, subdivision: @lots[at].subdivision } } else { before }
+    }
+  }
+
+  claim if succeeds {
+    every at in (old @lots).size..@lots.size { @lots[at].subdivision is none }
+  }
+
   parent = @lots[id]
   if parent.is_made_after(split.date) { fail Problem.split_before_it_exists(parent.name) }
 
   origin = Origin { parent: id, date: split.date }
-  lots = split.into.map(new => @add(Lot { ..parent, name: new.id, origin }))
+  var lots = List<LotId>()
+  for nth, new in split.into {
+    invariant lots.size == nth and @lots.size == (old @lots).size + nth
+    invariant every at, before in old @lots { @lots[at] == before }
+    invariant every done, part in lots { Int(part) == (old @lots).size + done }
+    invariant every at in (old @lots).size..@lots.size {
+      @lots[at] == Lot { ..parent, name: split.into[at - (old @lots).size].id, origin }
+    }
+
+    lots.push(@add(Lot { ..parent, name: new.id, origin }))
+  }
+
   weights = split.into.map(new => new.weight.units)
   @lots[id].subdivision = Subdivision { date: split.date, lots, weights }
 }
 
 fn Lot.is_made_after(self, date: Date) -> Bool { @origin is some(origin) and origin.date > date }
+
+// Whatever came from a lot that was split lies in just one of that split's lots.
+pub proof fn in_one_part(land: Land, whole: Int, parts: [LotId], inner: Int) {
+  require land.is_forest() and 0 <= whole < land.lots.size and 0 <= inner < land.lots.size
+  require land.lots[whole].subdivision is some(split) and split.lots == parts
+  decreases inner
+  claim parts.count(part => land.contains(Int(part), inner))
+    == if inner != whole and land.contains(whole, inner) { 1 } else { 0 }
+
+  if land.lots[inner].origin is some(origin) {
+    if Int(origin.parent) == whole {
+      prove every nth, part in parts {
+        land.contains(Int(part), inner) == (nth == inner - Int(parts[0]))
+      }
+    } else {
+      in_one_part(land, whole, parts, Int(origin.parent))
+      prove every part in parts {
+        land.contains(Int(part), inner) == land.contains(Int(part), Int(origin.parent))
+      }
+    }
+  } else {
+    prove every part in parts { not land.contains(Int(part), inner) }
+  }
+}
