@@ -4,7 +4,7 @@ import ./land { Land }
 import ./money
 import ./payments { Outlay }
 import ./problems { Problem }
-import ./records { Bill, Exemption, Name, Usd }
+import ./records { Bill, Date, Exemption, Name, Usd, Year }
 import ./shares { LotTax }
 
 pub type Division { pub readonly bill: Bill, pub readonly lots: List<LotTax> }
@@ -23,25 +23,43 @@ spec fn held_by(exemptions: [Exemption], person: Name) -> Int {
   exemptions.sum(exemption => if exemption.holder == person { exemption.amount.units } else { 0 })
 }
 
+// Says whether the lots are the bill's land, each just once, in its tax year and with their owners.
+pub spec fn Division.is_of(self, land: Land) -> Bool {
+  is_land_of(@lots, @bill.lot, @bill.year, @bill.due, land)
+}
+
+spec fn is_land_of(lots: [LotTax], billed: Name, year: Year, due: Date, land: Land) -> Bool {
+  opaque
+  whole = land.position(billed)
+  0 <= whole < land.lots.size
+    and (every lot in lots {
+      lot.year.is_tax_year(year, land.lots[whole].tax_year_starts)
+        and land.is_piece(land.position(lot.lot), whole, max(lot.year.end - 1, due.day_number()))
+        and lot.follows(land.lots[land.position(lot.lot)].title)
+    })
+    and every ground in 0..land.lots.size {
+      if land.is_ground(ground) {
+        lots.count(lot => land.contains(land.position(lot.lot), ground))
+          == if land.contains(whole, ground) { 1 } else { 0 }
+      }
+    }
+}
+
+spec fn are_taxed_as(lots: [LotTax], others: [LotTax]) -> Bool {
+  lots.size == others.size and every at, lot in lots { lot.is_taxed_as(others[at]) }
+}
+
 pub fn divide(land: Land, bill: Bill) -> Division {
   proved require land.is_forest()
-  claim if succeeds { result.bill == bill }
-
-  whole = land.find(bill.lot)
-  year = days.tax_year(bill.year, land.lots[whole].tax_year_starts)
-
-  // A split that comes after the year is over and paid for mustn't move a cent of this bill.
-  as_of = max(year.end - 1, bill.due.day_number())
+  claim if succeeds { result.bill == bill and result.is_of(land) }
 
   // The tax is divided as if nobody had an exemption, so that one can't lower another owner's
   // share.
   full_tax = bill.amount + bill.exemptions.sum(exemption => exemption.amount)
-  var lots = land.apportion(whole, full_tax, as_of).map(portion => {
-    lot = land.lots[portion.lot]
-    LotTax.divide(lot.name, lot.title, year, portion.tax)
-  })
-
+  var lots = before_exemptions(land, bill.lot, bill.year, bill.due, full_tax)
+  spec plain = lots
   for at, exemption in bill.exemptions {
+    invariant are_taxed_as(lots, plain)
     invariant lots.sum(lot => lot.total())
       == full_tax.units - bill.exemptions[..at].sum(done => done.amount.units)
     invariant every person: Name {
@@ -59,11 +77,44 @@ pub fn divide(land: Land, bill: Bill) -> Division {
 
   credit_payers(edit lots, payments.outlays(land, bill, lots))
 
+  proof same_land(lots, plain, bill.lot, bill.year, bill.due, land)
   Division { bill, lots }
+}
+
+fn before_exemptions(
+  land: Land,
+  billed: Name,
+  tax_year: Year,
+  due: Date,
+  tax: Usd,
+) -> List<LotTax> {
+  proved require land.is_forest()
+  claim if succeeds { is_land_of(result, billed, tax_year, due, land) }
+  claim if succeeds { result.sum(lot => lot.total()) == tax.units }
+  claim if succeeds {
+    every lot in result {
+      every share in lot.shares { share.exemption == 0 and share.paid == 0 }
+    }
+  }
+
+  whole = land.find(billed)
+  year = days.tax_year(tax_year, land.lots[whole].tax_year_starts)
+
+  // A split that comes after the year is over and paid for mustn't move a cent of this bill.
+  as_of = max(year.end - 1, due.day_number())
+  portions = land.apportion(whole, tax, as_of)
+  lots = portions.map(portion => {
+    lot = land.lots[portion.lot]
+    LotTax.divide(lot.name, lot.title, year, portion.tax)
+  })
+
+  prove every at, lot in lots { land.position(lot.lot) == Int(portions[at].lot) }
+  lots
 }
 
 fn exempt(edit lots: List<LotTax>, exemption: Exemption, stakes: [Usd?]) {
   require stakes.size == lots.size
+  claim are_taxed_as(lots, old lots)
   claim lots.sum(lot => lot.paid()) == (old lots).sum(lot => lot.paid())
   claim lots.sum(lot => lot.total()) == (old lots).sum(lot => lot.total()) - exemption.amount.units
   claim every person: Name {
@@ -74,6 +125,7 @@ fn exempt(edit lots: List<LotTax>, exemption: Exemption, stakes: [Usd?]) {
 
   parts = money.spread(exemption.amount, stakes)
   for at, part in parts {
+    invariant are_taxed_as(lots, old lots)
     invariant lots.sum(lot => lot.total())
       == (old lots).sum(lot => lot.total()) - parts[..at].sum().units
     invariant every person: Name {
@@ -87,6 +139,7 @@ fn exempt(edit lots: List<LotTax>, exemption: Exemption, stakes: [Usd?]) {
 }
 
 fn credit_payers(edit lots: List<LotTax>, outlays: [Outlay]) {
+  claim are_taxed_as(lots, old lots)
   claim lots.sum(lot => lot.paid())
     == (old lots).sum(lot => lot.paid()) + outlays.sum(outlay => outlay.amount.units)
   claim lots.sum(lot => lot.total()) == (old lots).sum(lot => lot.total())
@@ -95,4 +148,19 @@ fn credit_payers(edit lots: List<LotTax>, outlays: [Outlay]) {
   }
 
   for outlay in outlays { lots[outlay.lot].pay(outlay.tenure, outlay.amount) }
+}
+
+proof fn same_land(
+  lots: [LotTax],
+  plain: [LotTax],
+  billed: Name,
+  year: Year,
+  due: Date,
+  land: Land,
+) {
+  require are_taxed_as(lots, plain) and is_land_of(plain, billed, year, due, land)
+  claim is_land_of(lots, billed, year, due, land)
+
+  prove every at, lot in lots { lot.lot == plain[at].lot and lot.year == plain[at].year }
+  prove every at, lot in lots { lot.follows(land.lots[land.position(plain[at].lot)].title) }
 }

@@ -10,9 +10,18 @@ pub fn Span.size(self) -> Int { @end - @start }
 
 pub spec fn Span.has(self, day: Int) -> Bool { @start <= day < @end }
 
+// Says whether these are the days from the first of a month in `year` to the same day a year later.
+pub spec fn Span.is_tax_year(self, year: Int, first_month: time.Month) -> Bool {
+  opaque
+  0 <= year <= 9998
+    and @start == time.Date { year, month: first_month, day: 1 }.day_number()
+    and @end == time.Date { year: year + 1, month: first_month, day: 1 }.day_number()
+}
+
 // Returns the twelve months from the first of `first_month` in `year`.
 pub fn tax_year(year: Int, first_month: time.Month) -> Span {
   require 0 <= year <= 9998
+  claim result.is_tax_year(year, first_month) and 365 <= result.end - result.start <= 366
 
   start = time.Date { year, month: first_month, day: 1 }
   end = time.Date { year: year + 1, month: first_month, day: 1 }

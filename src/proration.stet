@@ -20,6 +20,11 @@ pub fn settle(records: Records) -> Report fails Problem {
     result.settlements.map(settlement => settlement.sale) == records.sales
   }
 
+  // Each bill is divided among just its own land, for its own tax year, by the chains of title.
+  claim if succeeds {
+    Land.new(records) returns land and every division in result.divisions { division.is_of(land) }
+  }
+
   check_unique(:sale, records.sales.map(sale => sale.id))
   check_unique(:bill, records.bills.map(bill => bill.id))
   check_total(records)

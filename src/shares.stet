@@ -23,12 +23,45 @@ pub fn Share.is_idle(self) -> Bool { @days.size() == 0 and @paid == 0 }
 pub type LotTax {
   pub readonly lot: Name,
   pub readonly year: Span,
+  pub readonly tax: Usd,  // The lot's part of the bill, before exemptions.
   pub readonly shares: List<Share>,
 }
   // Each day of the year belongs to exactly one owner, and no other day to anyone.
   claim every day: Int {
     @shares.count(share => share.days.has(day)) == if @year.has(day) { 1 } else { 0 }
   }
+
+  // Everyone pays for their days at the same daily rate, to within a cent.
+  claim @shares.sum(share => share.tax.units) == @tax.units
+  claim every share in @shares {
+    share.tax >= 0 and is_within_a_cent(share.tax, share.days, @tax, @year)
+  }
+
+// Says whether each owner has just the days of the year that the title gives them.
+pub spec fn LotTax.follows(self, title: Title) -> Bool {
+  opaque
+  @shares.size == title.tenures.size and every at, share in @shares {
+    share.owner == title.tenures[at].owner
+      and share.sale == title.tenures[at].sale
+      and every day: Int {
+        share.days.has(day) == (@year.has(day) and title.holds(at, day))
+      }
+  }
+}
+
+// Says whether two differ in nothing but their exemptions and payments.
+pub spec fn LotTax.is_taxed_as(self, other: LotTax) -> Bool {
+  @lot == other.lot
+    and @year == other.year
+    and @tax == other.tax
+    and @shares.size == other.shares.size
+    and every at, share in @shares {
+      share.owner == other.shares[at].owner
+        and share.sale == other.shares[at].sale
+        and share.days == other.shares[at].days
+        and share.tax == other.shares[at].tax
+    }
+}
 
 // Returns what the shares add up to, in cents.
 pub spec fn LotTax.total(self) -> Int {
@@ -45,21 +78,9 @@ pub spec fn LotTax.relief(self, person: Name) -> Int {
 
 pub fn LotTax.divide(lot: Name, title: Title, year: Span, tax: Usd) -> LotTax {
   require tax >= 0 and year.start < year.end
-  claim result.lot == lot and result.year == year
+  claim result.lot == lot and result.year == year and result.tax == tax and result.follows(title)
   claim result.total() == tax.units
   claim every share in result.shares { share.exemption == 0 and share.paid == 0 }
-
-  // Each owner gets the days that they owned, and pays for those to within a cent.
-  claim result.shares.size == title.tenures.size
-  claim every at, share in result.shares {
-    share.owner == title.tenures[at].owner
-      and share.sale == title.tenures[at].sale
-      and every day: Int {
-        share.days.has(day) == (year.has(day) and title.holds(at, day))
-      }
-  }
-
-  claim every share in result.shares { share.tax >= 0 and is_within_a_cent(share, year, tax) }
 
   var shares = List<Share>()
   spec var reached = year.start
@@ -77,7 +98,7 @@ pub fn LotTax.divide(lot: Name, title: Title, year: Span, tax: Usd) -> LotTax {
     spec reached = held.end
   }
 
-  LotTax { lot, year, shares }
+  LotTax { lot, year, tax, shares }
 }
 
 // Returns the lot's part of the bill, after exemptions.
@@ -97,7 +118,7 @@ pub fn LotTax.exempt(edit self, holder: Name, amount: Usd) {
   }
 
   // Nobody else's share changes, and nor does anyone's tax before exemptions.
-  claim @shares.size == (old @shares).size
+  claim @is_taxed_as(old self)
   claim every at, before in old @shares {
     @shares[at]
       == if before.owner == holder {
@@ -122,6 +143,7 @@ pub fn LotTax.exempt(edit self, holder: Name, amount: Usd) {
 pub fn LotTax.pay(edit self, tenure: Size, amount: Usd) {
   claim @paid() == (old self).paid() + amount.units and @total() == (old self).total()
   claim every person: Name { @relief(person) == (old self).relief(person) }
+  claim @is_taxed_as(old self)
 
   @shares[tenure].paid += amount
 }
@@ -136,7 +158,7 @@ fn accrued(tax: Usd, year: Span, day: Day) -> Usd {
   tax.mul_div(day - year.start, year.size(), :half_up) else never
 }
 
-spec fn is_within_a_cent(share: Share, year: Span, tax: Usd) -> Bool {
+spec fn is_within_a_cent(part: Usd, held: Span, tax: Usd, year: Span) -> Bool {
   length = year.end - year.start
-  -length < share.tax.units * length - tax.units * (share.days.end - share.days.start) < length
+  -length < part.units * length - tax.units * (held.end - held.start) < length
 }
