@@ -19,6 +19,9 @@ pub type Division { pub readonly bill: Bill, pub readonly lots: List<LotTax> }
     @lots.sum(lot => lot.relief(person)) == held_by(@bill.exemptions, person)
   }
 
+  // A share is only lowered if its owner holds an exemption, and it's never raised.
+  claim every lot in @lots { lot.exempts_only(@bill.exemptions) }
+
 spec fn held_by(exemptions: [Exemption], person: Name) -> Int {
   exemptions.sum(exemption => if exemption.holder == person { exemption.amount.units } else { 0 })
 }
@@ -45,6 +48,11 @@ spec fn is_land_of(lots: [LotTax], billed: Name, year: Year, due: Date, land: La
     }
 }
 
+// Returns what the bill would be if nobody had an exemption.
+spec fn full_cents(bill: Bill) -> Int {
+  bill.amount.units + bill.exemptions.sum(exemption => exemption.amount.units)
+}
+
 spec fn are_taxed_as(lots: [LotTax], others: [LotTax]) -> Bool {
   lots.size == others.size and every at, lot in lots { lot.is_taxed_as(others[at]) }
 }
@@ -53,6 +61,20 @@ pub fn divide(land: Land, bill: Bill) -> Division {
   proved require land.is_forest()
   claim if succeeds { result.bill == bill and result.is_of(land) }
 
+  // Of the exemptions, only their total bears on the tax for anyone's days.
+  claim if succeeds {
+    any tax: Usd {
+      tax.units == full_cents(bill)
+        and before_exemptions(land, bill.lot, bill.year, bill.due, tax) returns plain
+        and are_taxed_as(result.lots, plain)
+    }
+  }
+
+  // A plain bill for known land is never refused.
+  claim if bill.exemptions.size == 0 and bill.payments.size == 0 {
+    fails == (land.position(bill.lot) < 0)
+  }
+
   // The tax is divided as if nobody had an exemption, so that one can't lower another owner's
   // share.
   full_tax = bill.amount + bill.exemptions.sum(exemption => exemption.amount)
@@ -60,6 +82,7 @@ pub fn divide(land: Land, bill: Bill) -> Division {
   spec plain = lots
   for at, exemption in bill.exemptions {
     invariant are_taxed_as(lots, plain)
+    invariant every lot in lots { lot.exempts_only(bill.exemptions) }
     invariant lots.sum(lot => lot.total())
       == full_tax.units - bill.exemptions[..at].sum(done => done.amount.units)
     invariant every person: Name {
@@ -89,6 +112,7 @@ fn before_exemptions(
   tax: Usd,
 ) -> List<LotTax> {
   proved require land.is_forest()
+  claim fails == (land.position(billed) < 0)
   claim if succeeds { is_land_of(result, billed, tax_year, due, land) }
   claim if succeeds { result.sum(lot => lot.total()) == tax.units }
   claim if succeeds {
@@ -115,6 +139,7 @@ fn before_exemptions(
 fn exempt(edit lots: List<LotTax>, exemption: Exemption, stakes: [Usd?]) {
   require stakes.size == lots.size
   claim are_taxed_as(lots, old lots)
+  claim every at, lot in lots { lot.exempts_more((old lots)[at], exemption.holder) }
   claim lots.sum(lot => lot.paid()) == (old lots).sum(lot => lot.paid())
   claim lots.sum(lot => lot.total()) == (old lots).sum(lot => lot.total()) - exemption.amount.units
   claim every person: Name {
@@ -126,6 +151,7 @@ fn exempt(edit lots: List<LotTax>, exemption: Exemption, stakes: [Usd?]) {
   parts = money.spread(exemption.amount, stakes)
   for at, part in parts {
     invariant are_taxed_as(lots, old lots)
+    invariant every nth, lot in lots { lot.exempts_more((old lots)[nth], exemption.holder) }
     invariant lots.sum(lot => lot.total())
       == (old lots).sum(lot => lot.total()) - parts[..at].sum().units
     invariant every person: Name {
@@ -140,6 +166,10 @@ fn exempt(edit lots: List<LotTax>, exemption: Exemption, stakes: [Usd?]) {
 
 fn credit_payers(edit lots: List<LotTax>, outlays: [Outlay]) {
   claim are_taxed_as(lots, old lots)
+  claim every at, lot in lots {
+    every nth, share in lot.shares { share.exemption == (old lots)[at].shares[nth].exemption }
+  }
+
   claim lots.sum(lot => lot.paid())
     == (old lots).sum(lot => lot.paid()) + outlays.sum(outlay => outlay.amount.units)
   claim lots.sum(lot => lot.total()) == (old lots).sum(lot => lot.total())
@@ -148,6 +178,25 @@ fn credit_payers(edit lots: List<LotTax>, outlays: [Outlay]) {
   }
 
   for outlay in outlays { lots[outlay.lot].pay(outlay.tenure, outlay.amount) }
+}
+
+// An exemption benefits only its holder. `plain` is the bill as it would be if nobody had one. Its
+// shares are the same, less each owner's own exemption, which is 0 for all but the holders.
+pub proof fn only_holders_benefit(land: Land, bill: Bill, plain: Bill) {
+  require land.is_forest()
+  require plain.lot == bill.lot and plain.year == bill.year and plain.due == bill.due
+  require plain.exemptions.size == 0 and plain.amount.units == full_cents(bill)
+  claim if divide(land, bill) returns real and divide(land, plain) returns without {
+    are_taxed_as(real.lots, without.lots) and every at, lot in real.lots {
+      every nth, share in lot.shares {
+        if bill.exemptions.any(exemption => exemption.holder == share.owner) {
+          share.cents() == without.lots[at].shares[nth].cents() - share.exemption.units
+        } else {
+          share.cents() == without.lots[at].shares[nth].cents()
+        }
+      }
+    }
+  }
 }
 
 proof fn same_land(

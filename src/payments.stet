@@ -11,6 +11,9 @@ pub data Outlay { lot: Size, tenure: Size, amount: Usd }
 // Returns who paid what. An outlay's `lot` is a position in `lots`.
 pub fn outlays(land: Land, bill: Bill, lots: [LotTax]) -> List<Outlay> {
   claim if succeeds { result.sum(outlay => outlay.amount) == bill.amount }
+  claim if bill.payments.size == 0 and every lot in lots { land.position(lot.lot) >= 0 } {
+    succeeds
+  }
 
   if bill.payments.is_empty() {
     holders = lots.map(lot => some(land.title(lot.lot).holder_on(bill.due.day_number())))

@@ -22,7 +22,9 @@ pub fn settle(records: Records) -> Report fails Problem {
 
   // Each bill is divided among just its own land, for its own tax year, by the chains of title.
   claim if succeeds {
-    Land.new(records) returns land and every division in result.divisions { division.is_of(land) }
+    Land.new(records) returns land and every division in result.divisions {
+      division.is_of(land) and bills.divide(land, division.bill) == division
+    }
   }
 
   check_unique(:sale, records.sales.map(sale => sale.id))

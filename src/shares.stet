@@ -1,7 +1,7 @@
 // One lot's tax for one year, divided among its owners.
 import ./days { Day, Span }
 import ./money
-import ./records { Name, Usd }
+import ./records { Exemption, Name, Usd }
 import ./title { Title }
 
 pub data Share {
@@ -15,6 +15,9 @@ pub data Share {
 
 // Returns what the owner bears. It's negative if their exemption is more than their tax.
 pub fn Share.amount(self) -> Usd { @tax - @exemption }
+
+// The same in cents, for claims.
+pub spec fn Share.cents(self) -> Int { @tax.units - @exemption.units }
 
 // Says whether the owner has nothing to do with this bill: no days, and no payment.
 pub fn Share.is_idle(self) -> Bool { @days.size() == 0 and @paid == 0 }
@@ -61,6 +64,21 @@ pub spec fn LotTax.is_taxed_as(self, other: LotTax) -> Bool {
         and share.days == other.shares[at].days
         and share.tax == other.shares[at].tax
     }
+}
+
+pub spec fn LotTax.exempts_only(self, exemptions: [Exemption]) -> Bool {
+  every share in @shares {
+    share.exemption == 0
+      or (share.exemption > 0 and any exemption in exemptions { exemption.holder == share.owner })
+  }
+}
+
+// Says whether only the holder's exemptions have changed since `before`, and only by growing.
+pub spec fn LotTax.exempts_more(self, before: LotTax, holder: Name) -> Bool {
+  @shares.size == before.shares.size and every at, share in @shares {
+    share.exemption == before.shares[at].exemption
+      or (share.owner == holder and share.exemption > before.shares[at].exemption)
+  }
 }
 
 // Returns what the shares add up to, in cents.
@@ -119,6 +137,7 @@ pub fn LotTax.exempt(edit self, holder: Name, amount: Usd) {
 
   // Nobody else's share changes, and nor does anyone's tax before exemptions.
   claim @is_taxed_as(old self)
+  claim if amount >= 0 { @exempts_more(old self, holder) }
   claim every at, before in old @shares {
     @shares[at]
       == if before.owner == holder {
@@ -144,6 +163,7 @@ pub fn LotTax.pay(edit self, tenure: Size, amount: Usd) {
   claim @paid() == (old self).paid() + amount.units and @total() == (old self).total()
   claim every person: Name { @relief(person) == (old self).relief(person) }
   claim @is_taxed_as(old self)
+  claim every at, share in @shares { share.exemption == (old @shares)[at].exemption }
 
   @shares[tenure].paid += amount
 }
