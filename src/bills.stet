@@ -14,6 +14,18 @@ pub type Division { pub readonly bill: Bill, pub readonly lots: List<LotTax> }
   // So does what the owners are credited with paying.
   claim @lots.sum(lot => lot.paid()) == @bill.amount.units
 
+  // Each person is credited with just their own payments, if the bill lists any.
+  claim if @bill.payments.size > 0 {
+    every person: Name {
+      @lots.sum(lot => lot.paid_by(person)) == payments.listed(@bill.payments, person)
+    }
+  }
+
+  // If it doesn't, each lot's own part is paid, so long as no lot's part is below zero.
+  claim if @bill.payments.size == 0 and every lot in @lots { lot.total() >= 0 } {
+    every lot in @lots { lot.paid() == lot.total() }
+  }
+
   // What's taken off a person's tax is their own exemptions, in full, and nobody else's.
   claim every person: Name {
     @lots.sum(lot => lot.relief(person)) == held_by(@bill.exemptions, person)
@@ -29,6 +41,15 @@ spec fn held_by(exemptions: [Exemption], person: Name) -> Int {
 // Says whether the lots are the bill's land, each just once, in its tax year and with their owners.
 pub spec fn Division.is_of(self, land: Land) -> Bool {
   is_land_of(@lots, @bill.lot, @bill.year, @bill.due, land)
+}
+
+// Says whether only each lot's owner on the due date is credited with paying anything.
+pub spec fn Division.is_paid_when_due(self, land: Land) -> Bool {
+  every lot in @lots {
+    every at, share in lot.shares {
+      share.paid == 0 or payments.is_held_when_due(land, @bill, lot.lot, at)
+    }
+  }
 }
 
 spec fn is_land_of(lots: [LotTax], billed: Name, year: Year, due: Date, land: Land) -> Bool {
@@ -60,6 +81,7 @@ spec fn are_taxed_as(lots: [LotTax], others: [LotTax]) -> Bool {
 pub fn divide(land: Land, bill: Bill) -> Division {
   proved require land.is_forest()
   claim if succeeds { result.bill == bill and result.is_of(land) }
+  claim if succeeds and bill.payments.size == 0 { result.is_paid_when_due(land) }
 
   // Of the exemptions, only their total bears on the tax for anyone's days.
   claim if succeeds {
@@ -82,6 +104,10 @@ pub fn divide(land: Land, bill: Bill) -> Division {
   spec plain = lots
   for at, exemption in bill.exemptions {
     invariant are_taxed_as(lots, plain)
+    invariant every lot in lots {
+      every share in lot.shares { share.paid == 0 }
+    }
+
     invariant every lot in lots { lot.exempts_only(bill.exemptions) }
     invariant lots.sum(lot => lot.total())
       == full_tax.units - bill.exemptions[..at].sum(done => done.amount.units)
@@ -98,6 +124,9 @@ pub fn divide(land: Land, bill: Bill) -> Division {
     exempt(edit lots, exemption, stakes)
   }
 
+  proof same_land(lots, plain, bill.lot, bill.year, bill.due, land)
+  prove every lot in lots { lot.paid() == 0 }
+  prove every person: Name { lots.sum(lot => lot.paid_by(person)) == 0 }
   credit_payers(edit lots, payments.outlays(land, bill, lots))
 
   proof same_land(lots, plain, bill.lot, bill.year, bill.due, land)
@@ -175,6 +204,23 @@ fn credit_payers(edit lots: List<LotTax>, outlays: [Outlay]) {
   claim lots.sum(lot => lot.total()) == (old lots).sum(lot => lot.total())
   claim every person: Name {
     lots.sum(lot => lot.relief(person)) == (old lots).sum(lot => lot.relief(person))
+  }
+
+  claim every person: Name {
+    lots.sum(lot => lot.paid_by(person))
+      == (old lots).sum(lot => lot.paid_by(person)) + payments.cents_from(outlays, person, old lots)
+  }
+
+  claim every at, lot in lots {
+    lot.total() == (old lots)[at].total()
+      and lot.paid() == (old lots)[at].paid() + payments.cents_toward(outlays, at)
+  }
+
+  claim every at, lot in lots {
+    every nth, share in lot.shares {
+      share.paid == (old lots)[at].shares[nth].paid
+        or any outlay in outlays { outlay.lot == at and outlay.tenure == nth }
+    }
   }
 
   for outlay in outlays { lots[outlay.lot].pay(outlay.tenure, outlay.amount) }

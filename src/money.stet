@@ -13,9 +13,32 @@ pub fn spread(amount: Usd, stakes: [Usd?]) -> List<Usd> {
     every part in result { part >= 0 }
   }
 
+  // Stakes that add up to the amount are each met in full.
+  spec is_exact = (every stake in stakes { (stake else 0) >= 0 })
+    and stakes.sum(stake => (stake else 0).units) == amount.units
+  claim if is_exact {
+    every at, part in result { part == (stakes[at] else 0) }
+  }
+
   is_equal = not stakes.any(stake => stake is some(size) and size > 0)
   weights = stakes.map(stake => weight(stake, is_equal))
-  amount.split_by_weights(weights) else panic("some weight is positive, and none is negative")
+  parts =
+    amount.split_by_weights(weights) else panic("some weight is positive, and none is negative")
+  prove if is_exact and is_equal { amount == 0 }
+  prove if is_exact and is_equal {
+    every part in parts { part == 0 }
+  }
+
+  prove if is_exact and not is_equal {
+    every at, size in weights { size == (stakes[at] else 0).units }
+  }
+
+  prove if is_exact and not is_equal { weights.sum() == amount.units and amount > 0 }
+  prove if is_exact and not is_equal {
+    every at, part in parts { part.units == weights[at] }
+  }
+
+  parts
 }
 
 fn weight(stake: Usd?, is_equal: Bool) -> Int {

@@ -2,17 +2,67 @@
 import ./land { Land }
 import ./money
 import ./problems { Problem }
-import ./records { Bill, Payment, Usd }
+import ./records { Bill, Name, Payment, Usd }
 import ./shares { LotTax }
 
 // Money that went toward one lot, from the owner at position `tenure` in its title.
 pub data Outlay { lot: Size, tenure: Size, amount: Usd }
 
+// Returns the cents that a bill lists as one person's payments.
+pub spec fn listed(payments: [Payment], person: Name) -> Int {
+  payments.sum(payment => if payment.by == person { payment.amount.units } else { 0 })
+}
+
+pub spec fn Outlay.is_from(self, person: Name, lots: [LotTax]) -> Bool {
+  @lot < lots.size
+    and @tenure < lots[@lot].shares.size
+    and lots[@lot].shares[@tenure].owner == person
+}
+
+pub spec fn cents_from(outlays: [Outlay], person: Name, lots: [LotTax]) -> Int {
+  outlays.sum(outlay => if outlay.is_from(person, lots) { outlay.amount.units } else { 0 })
+}
+
+pub spec fn cents_toward(outlays: [Outlay], lot: Int) -> Int {
+  outlays.sum(outlay => if outlay.lot == lot { outlay.amount.units } else { 0 })
+}
+
+// Says whether the tenure at this position in a lot's title has the bill's due date.
+pub spec fn is_held_when_due(land: Land, bill: Bill, lot: Name, tenure: Int) -> Bool {
+  land.position(lot) >= 0
+    and land.lots[land.position(lot)].title.holds(tenure, bill.due.day_number())
+}
+
+// Says whether each lot has a share for each owner in its title.
+pub spec fn have_owners(lots: [LotTax], land: Land) -> Bool {
+  every lot in lots {
+    land.position(lot.lot) >= 0 and lot.follows(land.lots[land.position(lot.lot)].title)
+  }
+}
+
+// Says whether the lots add up to an amount, with none below zero.
+pub spec fn are_parts_of(lots: [LotTax], amount: Usd) -> Bool {
+  lots.sum(lot => lot.total()) == amount.units and every lot in lots { lot.total() >= 0 }
+}
+
 // Returns who paid what. An outlay's `lot` is a position in `lots`.
 pub fn outlays(land: Land, bill: Bill, lots: [LotTax]) -> List<Outlay> {
+  proved require have_owners(lots, land)
   claim if succeeds { result.sum(outlay => outlay.amount) == bill.amount }
-  claim if bill.payments.size == 0 and every lot in lots { land.position(lot.lot) >= 0 } {
-    succeeds
+  claim if succeeds and bill.payments.size > 0 {
+    every person: Name {
+      cents_from(result, person, lots) == listed(bill.payments, person)
+    }
+  }
+
+  claim if bill.payments.size == 0 {
+    succeeds and every outlay in result {
+      outlay.lot < lots.size and is_held_when_due(land, bill, lots[outlay.lot].lot, outlay.tenure)
+    }
+  }
+
+  claim if bill.payments.size == 0 and are_parts_of(lots, bill.amount) {
+    succeeds and every at, lot in lots { cents_toward(result, at) == lot.total() }
   }
 
   if bill.payments.is_empty() {
@@ -24,8 +74,18 @@ pub fn outlays(land: Land, bill: Bill, lots: [LotTax]) -> List<Outlay> {
   if paid != bill.amount { fail Problem.payments_differ(bill.id, paid, bill.amount) }
 
   var all = List<Outlay>()
-  for payment in bill.payments {
-    all.append(spread(payment.amount, lots, payers_tenures(land, bill, lots, payment)))
+  for at, payment in bill.payments {
+    invariant every person: Name {
+      cents_from(all, person, lots) == listed(bill.payments[..at], person)
+    }
+
+    parts = spread(payment.amount, lots, payers_tenures(land, bill, lots, payment))
+    prove every part in parts { part.is_from(payment.by, lots) }
+    prove every person: Name {
+      cents_from(parts, person, lots) == if payment.by == person { payment.amount.units } else { 0 }
+    }
+
+    all.append(parts)
   }
 
   all
@@ -34,10 +94,18 @@ pub fn outlays(land: Land, bill: Bill, lots: [LotTax]) -> List<Outlay> {
 // Returns the payer's tenure in each lot that a payment goes toward. Those are the lots that they
 // own on the due date, or if there are none, the ones that they own at any time.
 fn payers_tenures(land: Land, bill: Bill, lots: [LotTax], payment: Payment) -> List<Size?> {
+  proved require have_owners(lots, land)
+  claim if succeeds {
+    result.size == lots.size and are_tenures_of(result, payment.by, lots)
+  }
+
   due = bill.due.day_number()
   scope = land.scope(payment.lot)
   var ever = List<Size?>(), when_due = List<Size?>()
-  for lot in lots {
+  for at, lot in lots {
+    invariant ever.size == at and are_tenures_of(ever, payment.by, lots)
+    invariant when_due.size == at and are_tenures_of(when_due, payment.by, lots)
+
     title = land.title(lot.lot)
     tenure = if scope.has(lot.lot) { title.tenure_of(payment.by, due) } else { none }
     ever.push(tenure)
@@ -49,15 +117,38 @@ fn payers_tenures(land: Land, bill: Bill, lots: [LotTax], payment: Payment) -> L
   fail Problem.payer_is_not_owner(bill.id, payment.by)
 }
 
+spec fn are_tenures_of(tenures: [Size?], person: Name, lots: [LotTax]) -> Bool {
+  tenures.size <= lots.size and every at, found in tenures {
+    if found is some(tenure) {
+      tenure < lots[at].shares.size and lots[at].shares[tenure].owner == person
+    }
+  }
+}
+
 // Divides an amount among the lots that have a payer, in proportion to their parts of the bill.
 fn spread(amount: Usd, lots: [LotTax], payers: [Size?]) -> List<Outlay> {
   require payers.size == lots.size
   claim result.sum(outlay => outlay.amount) == amount
+  claim every outlay in result {
+    outlay.lot < lots.size and payers[outlay.lot] == outlay.tenure
+  }
+
+  claim if are_parts_of(lots, amount) and payers.all(payer => payer is not none) {
+    every at, lot in lots { cents_toward(result, at) == lot.total() }
+  }
 
   stakes = List.filled_by(lots.size, at => payers[at].map(_ => lots[at].amount()))
   parts = money.spread(amount, stakes)
+  prove every at, lot in lots {
+    if payers[at] is not none { stakes[at] is some(stake) and stake.units == lot.total() }
+  }
+
   var found = List<Outlay>()
   for at, part in parts {
+    invariant every lot in 0..lots.size {
+      cents_toward(found, lot) == if lot < at { parts[lot].units } else { 0 }
+    }
+
     if payers[at] is some(tenure) { found.push(Outlay { lot: at, tenure, amount: part }) }
   }
 

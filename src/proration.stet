@@ -27,6 +27,13 @@ pub fn settle(records: Records) -> Report fails Problem {
     }
   }
 
+  // Unless a bill lists its payments, it's paid by its lots' owners on the due date.
+  claim if succeeds {
+    Land.new(records) returns land and every division in result.divisions {
+      division.bill.payments.size > 0 or division.is_paid_when_due(land)
+    }
+  }
+
   check_unique(:sale, records.sales.map(sale => sale.id))
   check_unique(:bill, records.bills.map(bill => bill.id))
   check_total(records)

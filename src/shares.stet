@@ -76,8 +76,9 @@ pub spec fn LotTax.exempts_only(self, exemptions: [Exemption]) -> Bool {
 // Says whether only the holder's exemptions have changed since `before`, and only by growing.
 pub spec fn LotTax.exempts_more(self, before: LotTax, holder: Name) -> Bool {
   @shares.size == before.shares.size and every at, share in @shares {
-    share.exemption == before.shares[at].exemption
-      or (share.owner == holder and share.exemption > before.shares[at].exemption)
+    share.paid == before.shares[at].paid
+      and (share.exemption == before.shares[at].exemption
+        or (share.owner == holder and share.exemption > before.shares[at].exemption))
   }
 }
 
@@ -88,6 +89,11 @@ pub spec fn LotTax.total(self) -> Int {
 
 // Returns the cents that the lot's owners paid the county.
 pub spec fn LotTax.paid(self) -> Int { @shares.sum(share => share.paid.units) }
+
+// Returns the cents that one person paid the county.
+pub spec fn LotTax.paid_by(self, person: Name) -> Int {
+  @shares.sum(share => if share.owner == person { share.paid.units } else { 0 })
+}
 
 // Returns the cents that exemptions take off one person's shares.
 pub spec fn LotTax.relief(self, person: Name) -> Int {
@@ -120,7 +126,11 @@ pub fn LotTax.divide(lot: Name, title: Title, year: Span, tax: Usd) -> LotTax {
 }
 
 // Returns the lot's part of the bill, after exemptions.
-pub fn LotTax.amount(self) -> Usd { @shares.sum(share => share.amount()) }
+pub fn LotTax.amount(self) -> Usd {
+  claim result.units == @total()
+
+  @shares.sum(share => share.amount())
+}
 
 // Returns the tax for a person's days, or none if they have no day in the year.
 pub fn LotTax.tax_of(self, person: Name) -> Usd? {
@@ -163,7 +173,16 @@ pub fn LotTax.pay(edit self, tenure: Size, amount: Usd) {
   claim @paid() == (old self).paid() + amount.units and @total() == (old self).total()
   claim every person: Name { @relief(person) == (old self).relief(person) }
   claim @is_taxed_as(old self)
-  claim every at, share in @shares { share.exemption == (old @shares)[at].exemption }
+  claim every at, share in @shares {
+    share.exemption == (old @shares)[at].exemption
+      and (at == tenure or share.paid == (old @shares)[at].paid)
+  }
+
+  claim tenure < @shares.size
+  claim every person: Name {
+    @paid_by(person)
+      == (old self).paid_by(person) + if @shares[tenure].owner == person { amount.units } else { 0 }
+  }
 
   @shares[tenure].paid += amount
 }

@@ -39,6 +39,8 @@ pub fn Title.holder_on(self, day: Day) -> Size {
 
 // Returns the position of a person's latest tenure that has begun by `day`, or else of their first.
 pub fn Title.tenure_of(self, person: Name, day: Day) -> Size? {
+  claim if result is some(at) { at < @tenures.size and @tenures[at].owner == person }
+
   @tenures.find_last_where(tenure => tenure.owner == person and tenure.start <= day)
     else @tenures.find_where(tenure => tenure.owner == person)
 }
