@@ -49,6 +49,8 @@ data Boundary { division: Size, lot: Size, buyer: Size, is_owed_across: Bool }
 pub type Books { divisions: [Division], boundaries: Map<Name, List<Boundary>>, coverage: Coverage }
 
 pub fn Books.new(divisions: [Division], take coverage: Coverage) -> Books {
+  claim identical(result.coverage, old coverage)
+
   var boundaries = Map<Name, List<Boundary>>()
   for division, divided in divisions {
     for lot, tax in divided.lots {
@@ -65,9 +67,13 @@ pub fn Books.new(divisions: [Division], take coverage: Coverage) -> Books {
   Books { divisions, boundaries, coverage }
 }
 
+pub spec fn Books.is_on(self, land: Land) -> Bool { land.is_forest() and @coverage.is_of(land) }
+
 // Returns a sale's accounts, oldest first. It has one for the seller's last year, for each year
 // with an estimate, and for any other year in which one side paid the other's tax.
 pub fn Books.accounts(self, land: Land, sale: Sale) -> List<Account> {
+  proved require @is_on(land)
+
   lot = land.find(sale.lot)
   first_month = land.lots[lot].tax_year_starts
   estimates = estimates_by_year(sale)

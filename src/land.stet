@@ -1,4 +1,6 @@
 // Parcels, the lots that they're split into, and the title to each.
+part proofs/land
+
 import time
 import ./days { Day }
 import ./problems { Problem }
@@ -141,8 +143,20 @@ pub fn Land.find(self, name: Name) -> LotId {
 
 // Returns a lot, and then each lot that it came from, back to the parcel.
 pub fn Land.lineage(self, lot: LotId) -> List<LotId> {
+  proved require @is_forest() and Int(lot) < @lots.size
+  claim every whole: LotId { result.has(whole) == @contains(Int(whole), Int(lot)) }
+
   var lineage: List<LotId> = [lot]
-  while @lots[lineage[lineage.size - 1]].origin is some(origin) { lineage.push(origin.parent) }
+  while @lots[lineage[lineage.size - 1]].origin is some(origin) {
+    invariant lineage.size > 0 and Int(lineage[lineage.size - 1]) < @lots.size
+    invariant every whole: LotId {
+      @contains(Int(whole), Int(lot))
+        == (lineage.has(whole) or @contains(Int(whole), Int(lineage[lineage.size - 1])))
+    }
+
+    lineage.push(origin.parent)
+  }
+
   lineage
 }
 
@@ -160,6 +174,8 @@ pub fn Scope.has(self, lot: Name) -> Bool {
 
 // Returns the lots that share ground with the named one, or every lot if none is named.
 pub fn Land.scope(self, named: Name?) -> Scope {
+  proved require @is_forest()
+
   lot = @find(named else return :any_lot)
   var names = Set.of(@lineage(lot).map(whole => @lots[whole].name))
   var waiting: List<LotId> = [lot]
@@ -298,27 +314,3 @@ fn Land.record_split(edit self, id: LotId, split: Split) {
 }
 
 fn Lot.is_made_after(self, date: Date) -> Bool { @origin is some(origin) and origin.date > date }
-
-// Whatever came from a lot that was split lies in just one of that split's lots.
-pub proof fn in_one_part(land: Land, whole: Int, parts: [LotId], inner: Int) {
-  require land.is_forest() and 0 <= whole < land.lots.size and 0 <= inner < land.lots.size
-  require land.lots[whole].subdivision is some(split) and split.lots == parts
-  decreases inner
-  claim parts.count(part => land.contains(Int(part), inner))
-    == if inner != whole and land.contains(whole, inner) { 1 } else { 0 }
-
-  if land.lots[inner].origin is some(origin) {
-    if Int(origin.parent) == whole {
-      prove every nth, part in parts {
-        land.contains(Int(part), inner) == (nth == inner - Int(parts[0]))
-      }
-    } else {
-      in_one_part(land, whole, parts, Int(origin.parent))
-      prove every part in parts {
-        land.contains(Int(part), inner) == land.contains(Int(part), Int(origin.parent))
-      }
-    }
-  } else {
-    prove every part in parts { not land.contains(Int(part), inner) }
-  }
-}

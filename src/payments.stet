@@ -47,7 +47,7 @@ pub spec fn are_parts_of(lots: [LotTax], amount: Usd) -> Bool {
 
 // Returns who paid what. An outlay's `lot` is a position in `lots`.
 pub fn outlays(land: Land, bill: Bill, lots: [LotTax]) -> List<Outlay> {
-  proved require have_owners(lots, land)
+  proved require land.is_forest() and have_owners(lots, land)
   claim if succeeds { result.sum(outlay => outlay.amount) == bill.amount }
   claim if succeeds and bill.payments.size > 0 {
     every person: Name {
@@ -94,7 +94,7 @@ pub fn outlays(land: Land, bill: Bill, lots: [LotTax]) -> List<Outlay> {
 // Returns the payer's tenure in each lot that a payment goes toward. Those are the lots that they
 // own on the due date, or if there are none, the ones that they own at any time.
 fn payers_tenures(land: Land, bill: Bill, lots: [LotTax], payment: Payment) -> List<Size?> {
-  proved require have_owners(lots, land)
+  proved require land.is_forest() and have_owners(lots, land)
   claim if succeeds {
     result.size == lots.size and are_tenures_of(result, payment.by, lots)
   }

@@ -1,10 +1,10 @@
 // The library's entry point: it divides every bill, and settles every sale.
 import ./accounts { Books }
 import ./bills { Division }
-import ./coverage { Coverage }
+import ./coverage { Coverage, is_billed_once }
 import ./land { Land }
 import ./problems { Kind, Problem }
-import ./records { Name, Records }
+import ./records { Name, Records, Sale }
 import ./settlements { Settlement }
 
 // Both lists are in the order of the records.
@@ -34,6 +34,11 @@ pub fn settle(records: Records) -> Report fails Problem {
     }
   }
 
+  // No land is taxed twice for one year.
+  claim if succeeds {
+    Land.new(records) returns land and is_billed_once(land, records.bills)
+  }
+
   check_unique(:sale, records.sales.map(sale => sale.id))
   check_unique(:bill, records.bills.map(bill => bill.id))
   check_total(records)
@@ -42,8 +47,20 @@ pub fn settle(records: Records) -> Report fails Problem {
   coverage = Coverage.new(land, records.bills)
   divisions = records.bills.map(bill => bills.divide(land, bill))
   books = Books.new(divisions, coverage)
-  settlements = records.sales.map(sale => Settlement.new(sale, books.accounts(land, sale)))
+  settlements = settle_sales(land, books, records.sales)
   Report { divisions, settlements }
+}
+
+fn settle_sales(land: Land, books: Books, sales: [Sale]) -> List<Settlement> {
+  proved require books.is_on(land)
+  claim if succeeds { result.map(settlement => settlement.sale) == sales }
+
+  var settlements = List<Settlement>()
+  for sale in sales {
+    settlements.push(Settlement.new(sale, books.accounts(land, sale)))
+  }
+
+  settlements
 }
 
 fn check_unique(kind: Kind, ids: [Name]) {

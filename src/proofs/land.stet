@@ -1,0 +1,74 @@
+// Lemmas about how lots lie within one another.
+part of land
+
+// Whatever came from a lot that was split lies in just one of that split's lots.
+pub proof fn in_one_part(land: Land, whole: Int, parts: [LotId], inner: Int) {
+  require land.is_forest() and 0 <= whole < land.lots.size and 0 <= inner < land.lots.size
+  require land.lots[whole].subdivision is some(split) and split.lots == parts
+  decreases inner
+  claim parts.count(part => land.contains(Int(part), inner))
+    == if inner != whole and land.contains(whole, inner) { 1 } else { 0 }
+
+  if land.lots[inner].origin is some(origin) {
+    if Int(origin.parent) == whole {
+      prove every nth, part in parts {
+        land.contains(Int(part), inner) == (nth == inner - Int(parts[0]))
+      }
+    } else {
+      in_one_part(land, whole, parts, Int(origin.parent))
+      prove every part in parts {
+        land.contains(Int(part), inner) == land.contains(Int(part), Int(origin.parent))
+      }
+    }
+  } else {
+    prove every part in parts { not land.contains(Int(part), inner) }
+  }
+}
+
+pub proof fn within_both(land: Land, outer: Int, middle: Int, inner: Int) {
+  require land.contains(middle, inner)
+  decreases max(inner, 0)
+  claim if outer <= middle { land.contains(outer, inner) == land.contains(outer, middle) }
+
+  if inner != middle and land.lots[inner].origin is some(origin) {
+    within_both(land, outer, middle, Int(origin.parent))
+  }
+}
+
+// Two lots only overlap if one lies within the other.
+pub proof fn are_nested(land: Land, a: Int, b: Int, inner: Int) {
+  claim if land.contains(a, inner) and land.contains(b, inner) {
+    land.contains(a, b) or land.contains(b, a)
+  }
+
+  if land.contains(a, inner) { within_both(land, b, a, inner) }
+  if land.contains(b, inner) { within_both(land, a, b, inner) }
+}
+
+pub proof fn ground_has_no_parts(land: Land, ground: Int, inner: Int) {
+  require land.is_forest() and land.is_ground(ground)
+  decreases max(inner, 0)
+  claim land.contains(ground, inner) == (inner == ground)
+
+  if 0 <= inner < land.lots.size and land.lots[inner].origin is some(origin) {
+    ground_has_no_parts(land, ground, Int(origin.parent))
+  }
+}
+
+pub proof fn has_ground(land: Land, lot: Int) {
+  require land.is_forest() and 0 <= lot < land.lots.size
+  decreases land.lots.size - lot
+  claim any ground in 0..land.lots.size { land.is_ground(ground) and land.contains(lot, ground) }
+
+  if land.lots[lot].subdivision is some(split) {
+    first = Int(split.lots[0])
+    has_ground(land, first)
+    prove every ground in 0..land.lots.size {
+      if land.contains(first, ground) { land.contains(lot, ground) }
+    } by {
+      within_both(land, lot, first, ground)
+    }
+  } else {
+    prove land.is_ground(lot) and land.contains(lot, lot)
+  }
+}
