@@ -3,10 +3,13 @@
 // A sale divides a lot's owners in two. The buyer's side is the buyer and everyone who comes after.
 // Whatever that side paid the county beyond its own shares is the seller's to make good, and the
 // seller in turn looks to the sale before. So money only passes between the parties to a contract.
+part boundaries
+
 import ./bills { Division }
 import ./coverage { Coverage }
 import ./days { Span }
 import ./land { Land }
+import ./owing
 import ./problems { Problem }
 import ./records { Date, Name, Party, Sale, Usd }
 import ./shares { Share }
@@ -42,26 +45,38 @@ pub fn Account.true_credit(self) -> Usd { @buyers_paid() - @buyers_share() }
 
 pub fn Account.difference(self) -> Usd { @true_credit() - @estimate }
 
-// Where a sale falls in a divided bill: the positions of the bill, the lot and the buyer's share.
-data Boundary { division: Size, lot: Size, buyer: Size, is_owed_across: Bool }
-
 // Every divided bill, indexed by the sales that it bears on.
-pub type Books { divisions: [Division], boundaries: Map<Name, List<Boundary>>, coverage: Coverage }
+pub type Books {
+  pub readonly divisions: [Division],
+  boundaries: Index,
+  pub readonly coverage: Coverage,
+}
+  // The index gives the same answers as a search of every bill.
+  claim is_sound(@boundaries, @divisions)
+  claim every sale: Name {
+    every year: Int {
+      cents_at(listed(@boundaries, sale), @divisions, year) == owing.in_year(@divisions, sale, year)
+        and is_crossed(listed(@boundaries, sale), @divisions, year)
+          == owing.crosses_in_year(@divisions, sale, year)
+    }
+  }
 
 pub fn Books.new(divisions: [Division], take coverage: Coverage) -> Books {
-  claim identical(result.coverage, old coverage)
+  claim result.divisions == divisions and identical(result.coverage, old coverage)
 
-  var boundaries = Map<Name, List<Boundary>>()
-  for division, divided in divisions {
-    for lot, tax in divided.lots {
-      var overpaid: Usd = 0
-      for buyer, share in reverse tax.shares {
-        overpaid += share.paid - share.amount()
-        sale = share.sale else continue
-        boundaries.get_or_insert(sale, [])
-          .push(Boundary { division, lot, buyer, is_owed_across: overpaid != 0 })
+  var boundaries = Index()
+  for division in 0..divisions.size {
+    invariant is_sound(boundaries, divisions)
+    invariant every sale: Name {
+      every year: Int {
+        cents_at(listed(boundaries, sale), divisions, year)
+            == owing.in_year(divisions[..division], sale, year)
+          and is_crossed(listed(boundaries, sale), divisions, year)
+            == owing.crosses_in_year(divisions[..division], sale, year)
       }
     }
+
+    index_bill(edit boundaries, divisions, division)
   }
 
   Books { divisions, boundaries, coverage }
