@@ -6,12 +6,12 @@
 part boundaries
 
 import ./bills { Division }
-import ./coverage { Coverage }
+import ./coverage { Coverage, are_unbilled }
 import ./days { Span }
 import ./land { Land }
 import ./owing
 import ./problems { Problem }
-import ./records { Date, Name, Party, Sale, Usd }
+import ./records { Bill, Date, Name, Party, Sale, Usd }
 import ./shares { Share }
 import ./title
 
@@ -44,6 +44,59 @@ pub fn Account.buyers_share(self) -> Usd {
 pub fn Account.true_credit(self) -> Usd { @buyers_paid() - @buyers_share() }
 
 pub fn Account.difference(self) -> Usd { @true_credit() - @estimate }
+
+// Returns the cents that the buyer's side paid the county beyond its own shares.
+pub spec fn overpaid(lines: [Line]) -> Int {
+  lines.sum(line => if line.side is :buyer {
+    line.share.paid.units - line.share.cents()
+  } else {
+    0
+  })
+}
+
+// Says whether these are a sale's accounts, going by its estimates and by the bills so far.
+pub spec fn are_accounts_of(
+  accounts: [Account],
+  sale: Sale,
+  land: Land,
+  bills: [Bill],
+  divisions: [Division],
+) -> Bool {
+  opaque
+  lot = land.position(sale.lot)
+  0 <= lot < land.lots.size
+    // Each has the year's own figures.
+    and (every account in accounts {
+      account.days.is_tax_year(account.year, land.lots[lot].tax_year_starts)
+        and account.estimate.units == estimated(sale, account.year)
+        and overpaid(account.lines) == owing.in_year(divisions, sale.id, account.year)
+        and are_unbilled(account.unbilled, land, bills, lot, account.year)
+    })
+    // No year is there twice, or without a reason.
+    and (every later, account in accounts {
+      every at in 0..later { accounts[at].year < account.year }
+    })
+    and (every account in accounts {
+      account.days.has(title.sellers_last_day(sale)) or counts(account.year, sale, divisions)
+    })
+    // No year is left out.
+    and (any account in accounts { account.days.has(title.sellers_last_day(sale)) })
+    and every year: Int {
+      if counts(year, sale, divisions) {
+        any account in accounts { account.year == year }
+      }
+    }
+}
+
+spec fn estimated(sale: Sale, year: Int) -> Int {
+  sale.estimates.sum(estimate => if estimate.year == year { estimate.credit.units } else { 0 })
+}
+
+// Says whether a sale has an estimate for a year, or one side paid the other's tax for it.
+spec fn counts(year: Int, sale: Sale, divisions: [Division]) -> Bool {
+  (any estimate in sale.estimates { estimate.year == year })
+    or owing.crosses_in_year(divisions, sale.id, year)
+}
 
 // Every divided bill, indexed by the sales that it bears on.
 pub type Books {
@@ -88,36 +141,122 @@ pub spec fn Books.is_on(self, land: Land) -> Bool { land.is_forest() and @covera
 // with an estimate, and for any other year in which one side paid the other's tax.
 pub fn Books.accounts(self, land: Land, sale: Sale) -> List<Account> {
   proved require @is_on(land)
+  claim if succeeds {
+    are_accounts_of(result, sale, land, @coverage.bills, @divisions)
+  }
 
   lot = land.find(sale.lot)
   first_month = land.lots[lot].tax_year_starts
   estimates = estimates_by_year(sale)
-  by_year = (@boundaries.get(sale.id) else []).group_by(
-    boundary => Int(@divisions[boundary.division].bill.year)
-  )
+  by_year = @by_year(sale.id)
+  last_year = days.tax_year_of(title.buyers_first_day(sale) - 1, first_month)
+  years = years_to_settle(last_year, estimates, by_year)
+  prove every year: Int {
+    years.has(year) == (year == last_year or counts(year, sale, @divisions))
+  }
+
+  var accounts = List<Account>()
+  for at, year in years {
+    invariant accounts.size == at
+    invariant every nth, account in accounts {
+      account.year == years[nth]
+        and account.days.is_tax_year(account.year, first_month)
+        and account.estimate.units == estimated(sale, account.year)
+        and overpaid(account.lines) == owing.in_year(@divisions, sale.id, account.year)
+        and are_unbilled(account.unbilled, land, @coverage.bills, Int(lot), account.year)
+    }
+
+    accounts.push(Account {
+      year,
+      days: days.tax_year(year, first_month),
+      estimate: estimates.get(year) else 0,
+      lines: @lines_at(by_year.get(year) else []),
+      unbilled: @coverage.unbilled(land, lot, year),
+    })
+  }
+
+  prove every at, year in years { accounts[at].year == year }
+  prove years.has(last_year)
+  accounts
+}
+
+fn Books.by_year(self, sale: Name) -> Map<Int, List<Boundary>> {
+  claim every year: Int {
+    (result.get(year) else []).sum(boundary => boundary.cents(@divisions))
+      == owing.in_year(@divisions, sale, year)
+  }
+
+  claim every year: Int {
+    (result.get(year) else []).any(boundary => boundary.is_owed_across)
+      == owing.crosses_in_year(@divisions, sale, year)
+  }
+
+  all = @boundaries.get(sale) else []
+  groups = all.group_by(boundary => Int(@divisions[boundary.division].bill.year))
+  prove every year: Int {
+    (groups.get(year) else []) == all.filter(boundary => boundary.is_for(@divisions, year))
+  }
+
+  groups
+}
+
+fn years_to_settle(
+  last_year: Int,
+  estimates: Map<Int, Usd>,
+  by_year: Map<Int, List<Boundary>>,
+) -> List<Int> {
+  claim every later, year in result {
+    every at in 0..later { result[at] < year }
+  }
+
+  claim every year: Int {
+    result.has(year)
+      == (year == last_year
+        or estimates.has(year)
+        or (by_year.get(year) else []).any(boundary => boundary.is_owed_across))
+  }
 
   var years = Set.of(estimates.keys())
-  _ = years.add(days.tax_year_of(title.buyers_first_day(sale) - 1, first_month))
+  _ = years.add(last_year)
   for year, boundaries in by_year {
+    invariant every other: Int {
+      years.has(other)
+        == (other == last_year
+          or estimates.has(other)
+          or (not _rest.has(other)
+            and (by_year.get(other) else []).any(boundary => boundary.is_owed_across)))
+    }
+
     if boundaries.any(boundary => boundary.is_owed_across) { _ = years.add(year) }
   }
 
-  years.keys().sorted().map(year => Account {
-    year,
-    days: days.tax_year(year, first_month),
-    estimate: estimates.get(year) else 0,
-    lines: (by_year.get(year) else []).flat_map(boundary => @lines(boundary)),
-    unbilled: @coverage.unbilled(land, lot, year),
-  })
+  years.keys().sorted()
+}
+
+fn Books.lines_at(self, boundaries: [Boundary]) -> List<Line> {
+  claim overpaid(result) == boundaries.sum(boundary => boundary.cents(@divisions))
+
+  var lines = List<Line>()
+  for boundary in boundaries { lines.append(@lines(boundary)) }
+  lines
 }
 
 // Returns a lot's shares, apart from the idle ones.
 fn Books.lines(self, boundary: Boundary) -> List<Line> {
+  claim overpaid(result) == boundary.cents(@divisions)
+
   division = @divisions[boundary.division]
   tax = division.lots[boundary.lot]
   assumed_paid_on = if division.bill.payments.is_empty() { some(division.bill.due) } else { none }
   var lines = List<Line>()
   for at, share in tax.shares {
+    invariant overpaid(lines)
+      == if at <= boundary.buyer {
+        0
+      } else {
+        tax.shares[boundary.buyer..at].sum(done => done.paid.units - done.cents())
+      }
+
     if share.is_idle() { continue }
     side: Party = if at < boundary.buyer { :seller } else { :buyer }
     lines.push(Line { bill: division.bill.id, lot: tax.lot, side, share, assumed_paid_on })
@@ -127,8 +266,21 @@ fn Books.lines(self, boundary: Boundary) -> List<Line> {
 }
 
 fn estimates_by_year(sale: Sale) -> Map<Int, Usd> {
+  claim if succeeds {
+    every year: Int {
+      (result.get(year) else 0).units == estimated(sale, year)
+        and result.has(year) == any estimate in sale.estimates { estimate.year == year }
+    }
+  }
+
   var credits = Map<Int, Usd>()
-  for estimate in sale.estimates {
+  for at, estimate in sale.estimates {
+    invariant every year: Int {
+      (credits.get(year) else 0).units
+          == sale.estimates[..at].sum(done => if done.year == year { done.credit.units } else { 0 })
+        and credits.has(year) == any done in sale.estimates[..at] { done.year == year }
+    }
+
     if credits.has(estimate.year) { fail Problem.estimated_twice(sale.id, estimate.year) }
     credits[estimate.year] = estimate.credit
   }

@@ -30,7 +30,19 @@ pub fn tax_year(year: Int, first_month: time.Month) -> Span {
 
 // Returns the tax year that `day` is in.
 pub fn tax_year_of(day: Day, first_month: time.Month) -> Int {
+  claim every year: Span {
+    if year.is_tax_year(result, first_month) { year.has(day) }
+  }
+
   date = time.Date.from_day_number(day)
+  proof time.date_round_trip_from_day(day)
+  prove every year in 0..=9999 {
+    (day < time.Date { year, month: first_month, day: 1 }.day_number())
+      == (date.year < year or (date.year == year and date.month < first_month))
+  } by {
+    time.epoch_day_is_monotonic(date, time.Date { year, month: first_month, day: 1 })
+  }
+
   if date.month >= first_month { date.year } else { date.year - 1 }
 }
 

@@ -1,5 +1,5 @@
 // The library's entry point: it divides every bill, and settles every sale.
-import ./accounts { Books }
+import ./accounts { Books, are_accounts_of }
 import ./bills { Division }
 import ./coverage { Coverage, is_billed_once }
 import ./land { Land }
@@ -39,6 +39,13 @@ pub fn settle(records: Records) -> Report fails Problem {
     Land.new(records) returns land and is_billed_once(land, records.bills)
   }
 
+  // Each sale's accounts come from its estimates, the divided bills and the bills still to come.
+  claim if succeeds {
+    Land.new(records) returns land and every settled in result.settlements {
+      are_accounts_of(settled.accounts, settled.sale, land, records.bills, result.divisions)
+    }
+  }
+
   check_unique(:sale, records.sales.map(sale => sale.id))
   check_unique(:bill, records.bills.map(bill => bill.id))
   check_total(records)
@@ -54,6 +61,11 @@ pub fn settle(records: Records) -> Report fails Problem {
 fn settle_sales(land: Land, books: Books, sales: [Sale]) -> List<Settlement> {
   proved require books.is_on(land)
   claim if succeeds { result.map(settlement => settlement.sale) == sales }
+  claim if succeeds {
+    every settled in result {
+      are_accounts_of(settled.accounts, settled.sale, land, books.coverage.bills, books.divisions)
+    }
+  }
 
   var settlements = List<Settlement>()
   for sale in sales {

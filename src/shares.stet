@@ -40,6 +40,9 @@ pub type LotTax {
     share.tax >= 0 and is_within_a_cent(share.tax, share.days, @tax, @year)
   }
 
+  // An owner with no day in the year has no exemption.
+  claim every share in @shares { share.days.start < share.days.end or share.exemption == 0 }
+
 // Says whether each owner has just the days of the year that the title gives them.
 pub spec fn LotTax.follows(self, title: Title) -> Bool {
   opaque

@@ -86,7 +86,13 @@ fn Title.record_sale(edit self, sale: Sale) {
 
 fn Title.latest(self) -> read Tenure { @tenures[@tenures.size - 1] }
 
+pub spec fn sellers_last_day(sale: Sale) -> Int {
+  sale.closing.day_number() - if sale.closing_day is :seller { 0 } else { 1 }
+}
+
 pub fn buyers_first_day(sale: Sale) -> Day {
+  claim result == sellers_last_day(sale) + 1
+
   match sale.closing_day {
     :buyer => sale.closing.day_number()
     :seller => sale.closing.day_number() + 1
