@@ -3,7 +3,7 @@
 // A sale divides a lot's owners in two. The buyer's side is the buyer and everyone who comes after.
 // Whatever that side paid the county beyond its own shares is the seller's to make good, and the
 // seller in turn looks to the sale before. So money only passes between the parties to a contract.
-part boundaries
+part boundaries, proofs/accounts
 
 import ./bills { Division }
 import ./coverage { Coverage, are_unbilled }

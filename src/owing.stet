@@ -34,6 +34,10 @@ pub spec fn in_year(divisions: [Division], sale: Name, year: Int) -> Int {
   divisions.sum(division => if division.bill.year == year { on_bill(division, sale) } else { 0 })
 }
 
+pub spec fn in_all(divisions: [Division], sale: Name) -> Int {
+  divisions.sum(division => on_bill(division, sale))
+}
+
 // Says whether one side of a sale paid the other's tax on this lot.
 pub spec fn crosses(lot: LotTax, sale: Name) -> Bool {
   any at in 0..lot.shares.size { across(lot, at, sale) != 0 }

@@ -1,11 +1,12 @@
 // The library's entry point: it divides every bill, and settles every sale.
-import ./accounts { Books, are_accounts_of }
+import ./accounts { Books, are_accounts_of, count_everything_once, overpaid }
 import ./bills { Division }
 import ./coverage { Coverage, is_billed_once }
 import ./land { Land }
+import ./owing
 import ./problems { Kind, Problem }
 import ./records { Name, Records, Sale }
-import ./settlements { Settlement }
+import ./settlements { Settlement, shortfall }
 
 // Both lists are in the order of the records.
 pub data Report { divisions: List<Division>, settlements: List<Settlement> }
@@ -46,6 +47,13 @@ pub fn settle(records: Records) -> Report fails Problem {
     }
   }
 
+  // So its difference is what all of the bills call for, less all of its estimates.
+  claim if succeeds {
+    every settled in result.settlements {
+      shortfall(settled.accounts) == difference(settled.sale, result.divisions)
+    }
+  }
+
   check_unique(:sale, records.sales.map(sale => sale.id))
   check_unique(:bill, records.bills.map(bill => bill.id))
   check_total(records)
@@ -55,7 +63,20 @@ pub fn settle(records: Records) -> Report fails Problem {
   divisions = records.bills.map(bill => bills.divide(land, bill))
   books = Books.new(divisions, coverage)
   settlements = settle_sales(land, books, records.sales)
+  prove every settled in settlements {
+    shortfall(settled.accounts) == difference(settled.sale, divisions)
+  } by {
+    count_everything_once(settled.accounts, settled.sale, land, records.bills, divisions)
+    prove shortfall(settled.accounts)
+      == settled.accounts.sum(account => overpaid(account.lines))
+        - settled.accounts.sum(account => account.estimate.units)
+  }
+
   Report { divisions, settlements }
+}
+
+spec fn difference(sale: Sale, divisions: [Division]) -> Int {
+  owing.in_all(divisions, sale.id) - sale.estimates.sum(estimate => estimate.credit.units)
 }
 
 fn settle_sales(land: Land, books: Books, sales: [Sale]) -> List<Settlement> {

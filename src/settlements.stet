@@ -31,13 +31,13 @@ pub fn Settlement.new(sale: Sale, take accounts: List<Account>) -> Settlement {
   Settlement { sale, accounts, outcome }
 }
 
-spec fn is_all_billed(accounts: [Account]) -> Bool {
+pub spec fn is_all_billed(accounts: [Account]) -> Bool {
   every account in accounts { account.unbilled.size == 0 }
 }
 
 // Returns the cents that the buyer's side is out of pocket: what it paid the county, less its own
 // tax after exemptions, less what it was credited at closing.
-spec fn shortfall(accounts: [Account]) -> Int {
+pub spec fn shortfall(accounts: [Account]) -> Int {
   accounts.sum(account => {
     account.lines.sum(line => if line.side is :buyer { line.share.paid.units } else { 0 })
       - account.lines.sum(line => if line.side is :buyer {
