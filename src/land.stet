@@ -1,10 +1,10 @@
 // Parcels, the lots that they're split into, and the title to each.
-part proofs/land
+part as_recorded, proofs/land
 
 import time
 import ./days { Day }
 import ./problems { Problem }
-import ./records { Date, Name, Records, Sale, Split, Usd }
+import ./records { Date, Name, Parcel, Records, Sale, Split, Usd }
 import ./title { Title }
 
 pub type LotId = index of Land.lots
@@ -96,11 +96,16 @@ spec fn Land.is_made(self, at: Int, whole: Int, day: Int) -> Bool {
 }
 
 pub fn Land.new(records: Records) -> Land {
-  claim if succeeds { result.is_forest() }
+  claim if succeeds { result.is_forest() and result.is_from(records) }
 
   var land = Land { lots: [], by_name: Map() }
-  for parcel in records.parcels {
-    invariant every lot in land.lots { lot.origin is none and lot.subdivision is none }
+  for at, parcel in records.parcels {
+    invariant land.lots.size == at
+    invariant every nth, lot in land.lots {
+      is_parcel(lot, records.parcels[nth])
+        and lot.subdivision is none
+        and lot.title.tenures.size == 1
+    }
 
     _ = land.add(Lot {
       name: parcel.id,
@@ -115,22 +120,16 @@ pub fn Land.new(records: Records) -> Land {
   var next = 0
   while next < land.lots.size {
     invariant land.is_forest()
-    invariant every at in next..land.lots.size { land.lots[at].subdivision is none }
+    invariant land.is_recorded_up_to(next, records)
 
     id = LotId.at(land.lots, next)
     name = land.lots[id].name
-    if splits.get(name) is some(of_lot) {
-      [split] = of_lot else fail Problem.split_twice(name)
-      land.record_sales(id, sales.get(name) else [], split.date)
-      land.record_split(id, split)
-    } else {
-      land.record_sales(id, sales.get(name) else [], none)
-    }
-
+    land.record(id, sales.get(name) else [], splits.get(name) else [], proof_only(records))
     next += 1
   }
 
-  for name in splits.keys() + sales.keys() { _ = land.find(name) }
+  for split in records.splits { _ = land.find(split.lot) }
+  for sale in records.sales { _ = land.find(sale.lot) }
   land
 }
 
@@ -258,6 +257,27 @@ fn Land.add(edit self, take lot: Lot) -> LotId {
   id
 }
 
+// Records one lot's sales and its split, of which it may have only one.
+fn Land.record(edit self, id: LotId, sales: [Sale], splits: [Split], records: ProofOnly<Records>) {
+  proved require @is_forest() and Int(id) < @lots.size and @is_recorded_up_to(Int(id), records)
+  proved require sales == sales_of(records.sales, @lots[id].name)
+  proved require splits == records.splits.filter(split => split.lot == @lots[id].name)
+  claim if succeeds { @is_forest() and @is_recorded_up_to(Int(id) + 1, records) }
+
+  if splits.size > 1 { fail Problem.split_twice(@lots[id].name) }
+
+  @record_sales(id, sales, splits.first()?.date)
+  prove every at in 0..@lots.size { @begins_right(at, records.parcels) }
+  prove every at in 0..=Int(id) { @has_sales(at, records.sales) }
+  prove every at in 0..Int(id) { @has_split(at, records.splits) }
+  prove every at in Int(id) + 1..@lots.size { @lots[at].title.tenures.size == @inherited(at) }
+  if splits.first() is some(split) { @record_split(id, split) }
+  prove every at in 0..@lots.size { @begins_right(at, records.parcels) }
+  prove every at in 0..=Int(id) { @has_sales(at, records.sales) }
+  prove every at in 0..Int(id) { @has_split(at, records.splits) }
+  prove @has_split(Int(id), records.splits)
+}
+
 fn Land.record_sales(edit self, id: LotId, sales: [Sale], split_on: Date?) {
   proved require @is_forest() and Int(id) < @lots.size
   claim @is_forest()
@@ -265,6 +285,11 @@ fn Land.record_sales(edit self, id: LotId, sales: [Sale], split_on: Date?) {
     ..(old @lots)[Int(id)],
     title: @lots[Int(id)].title,
   })
+
+  claim if succeeds {
+    @lots[id].title.starts_with((old @lots)[Int(id)].title)
+      and @lots[id].title.ends_with((old @lots)[Int(id)].title.tenures.size, sales)
+  }
 
   edit lot = @lots[id]
   for sale in sales {
@@ -290,8 +315,15 @@ fn Land.record_split(edit self, id: LotId, split: Split) {
   }
 
   claim if succeeds {
-    every at in (old @lots).size..@lots.size { @lots[at].subdivision is none }
+    every at in (old @lots).size..@lots.size {
+      @lots[at].subdivision is none
+        and @lots[at].title == @lots[id].title
+        and @lots[at].origin is some(origin)
+        and origin.parent == id
+    }
   }
+
+  claim if succeeds { @is_split_by(Int(id), split) }
 
   parent = @lots[id]
   if parent.is_made_after(split.date) { fail Problem.split_before_it_exists(parent.name) }

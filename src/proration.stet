@@ -21,6 +21,11 @@ pub fn settle(records: Records) -> Report fails Problem {
     result.settlements.map(settlement => settlement.sale) == records.sales
   }
 
+  // The land that the claims below speak of has just the records' parcels, splits and sales.
+  claim if succeeds {
+    Land.new(records) returns land and land.is_forest() and land.is_from(records)
+  }
+
   // Each bill is divided among just its own land, for its own tax year, by the chains of title.
   claim if succeeds {
     Land.new(records) returns land and every division in result.divisions {

@@ -19,6 +19,10 @@ pub type Title { pub readonly tenures: List<Tenure> }
 const before_any_bill: Day = -719_528
 
 pub fn Title.new(owner: Name) -> Title {
+  claim result.tenures.size == 1
+    and result.tenures[0].owner == owner
+    and result.tenures[0].sale is none
+
   Title { tenures: [Tenure { owner, sale: none, start: before_any_bill }] }
 }
 
@@ -27,6 +31,32 @@ pub spec fn Title.holds(self, at: Int, day: Int) -> Bool {
   0 <= at < @tenures.size
     and @tenures[at].start <= day
     and (at + 1 == @tenures.size or day < @tenures[at + 1].start)
+}
+
+// Says whether the lot passed to the owner at this position just as `sale` says.
+pub spec fn Title.passes_by(self, at: Int, sale: Sale) -> Bool {
+  1 <= at < @tenures.size
+    and @tenures[at - 1].owner == sale.seller
+    and @tenures[at].owner == sale.buyer
+    and @tenures[at].sale == sale.id
+    and @tenures[at].start == sellers_last_day(sale) + 1
+}
+
+// Says whether the tenures from position `first` on are just those of these sales, in some order.
+pub spec fn Title.ends_with(self, first: Int, sales: [Sale]) -> Bool {
+  opaque
+  @tenures.size == first + sales.size
+    and (every at in first..@tenures.size {
+      any sale in sales { @passes_by(at, sale) }
+    })
+    and every sale in sales {
+      any at in first..@tenures.size { @passes_by(at, sale) }
+    }
+}
+
+pub spec fn Title.starts_with(self, earlier: Title) -> Bool {
+  earlier.tenures.size <= @tenures.size
+    and every at, tenure in earlier.tenures { @tenures[at] == tenure }
 }
 
 // Returns the position of the tenure that `day` is in.
@@ -59,19 +89,40 @@ pub fn Title.days_held(self, at: Size, year: Span) -> Span {
 
 // Adds a lot's sales, which may be listed in any order.
 pub fn Title.record_sales(edit self, sales: [Sale]) {
+  claim if succeeds {
+    @starts_with(old self) and @ends_with((old @tenures).size, sales)
+  }
+
   var waiting = sales.sorted_by(sale => sale.closing).reversed()
+  spec first = @tenures.size
+  spec var done = sales[..0]
   while waiting.last() is some(earliest) {
+    invariant @starts_with(old self) and @tenures.size == first + done.size
+    invariant every nth, sale in done { @passes_by(first + nth, sale) }
+    invariant done.size + waiting.size == sales.size
+    invariant every sale: Sale { sales.has(sale) == (done.has(sale) or waiting.has(sale)) }
+
     // Dates can't order the sales of one day, so the one that the owner makes comes first.
     closing = earliest.closing
     same_day = waiting.partition_point(sale => sale.closing > closing)
     by_owner = waiting[same_day..].find_last_where(sale => sale.seller == @latest().owner)
-    @record_sale(
-      waiting.remove(if by_owner is some(at) { same_day + at } else { waiting.size - 1 })
-    )
+    next = waiting.remove(if by_owner is some(at) { same_day + at } else { waiting.size - 1 })
+    @record_sale(next)
+    spec done = done + [next]
+  }
+
+  prove every at in first..@tenures.size {
+    @passes_by(at, done[at - first]) and sales.has(done[at - first])
   }
 }
 
 fn Title.record_sale(edit self, sale: Sale) {
+  claim if succeeds {
+    @starts_with(old self)
+      and @tenures.size == (old @tenures).size + 1
+      and @passes_by(@tenures.size - 1, sale)
+  }
+
   owner = @latest().owner
   if sale.seller != owner {
     fail Problem.seller_is_not_owner(sale.id, sale.seller, owner)
