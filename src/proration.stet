@@ -21,6 +21,8 @@ pub fn settle(records: Records) -> Report fails Problem {
     result.settlements.map(settlement => settlement.sale) == records.sales
   }
 
+  claim if succeeds { has_distinct_ids(records.sales) }
+
   // The land that the claims below speak of has just the records' parcels, splits and sales.
   claim if succeeds {
     Land.new(records) returns land and land.is_forest() and land.is_from(records)
@@ -80,6 +82,8 @@ pub fn settle(records: Records) -> Report fails Problem {
   Report { divisions, settlements }
 }
 
+pub spec fn has_distinct_ids(sales: [Sale]) -> Bool { sales.all_distinct(sale => sale.id) }
+
 spec fn difference(sale: Sale, divisions: [Division]) -> Int {
   owing.in_all(divisions, sale.id) - sale.estimates.sum(estimate => estimate.credit.units)
 }
@@ -102,6 +106,8 @@ fn settle_sales(land: Land, books: Books, sales: [Sale]) -> List<Settlement> {
 }
 
 fn check_unique(kind: Kind, ids: [Name]) {
+  claim succeeds == ids.all_distinct(id => id)
+
   var seen = Set<Name>()
   for id in ids {
     if not seen.add(id) { fail Problem.repeated_id(kind, id) }

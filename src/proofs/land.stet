@@ -72,3 +72,32 @@ pub proof fn has_ground(land: Land, lot: Int) {
     prove land.is_ground(lot) and land.contains(lot, lot)
   }
 }
+
+pub proof fn has_first_owner(land: Land, records: Records, whole: Int, part: Int) {
+  require land.is_from(records)
+    and 0 <= whole
+    and part < land.lots.size
+    and land.contains(whole, part)
+  decreases max(part, 0)
+  claim land.lots[part].title.tenures[0].owner == land.lots[whole].title.tenures[0].owner
+
+  prove land.begins_right(part, records.parcels)
+
+  if part != whole and land.lots[part].origin is some(origin) {
+    has_first_owner(land, records, whole, Int(origin.parent))
+  }
+}
+
+// Each owner but the first, even an inherited one, came by one of the records' sales.
+pub proof fn is_chain_of_sales(land: Land, records: Records, lot: Int) {
+  require land.is_from(records) and 0 <= lot < land.lots.size
+  decreases lot
+  claim land.lots[lot].title.tenures[0].sale is none
+  claim every at in 1..land.lots[lot].title.tenures.size {
+    any sale in records.sales { land.lots[lot].title.passes_by(at, sale) }
+  }
+
+  prove land.begins_right(lot, records.parcels) and land.has_sales(lot, records.sales)
+
+  if land.lots[lot].origin is some(origin) { is_chain_of_sales(land, records, Int(origin.parent)) }
+}
