@@ -479,6 +479,35 @@ test "with any bills still to come, each sale's figures and payment are the mode
   }
 }
 
+fn row(bill: Name, lot: Name, side: Party, owner: Name, figures: [Int]) -> Text {
+  "{bill} {lot} {side.name} {owner} {figures}"
+}
+
+test "an account lists each owner of the land that was sold, on the right side" (story: Story) {
+  world = world_of(story)
+  stints = world.records.bills.map(bill => world.stints(bill))
+  for settled in proration.settle(world.records).settlements {
+    for account in settled.accounts {
+      var expected = List<Text>()
+      for at, bill in world.records.bills {
+        if bill.year != account.year { continue }
+        for stint in stints[at].filter(stint => stint.days > 0 or stint.paid != 0) {
+          sellers_turn = world.chain(world.plot(stint.lot)).find(settled.sale) else continue
+          side: Party = if stint.turn > sellers_turn { :buyer } else { :seller }
+          figures = [stint.days, stint.tax, stint.exemption, stint.paid]
+          expected.push(row(bill.id, stint.lot, side, stint.owner, figures))
+        }
+      }
+
+      expect expected == account.lines.map(line => {
+        share = line.share
+        figures = [share.days.size(), share.tax.units, share.exemption.units, share.paid.units]
+        row(line.bill, line.lot, line.side, share.owner, figures)
+      })
+    }
+  }
+}
+
 test "taking away a person's exemptions changes nobody else's share" (
   story: Story,
   holder: Person,

@@ -22,6 +22,20 @@ pub type Settlement {
       }
   }
 
+  // The outcome, which the letter is written from, names the right payer or gives the true reason.
+  claim match @outcome {
+    :final => @sale.clause is :final
+    :awaiting_bills => @sale.clause is :adjust(_) and not is_all_billed(@accounts)
+    :exact => is_all_billed(@accounts) and shortfall(@accounts) == 0
+    :seller_pays(amount) => amount > 0 and amount.units == shortfall(@accounts)
+    :buyer_pays(amount) => amount > 0 and amount.units == -shortfall(@accounts)
+    :below_threshold(difference, threshold) => is_all_billed(@accounts)
+      and @sale.clause is :adjust(terms)
+      and threshold == terms.threshold
+      and difference.units == shortfall(@accounts)
+      and -threshold.units < difference.units < threshold.units
+  }
+
 pub fn Settlement.new(sale: Sale, take accounts: List<Account>) -> Settlement {
   claim result.sale == sale and result.accounts == old accounts
 
