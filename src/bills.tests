@@ -81,6 +81,22 @@ test "an exemption follows its holder's tax across lots, unless it names one" {
     == ["house Ann 365 9755.00", "field Ann 100 1000.00", "field Bo 265 2650.00"]
 }
 
+test "an exemption is spread over both of the times that its holder owned a lot" {
+  bought_back = Records {
+    ..field_sold(),
+    sales: field_sold().sales + [sale("field", "2025-09-01", "Bo", "Ann")],
+  }
+
+  // It's a tenth of Ann's tax.
+  homestead = Exemption { holder: "Ann", amount: 1317 }
+  expect shares_of(bought_back, exempted(13_283, [homestead])) == [
+    "house Ann 365 9855.00",
+    "field Ann 100 900.00",
+    "field Bo 143 1430.00",
+    "field Ann 122 1098.00",
+  ]
+}
+
 test "an exemption's holder has to own that land in the year" {
   expect shares_of(
     sold_to_bo("2025-01-01"),

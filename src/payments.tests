@@ -49,6 +49,27 @@ test "a later owner may pay a bill that's overdue" {
   expect who_paid(overdue) == ["b Bo 133.33", "c Bo 266.67"]
 }
 
+test "a payer who owned a lot twice is credited for the last time that they took it by the due date" {
+  land = Land.new(Records {
+    parcels: [elm],
+    sales: [
+      sale("elm", "2025-04-11", "Ann", "Bo"),
+      sale("elm", "2025-06-01", "Bo", "Cy"),
+      sale("elm", "2025-09-01", "Cy", "Bo"),
+    ],
+  })
+
+  by_bo = paid([Payment { by: "Bo", amount: 400 }])
+  for (due, bought_by) in [
+    ("2025-04-10", "Ann>Bo"),
+    ("2025-08-31", "Ann>Bo"),
+    ("2025-09-01", "Cy>Bo"),
+  ] {
+    shares = bills.divide(land, Bill { ..by_bo, due: date(due) }).lots[0].shares
+    expect shares.first_where(share => share.paid == 400)?.sale == bought_by
+  }
+}
+
 test "payments have to come from owners, and add up to the bill" {
   expect who_paid(paid([Payment { by: "Bo", amount: 399.99 }])) fails :payments_differ(
     "elm-2025",
