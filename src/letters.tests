@@ -62,6 +62,98 @@ test "a letter shows who owes whom, and every figure behind it" {
     `
 }
 
+// Ann has 100 days of 2025. Bo pays the bill for 2024, splits the parcel and pays for 2025.
+fn two_years() -> Records {
+  sold = Sale {
+    ..to_bo(900),
+    closing: date("2025-04-10"),
+    closing_day: :seller,
+    estimates: [Estimate { year: 2025, credit: 900 }, Estimate { year: 2024, credit: 3040 }],
+  }
+
+  Records {
+    parcels: [elm],
+    splits: [split("elm", "2025-06-01", [("east", 3), ("west", 1)])],
+    sales: [sold],
+    bills: [bill("elm", 2025, 3650), Bill { ..bill("elm", 2024, 3000), due: date("2025-05-01") }],
+  }
+}
+
+test "a letter shows each year and each lot, and opens with their total" {
+  expect first_letter(two_years()) == `
+    Property tax after closing: sale Ann>Bo
+    Lot elm, closed April 10, 2025
+
+    Dear Ann (seller) and Bo (buyer),
+
+    Ann owes Bo $60.00.
+
+    At closing there was a credit of $3,940.00 to the buyer. The real bills call
+    for a credit of $4,000.00 to the buyer. Your contract calls for the difference
+    to be paid.
+
+    This letter replaces any earlier one for this sale. It doesn't count money
+    that has changed hands since closing, so allow for any that has.
+
+    Each owner bears the tax for their own days, and the day of closing is the
+    seller's. The buyer's side, marked *, is the buyer and any later owners. Other
+    owners settle under their own contracts.
+
+    Tax year 2024: January 1, 2024 to December 31, 2024
+
+    Bill elm-2024, lot elm
+    Owner  From        Days        Tax  Exemption      Share       Paid
+    Ann    2024-01-01   366  $3,000.00      $0.00  $3,000.00      $0.00
+    Bo *                  0      $0.00      $0.00      $0.00  $3,000.00
+    We assume that the owner on the due date, May 1, 2025, paid.
+
+    Paid to the county by the buyer's side  $3,000.00
+    Less the buyer's side's own share           $0.00
+    Credit that the buyer should have had   $3,000.00
+    Less the credit at closing              $3,040.00
+    Difference in the buyer's favor           -$40.00
+
+    Tax year 2025: January 1, 2025 to December 31, 2025
+
+    Bill elm-2025, lot east
+    Owner  From        Days        Tax  Exemption      Share       Paid
+    Ann    2025-01-01   100    $750.00      $0.00    $750.00      $0.00
+    Bo *   2025-04-11   265  $1,987.50      $0.00  $1,987.50  $2,737.50
+    We assume that the owner on the due date, March 1, 2026, paid.
+
+    Bill elm-2025, lot west
+    Owner  From        Days      Tax  Exemption    Share     Paid
+    Ann    2025-01-01   100  $250.00      $0.00  $250.00    $0.00
+    Bo *   2025-04-11   265  $662.50      $0.00  $662.50  $912.50
+    We assume that the owner on the due date, March 1, 2026, paid.
+
+    Paid to the county by the buyer's side  $3,650.00
+    Less the buyer's side's own share       $2,650.00
+    Credit that the buyer should have had   $1,000.00
+    Less the credit at closing                $900.00
+    Difference in the buyer's favor           $100.00
+
+    `
+}
+
+test "a letter waits for just the years that have no bill" {
+  only_2025 = Records { ..two_years(), bills: [bill("elm", 2025, 3650)] }
+  expect first_letter(only_2025).contains("The real tax for 2024 isn't known yet.")
+  expect first_letter(Records { ..two_years(), bills: [] })
+    .contains("The real tax for 2024 and 2025 isn't known yet.")
+}
+
+test "a letter says that it replaces earlier ones, unless the sale is final" {
+  clause = each(Clause.final, Clause.adjust(Adjustment { threshold: 25 }))
+  letter = first_letter(Records {
+    parcels: [elm],
+    sales: [to_bo(each(900, 990, 1000, 1100), clause)],
+    bills: [bill("elm", each(2025, 2026), 3650)],
+  })
+
+  expect letter.contains("replaces any earlier one") == (clause is :adjust(_))
+}
+
 test "a seller who credited too little is told to pay" {
   expect opening(to_bo(-50))
     == "Ann owes Bo $1,050.00. At closing there was a credit of $50.00 to the seller. The real bills call for a credit of $1,000.00 to the buyer. Your contract calls for the difference to be paid."
