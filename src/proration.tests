@@ -1,6 +1,9 @@
 import ./clauses { Outcome }
 import ./helpers { bill, date, elm, sale, split }
-import ./records { Adjustment, Amount, Bill, Estimate, Exemption, Payment, Sale, Usd }
+import ./letters
+import ./records {
+  Adjustment, Amount, Bill, Estimate, Exemption, Parcel, Party, Payment, Sale, Usd,
+}
 
 fn outcomes(records: Records) -> List<Outcome> {
   settle(records).settlements.map(settlement => settlement.outcome)
@@ -89,6 +92,34 @@ test "huge amounts are settled exactly, or refused" {
 
   extra = credited(each(0.01, -0.01, Usd.units(Int.min_value())), first_day)
   expect settle(Records { ..records, sales: [extra] }) fails :too_much_money
+}
+
+test "exemptions and payments count toward the limit on money" {
+  most: Amount = 92_233_720_368_547_758.07
+  exempted = Bill {
+    ..bill("elm", 2025, 1),
+    exemptions: [Exemption { holder: "Ann", amount: most }],
+  }
+
+  payment = Payment { by: "Ann", amount: most }
+  paid_twice = Bill { ..bill("elm", 2025, 1), payments: [payment, payment] }
+  expect settle(Records {
+    parcels: [elm],
+    bills: [each(exempted, paid_twice)],
+  }) fails :too_much_money
+}
+
+test "the first and last dates are settled, whenever the tax year starts" {
+  (year, closing) = each((1000, "1000-01-01"), (9998, "9998-12-31"))
+  sold = Sale { ..sale("elm", closing, "Ann", "Bo"), closing_day: each(Party.all) }
+  report = settle(Records {
+    parcels: [Parcel { ..elm, tax_year_starts: each(1, 12) }],
+    sales: [sold],
+    bills: [Bill { id: "edge", lot: "elm", year, due: date(closing), amount: 365 }],
+  })
+
+  expect report.divisions[0].lots[0].shares.all(share => share.tax == Usd(share.days.size()))
+  expect letters.write(report.settlements[0]).contains("Dear Ann")
 }
 
 test "a bill for a year with no estimate adds to the total, and a credit of 0 waits for it" {
