@@ -33,5 +33,14 @@ expect_text err '"parcels": is needed'
 expect_exit 2 "$PROGRAM" letters missing
 expect_text err 'no such file or folder'
 
+expect_exit 2 "$PROGRAM" nonsense
+expect_text err 'unknown command'
+
+# Not every system has a device that's always full.
+if [ -c /dev/full ]; then
+  expect_exit 3 sh -c '"$0" letters "$1" > /dev/full' "$PROGRAM" "$example"
+  expect_text err 'the output is incomplete'
+fi
+
 expect_exit 0 "$PROGRAM" --help
 expect_text out usage

@@ -1,0 +1,19 @@
+fn message(problem: Problem) -> Text { "{problem}" }
+
+test message {
+  :seller_is_not_owner("S", "Ann", "Bo") => "sale S: the seller is Ann, but Bo owns the lot then"
+  :sold_to_self("S")                     => "sale S: the buyer is also the seller"
+  :closing_day_claimed_twice("S")        => "sale S: it gives the buyer the day of closing, which an earlier sale that day gave to its seller"
+  :repeated_id(:bill, "T")               => "there's more than one bill T"
+  :unknown_lot("elm")                    => "elm isn't a parcel, or a lot that was split from one"
+  :split_twice("elm")                    => "lot elm is split more than once"
+  :split_before_it_exists("elm")         => "lot elm is split before the split that made it"
+  :sold_before_it_exists("S", "elm")     => "sale S: it closes before the split that made lot elm"
+  :sold_after_split("S", "elm")          => "sale S: it closes after lot elm was split, so it has to name a new lot"
+  :holder_is_not_owner("T", "Ann")       => "bill T: Ann has an exemption, but didn't own that land on any day of the tax year"
+  :payer_is_not_owner("T", "Ann")        => "bill T: Ann made a payment, but isn't among that land's owners"
+  :payments_differ("T", 399.99, 400)     => "bill T: its payments add up to 399.99, and not to 400.00"
+  :billed_twice("T", "U")                => "bills T and U tax the same land for the same year"
+  :estimated_twice("S", 2025)            => "sale S: it has more than one estimate for 2025"
+  :too_much_money                        => "the amounts add up to more than can be counted, about 46 quadrillion dollars"
+}
