@@ -43,6 +43,13 @@ pub spec fn Division.is_of(self, land: Land) -> Bool {
   is_land_of(@lots, @bill.lot, @bill.year, @bill.due, land)
 }
 
+// Says whether the bill, before exemptions, is divided among the lots by their weights.
+pub spec fn Division.goes_by_weight(self, land: Land) -> Bool {
+  any tax: Usd {
+    tax.units == full_cents(@bill) and are_weighted(@lots, @bill.lot, tax, land)
+  }
+}
+
 // Says whether only each lot's owner on the due date is credited with paying anything.
 pub spec fn Division.is_paid_when_due(self, land: Land) -> Bool {
   every lot in @lots {
@@ -69,6 +76,12 @@ spec fn is_land_of(lots: [LotTax], billed: Name, year: Year, due: Date, land: La
     }
 }
 
+spec fn are_weighted(lots: [LotTax], billed: Name, tax: Usd, land: Land) -> Bool {
+  every lot in lots {
+    land.is_fair_part(lot.tax, land.position(lot.lot), land.position(billed), tax)
+  }
+}
+
 // Returns what the bill would be if nobody had an exemption.
 spec fn full_cents(bill: Bill) -> Int {
   bill.amount.units + bill.exemptions.sum(exemption => exemption.amount.units)
@@ -81,6 +94,7 @@ spec fn are_taxed_as(lots: [LotTax], others: [LotTax]) -> Bool {
 pub fn divide(land: Land, bill: Bill) -> Division {
   proved require land.is_forest()
   claim if succeeds { result.bill == bill and result.is_of(land) }
+  claim if succeeds { result.goes_by_weight(land) }
   claim if succeeds and bill.payments.size == 0 { result.is_paid_when_due(land) }
 
   // Of the exemptions, only their total bears on the tax for anyone's days.
@@ -143,6 +157,7 @@ fn before_exemptions(
   proved require land.is_forest()
   claim fails == (land.position(billed) < 0)
   claim if succeeds { is_land_of(result, billed, tax_year, due, land) }
+  claim if succeeds { are_weighted(result, billed, tax, land) }
   claim if succeeds { result.sum(lot => lot.total()) == tax.units }
   claim if succeeds {
     every lot in result {

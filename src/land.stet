@@ -95,6 +95,30 @@ spec fn Land.is_made(self, at: Int, whole: Int, day: Int) -> Bool {
         and split.date.day_number() <= day))
 }
 
+// Says whether `part` is a lot's part of the tax on `whole`, by the weights of each split on the
+// way.
+pub spec fn Land.is_fair_part(self, part: Usd, at: Int, whole: Int, tax: Usd) -> Bool {
+  decreases max(at, 0)
+
+  if at == whole { return part == tax }
+  0 <= at < @lots.size
+    and @lots[at].origin is some(origin)
+    and Int(origin.parent) < at
+    and @lots[origin.parent].subdivision is some(split)
+    and split.lots.size > 0
+    and any parents_part: Usd {
+      split.gives(part, at - Int(split.lots[0]), parents_part)
+        and @is_fair_part(parents_part, Int(origin.parent), whole, tax)
+    }
+}
+
+// Says whether `part` is the nth new lot's part of `tax` by weight, to within a cent.
+spec fn Subdivision.gives(self, part: Usd, nth: Int, tax: Usd) -> Bool {
+  opaque
+  total = @weights.sum()
+  0 <= nth < @weights.size and -total < part.units * total - tax.units * @weights[nth] < total
+}
+
 pub fn Land.new(records: Records) -> Land {
   claim if succeeds { result.is_forest() and result.is_from(records) }
 
@@ -192,6 +216,11 @@ pub fn Land.apportion(self, whole: LotId, tax: Usd, as_of: Day) -> List<Portion>
   claim result.sum(portion => portion.tax) == tax
   claim every portion in result { @is_piece(Int(portion.lot), Int(whole), as_of) }
 
+  // Each lot's part goes by the weights.
+  claim every portion in result {
+    @is_fair_part(portion.tax, Int(portion.lot), Int(whole), tax)
+  }
+
   // All of the ground is there, and none of it twice.
   claim every ground in 0..@lots.size {
     if @is_ground(ground) {
@@ -205,6 +234,8 @@ pub fn Land.apportion(self, whole: LotId, tax: Usd, as_of: Day) -> List<Portion>
     invariant portions.sum(done => done.tax) + waiting.sum(left => left.tax) == tax
     invariant every done in portions { @is_piece(Int(done.lot), Int(whole), as_of) }
     invariant every left in waiting { @is_made(Int(left.lot), Int(whole), as_of) }
+    invariant every done in portions { @is_fair_part(done.tax, Int(done.lot), Int(whole), tax) }
+    invariant every left in waiting { @is_fair_part(left.tax, Int(left.lot), Int(whole), tax) }
     invariant every ground in 0..@lots.size {
       if @is_ground(ground) {
         @times_in(portions, ground) + @times_in(waiting, ground)
@@ -220,6 +251,10 @@ pub fn Land.apportion(self, whole: LotId, tax: Usd, as_of: Day) -> List<Portion>
         }
       } by {
         in_one_part(self, Int(portion.lot), split.lots, ground)
+      }
+
+      prove every nth, part in parts {
+        part.lot == split.lots[nth] and @is_fair_part(part.tax, Int(part.lot), Int(whole), tax)
       }
 
       waiting.append(parts.reversed())
@@ -238,6 +273,7 @@ pub spec fn Land.times_in(self, portions: [Portion], ground: Int) -> Int {
 fn Subdivision.divide(self, tax: Usd) -> List<Portion> {
   claim result.map(portion => portion.lot) == @lots
   claim result.sum(portion => portion.tax) == tax
+  claim every nth, portion in result { @gives(portion.tax, nth, tax) }
 
   taxes = tax.split_by_weights(@weights) else panic("a split has a lot, and weights are positive")
   List.filled_by(taxes.size, at => Portion { lot: @lots[at], tax: taxes[at] })

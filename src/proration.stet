@@ -35,6 +35,12 @@ pub fn settle(records: Records) -> Report fails Problem {
     }
   }
 
+  // Its lots share it by weight.
+  claim if succeeds {
+    Land.new(records) returns land
+      and every division in result.divisions { division.goes_by_weight(land) }
+  }
+
   // Unless a bill lists its payments, it's paid by its lots' owners on the due date.
   claim if succeeds {
     Land.new(records) returns land and every division in result.divisions {
