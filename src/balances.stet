@@ -25,9 +25,10 @@ pub proof fn each_pays_their_own_share(records: Records, person: Name) {
 
 // Says whether a sale's bills are all in, and nothing in its contract holds back the difference.
 spec fn is_reopened_in_full(settled: Settlement) -> Bool {
+  difference = shortfall(settled.accounts)
   settled.sale.clause is :adjust(terms)
     and is_all_billed(settled.accounts)
-    and not -terms.threshold.units < shortfall(settled.accounts) < terms.threshold.units
+    and (difference == 0 or not -terms.threshold.units < difference < terms.threshold.units)
 }
 
 spec fn to_county(divisions: [Division], person: Name) -> Int {
