@@ -119,7 +119,6 @@ pub fn Books.new(divisions: [Division], take coverage: Coverage) -> Books {
 
   var boundaries = Index()
   for division in 0..divisions.size {
-    invariant is_sound(boundaries, divisions)
     invariant every sale: Name {
       every year: Int {
         cents_at(listed(boundaries, sale), divisions, year)

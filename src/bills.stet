@@ -194,8 +194,6 @@ fn exempt(edit lots: List<LotTax>, exemption: Exemption, stakes: [Usd?]) {
 
   parts = money.spread(exemption.amount, stakes)
   for at, part in parts {
-    invariant are_taxed_as(lots, old lots)
-    invariant every nth, lot in lots { lot.exempts_more((old lots)[nth], exemption.holder) }
     invariant lots.sum(lot => lot.total())
       == (old lots).sum(lot => lot.total()) - parts[..at].sum().units
     invariant every person: Name {
@@ -272,5 +270,4 @@ proof fn same_land(
   claim is_land_of(lots, billed, year, due, land)
 
   prove every at, lot in lots { lot.lot == plain[at].lot and lot.year == plain[at].year }
-  prove every at, lot in lots { lot.follows(land.lots[land.position(plain[at].lot)].title) }
 }

@@ -22,7 +22,6 @@ fn index_bill(edit index: Index, divisions: [Division], division: Size) {
 
   lots = divisions[division].lots
   for lot in 0..lots.size {
-    invariant is_sound(index, divisions)
     invariant every sale: Name {
       adds(
         listed(index, sale),

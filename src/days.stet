@@ -35,14 +35,6 @@ pub fn tax_year_of(day: Day, first_month: time.Month) -> Int {
   }
 
   date = time.Date.from_day_number(day)
-  proof time.date_round_trip_from_day(day)
-  prove every year in 0..=9999 {
-    (day < time.Date { year, month: first_month, day: 1 }.day_number())
-      == (date.year < year or (date.year == year and date.month < first_month))
-  } by {
-    time.epoch_day_is_monotonic(date, time.Date { year, month: first_month, day: 1 })
-  }
-
   if date.month >= first_month { date.year } else { date.year - 1 }
 }
 

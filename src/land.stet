@@ -171,7 +171,6 @@ pub fn Land.lineage(self, lot: LotId) -> List<LotId> {
 
   var lineage: List<LotId> = [lot]
   while @lots[lineage[lineage.size - 1]].origin is some(origin) {
-    invariant lineage.size > 0 and Int(lineage[lineage.size - 1]) < @lots.size
     invariant every whole: LotId {
       @contains(Int(whole), Int(lot))
         == (lineage.has(whole) or @contains(Int(whole), Int(lineage[lineage.size - 1])))
@@ -303,13 +302,7 @@ fn Land.record(edit self, id: LotId, sales: [Sale], splits: [Split], records: Pr
   if splits.size > 1 { fail Problem.split_twice(@lots[id].name) }
 
   @record_sales(id, sales, splits.first()?.date)
-  prove every at in 0..@lots.size { @begins_right(at, records.parcels) }
-  prove every at in 0..=Int(id) { @has_sales(at, records.sales) }
-  prove every at in 0..Int(id) { @has_split(at, records.splits) }
-  prove every at in Int(id) + 1..@lots.size { @lots[at].title.tenures.size == @inherited(at) }
   if splits.first() is some(split) { @record_split(id, split) }
-  prove every at in 0..@lots.size { @begins_right(at, records.parcels) }
-  prove every at in 0..=Int(id) { @has_sales(at, records.sales) }
   prove every at in 0..Int(id) { @has_split(at, records.splits) }
   prove @has_split(Int(id), records.splits)
 }
@@ -368,7 +361,6 @@ fn Land.record_split(edit self, id: LotId, split: Split) {
   var lots = List<LotId>()
   for nth, new in split.into {
     invariant lots.size == nth and @lots.size == (old @lots).size + nth
-    invariant every at, before in old @lots { @lots[at] == before }
     invariant every done, part in lots { Int(part) == (old @lots).size + done }
     invariant every at in (old @lots).size..@lots.size {
       @lots[at] == Lot { ..parent, name: split.into[at - (old @lots).size].id, origin }

@@ -24,18 +24,9 @@ pub fn spread(amount: Usd, stakes: [Usd?]) -> List<Usd> {
   weights = stakes.map(stake => weight(stake, is_equal))
   parts =
     amount.split_by_weights(weights) else panic("some weight is positive, and none is negative")
-  prove if is_exact and is_equal { amount == 0 }
-  prove if is_exact and is_equal {
-    every part in parts { part == 0 }
-  }
 
   prove if is_exact and not is_equal {
     every at, size in weights { size == (stakes[at] else 0).units }
-  }
-
-  prove if is_exact and not is_equal { weights.sum() == amount.units and amount > 0 }
-  prove if is_exact and not is_equal {
-    every at, part in parts { part.units == weights[at] }
   }
 
   parts

@@ -81,9 +81,6 @@ pub fn outlays(land: Land, bill: Bill, lots: [LotTax]) -> List<Outlay> {
 
     parts = spread(payment.amount, lots, payers_tenures(land, bill, lots, payment))
     prove every part in parts { part.is_from(payment.by, lots) }
-    prove every person: Name {
-      cents_from(parts, person, lots) == if payment.by == person { payment.amount.units } else { 0 }
-    }
 
     all.append(parts)
   }

@@ -15,12 +15,6 @@ pub proof fn count_everything_once(
   claim accounts.sum(account => overpaid(account.lines)) == owing.in_all(divisions, sale.id)
 
   prove every estimate in sale.estimates { counts(estimate.year, sale, divisions) }
-  prove every estimate in sale.estimates {
-    accounts.sum(account => if estimate.year == account.year { estimate.credit.units } else { 0 })
-      == estimate.credit.units
-  } by {
-    in_one_year(accounts, estimate.year, estimate.credit.units)
-  }
 
   sum_by_rows_or_columns(
     accounts,

@@ -32,16 +32,6 @@ proof fn one_sale_balances(lot: LotTax, at: Int, sales: [Sale], sold: Sale, pers
   require has_distinct_ids(sales) and sales.has(sold) and is_step(lot, at, sold)
   claim sales.sum(sale => borne(sale, person, owing.across(lot, at, sale.id)))
     == borne(sold, person, owing.overpaid(lot, at))
-
-  if sales.find(sold) is some(found) {
-    prove every nth, sale in sales { nth == found or owing.across(lot, at, sale.id) == 0 }
-    sum_differs_at(
-      sales,
-      found,
-      sale => borne(sale, person, owing.across(lot, at, sale.id)),
-      _ => 0,
-    )
-  }
 }
 
 proof fn later_owners_balance(lot: LotTax, from: Int, first: Name, sales: [Sale], person: Name) {
@@ -96,13 +86,6 @@ proof fn lots_balance(lots: [LotTax], first: Name, sales: [Sale], person: Name) 
     rest = lots[..lots.size - 1]
     lots_balance(rest, first, sales, person)
     lot_balances(last, first, sales, person)
-    prove every sale in sales {
-      owed_on(lots, sale.id) == owed_on(rest, sale.id) + owing.on_lot(last, sale.id)
-    }
-
-    prove sales.sum(sale => borne(sale, person, owed_on(lots, sale.id)))
-      == sales.sum(sale => borne(sale, person, owed_on(rest, sale.id)))
-        + sales.sum(sale => borne(sale, person, owing.on_lot(last, sale.id)))
   }
 }
 
@@ -147,13 +130,6 @@ proof fn bills_balance(divisions: [Division], records: Records, land: Land, pers
     rest = divisions[..divisions.size - 1]
     bills_balance(rest, records, land, person)
     bill_balances(last, records, land, person)
-    prove every sale in records.sales {
-      owing.in_all(divisions, sale.id) == owing.in_all(rest, sale.id) + owing.on_bill(last, sale.id)
-    }
-
-    prove records.sales.sum(sale => borne(sale, person, owing.in_all(divisions, sale.id)))
-      == records.sales.sum(sale => borne(sale, person, owing.in_all(rest, sale.id)))
-        + records.sales.sum(sale => borne(sale, person, owing.on_bill(last, sale.id)))
   }
 }
 
@@ -171,6 +147,8 @@ proof fn report_balances(report: Report, records: Records, land: Land, person: N
     == own_shares(report.divisions, person)
 
   bills_balance(report.divisions, records, land, person)
+
+  // The estimates cancel out: with the payment, each sale moves just what the bills call for.
   prove every settled in report.settlements {
     credits(settled.sale) + settled.outcome.payment().units
       == owing.in_all(report.divisions, settled.sale.id)

@@ -39,6 +39,7 @@ proof fn unbilled_throughout(
     land.contains(lot, inner) and not is_billed(land, bills, inner, year)
   }
 
+  // A bill that reached `inner` would overlap `part`, and so would include it or lie within it.
   if land.contains(part, inner) {
     within_both(land, lot, part, inner)
     prove every bill in bills { not taxes(bill, land, inner, year) } by {

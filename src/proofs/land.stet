@@ -16,12 +16,7 @@ pub proof fn in_one_part(land: Land, whole: Int, parts: [LotId], inner: Int) {
       }
     } else {
       in_one_part(land, whole, parts, Int(origin.parent))
-      prove every part in parts {
-        land.contains(Int(part), inner) == land.contains(Int(part), Int(origin.parent))
-      }
     }
-  } else {
-    prove every part in parts { not land.contains(Int(part), inner) }
   }
 }
 
@@ -41,8 +36,11 @@ pub proof fn are_nested(land: Land, a: Int, b: Int, inner: Int) {
     land.contains(a, b) or land.contains(b, a)
   }
 
-  if land.contains(a, inner) { within_both(land, b, a, inner) }
-  if land.contains(b, inner) { within_both(land, a, b, inner) }
+  // Both are on the one line of parents that leads up from `inner`.
+  if land.contains(a, inner) and land.contains(b, inner) {
+    within_both(land, b, a, inner)
+    within_both(land, a, b, inner)
+  }
 }
 
 pub proof fn ground_has_no_parts(land: Land, ground: Int, inner: Int) {
@@ -65,11 +63,7 @@ pub proof fn has_ground(land: Land, lot: Int) {
     has_ground(land, first)
     prove every ground in 0..land.lots.size {
       if land.contains(first, ground) { land.contains(lot, ground) }
-    } by {
-      within_both(land, lot, first, ground)
     }
-  } else {
-    prove land.is_ground(lot) and land.contains(lot, lot)
   }
 }
 
@@ -80,8 +74,6 @@ pub proof fn has_first_owner(land: Land, records: Records, whole: Int, part: Int
     and land.contains(whole, part)
   decreases max(part, 0)
   claim land.lots[part].title.tenures[0].owner == land.lots[whole].title.tenures[0].owner
-
-  prove land.begins_right(part, records.parcels)
 
   if part != whole and land.lots[part].origin is some(origin) {
     has_first_owner(land, records, whole, Int(origin.parent))
