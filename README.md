@@ -39,19 +39,30 @@ The seller owes the buyer what the buyer and any later owners paid the county, l
 | `statements.write(division)` | the table of shares |
 
 ## What's proved, and what's tested
-Proved, for every report that the library returns:
-- On each lot of a divided bill, each day of the tax year is in exactly one owner's share.
+These are proved for every report that the library returns. To read the claims, start at `settle` in [src/proration.stet](src/proration.stet).
+
+**Land and bills**
+- The lots, their splits and their owners are just what the records say. Each bill and each sale appears once, and no land has two bills for one year.
+- A bill is divided among all of its own land, each part just once, for its own tax year. At each split, a lot's part goes by its weight, to within a cent.
+- On each lot, each day of that year is in exactly one share, which is that day's owner's. Before exemptions, they all pay the lot's daily rate, and each share is right to within a cent.
 - A bill's shares add up to it, to the cent, and so do the payments that its owners are credited with.
-- What's taken off a person's tax is their own exemptions, in full, and nobody else's.
-- A final sale produces no payment. Nor does a difference below the threshold, or a sale with a bill that's listed as still to come. Any other sale's payment is exactly the difference in its figures, from the party who's behind.
-- Each bill and each sale appears once.
+- What's taken off a person's tax is their own exemptions, in full. Apart from that, each share is what it would be if nobody had an exemption.
+- If a bill lists its payments, each person is credited with just their own. If not, only the owners on the due date are, each with their own lot's part, so long as no lot's part is below zero.
 
-It's also proved that dividing a lot's tax gives each owner the days that its chain of title gives them, at the daily rate to within a cent.
+**Sales**
+- A sale has an account for the tax year of the seller's last day, each year with an estimate, and each year in which one side paid the other's tax, and for no other. Each has that year's estimate, what the bills say that the buyer's side overpaid, and just the land that's still unbilled.
+- Its difference counts every bill and each of its estimates just once.
+- A final sale produces no payment. Nor does a difference below the threshold, or a sale with land still unbilled in one of those years. Any other sale's payment is exactly the difference, from the party who's behind. The outcome that the letter is written from gives the true reason.
+- If every sale is reopened in full, each owner ends up having paid just their own share ([src/balances.stet](src/balances.stet)). That means that no sale is final, waiting for a bill, or held back by its threshold.
 
-Only tested, by examples and by generated histories that are checked against a day-by-day model:
-- Reading the records, building the chain of title, the dates of a tax year, and finding a bill's lots and their parts of it.
-- Who is credited with paying a bill, which shares go into a sale's figures, and which bills are still to come.
-- That if every sale is reopened in full, each owner ends up having paid just their own share.
-- The text of the letters.
+The proofs stop short of these, which are only tested:
+- That good records are accepted, and that other contradictions, such as the sale of a lot that was already split, are refused. The proofs don't say that there will be a report.
+- Who gets an odd cent, and the order of a lot's sales on one day.
+- How one person's exemption or payment is spread over their own lots and their times as owner, including when it names a lot. That can change which sales the money passes through.
+- How much each owner on the due date pays when some lot's part is below zero.
+- The rows of an account. Only what the buyer's side overpaid in all is proved.
+- Reading the records, the text of the letters, statements and refusals, and the command.
+
+The tests are examples, and generated histories that are checked to the cent against a day-by-day model ([src/model.tests](src/model.tests)). A history has up to three parcels, splits of up to four ways, estimates for up to three years of a sale, bills that may be missing, and exemptions and payments that may name a lot.
 
 Arithmetic and indexes that aren't proved safe are checked at run time. Records whose amounts total more than about 46 quadrillion dollars are refused, so that sums fit. Writing letters and shares for 100,000 parcels takes a few seconds. One bill for 10,000 lots, each with its own exemption and payment, takes about 10 seconds, which grows with the square of the lots.
