@@ -71,6 +71,44 @@ test "a buyer who paid the whole parcel's bill collects the neighbor's part thro
   }) == [:seller_pays(465), :buyer_pays(265)]
 }
 
+// Bo owns the east lot through 2025, and pays its tax. It's sold again by the due date.
+fn paid_and_moved() -> Records {
+  halves: List<Payment> = [Payment { by: "Bo", amount: 1825 }, Payment { by: "Ann", amount: 1825 }]
+  Records {
+    parcels: [elm],
+    splits: [split("elm", "2010-01-01", [("east", 1), ("west", 1)])],
+    sales: [
+      credited(500, sale("east", "2025-04-11", "Ann", "Bo")),
+      sale("east", "2026-01-01", "Bo", "Cy"),
+    ],
+    bills: [Bill { ..bill("elm", 2025, 3650), payments: halves }],
+  }
+}
+
+test "a payment doesn't go toward a lot that the payer owns years before or after" {
+  expect outcomes(paid_and_moved()) == [:exact, :exact]
+
+  year = each(2012, 2030)
+  next_door = [
+    Sale { ..sale("west", "{year}-06-01", "Ann", "Bo"), id: "west", clause: :final },
+    Sale { ..sale("west", "{year}-12-01", "Bo", "Ann"), clause: :final },
+  ]
+  expect outcomes(Records { ..paid_and_moved(), sales: paid_and_moved().sales + next_door })
+    == [:exact, :exact, :final, :final]
+}
+
+test "someone who buys their old home back is credited under the new contract" {
+  halves: List<Payment> = [Payment { by: "Cy", amount: 1825 }, Payment { by: "Ann", amount: 1825 }]
+  expect outcomes(Records {
+    parcels: [elm],
+    sales: [
+      Sale { ..sale("elm", "2015-06-01", "Ann", "Cy"), clause: :final },
+      credited(-825, sale("elm", "2025-04-11", "Cy", "Ann")),
+    ],
+    bills: [Bill { ..bill("elm", 2025, 3650), due: date("2025-02-01"), payments: halves }],
+  }) == [:final, :exact]
+}
+
 test "sales and bills each have their own id" {
   expect settle(Records {
     ..sold_twice(),
