@@ -1,6 +1,6 @@
 import ./bills
 import ./helpers { bill, date, elm, sale, split }
-import ./records { Exemption, Records }
+import ./records { Date, Exemption, Records, Sale }
 
 // Ann sells two lots to Bo, who sells one of them on to Cy.
 fn who_paid(of: Bill) -> List<Text> {
@@ -84,4 +84,69 @@ test "payments have to come from owners, and add up to the bill" {
     "elm-2025",
     "Cy",
   )
+}
+
+// Three people trade three lots among themselves for up to eight years, so most own several lots,
+// and own them more than once. Each trade is on the first of a month.
+type OneOfThree = Int where 0 <= it <= 2
+type Month = Int where 0 <= it <= 95
+data Trade { lot: OneOfThree, buyer: OneOfThree, month: Month }
+type Trades = List<Trade> where it.size <= 16
+
+const traders: List<Name> = ["Ann", "Bo", "Cy"]
+
+fn first_of(month: Month) -> Date {
+  date("{2021 + month / 12}-{(month % 12 + 1).zero_pad(2)}-01")
+}
+
+fn traded(trades: Trades) -> Records {
+  var owners = List.filled(3, traders[0]), sales = List<Sale>()
+  for at, trade in trades.sorted_by(trade => trade.month) {
+    buyer = traders[trade.buyer]
+    if buyer == owners[trade.lot] { continue }
+    sold = sale(["a", "b", "c"][trade.lot], "{first_of(trade.month)}", owners[trade.lot], buyer)
+    sales.push(Sale { ..sold, id: "{at}" })
+    owners[trade.lot] = buyer
+  }
+
+  splits = [split("elm", "2020-01-01", [("a", 1), ("b", 1), ("c", 2)])]
+  Records { parcels: [elm], splits, sales }
+}
+
+// Says whether the owner at this position in a lot's title had it at some time from `first` to
+// `last`.
+fn Records.is_held(self, lot: Name, at: Int, first: Date, last: Date) -> Bool {
+  sales = @sales.filter(sold => sold.lot == lot)
+  sales.count(sold => sold.closing <= first) <= at
+    and at <= sales.count(sold => sold.closing <= last)
+}
+
+test "an owner's payment is never credited to a time that has nothing to do with the bill" (
+  trades: Trades,
+  due: Month,
+) {
+  records = traded(trades)
+  land = Land.new(records)
+  for year in 2021..=2028 {
+    unpaid = Bill { ..bill("elm", year, 400), due: first_of(due) }
+    first = min(date("{year}-01-01"), unpaid.due)
+    last = max(date("{year}-12-31"), unpaid.due)
+    var payers = Set<Name>()
+    for lot in bills.divide(land, unpaid).lots {
+      for at, share in lot.shares {
+        if records.is_held(lot.lot, at, first, last) { _ = payers.add(share.owner) }
+      }
+    }
+
+    for by in payers {
+      for lot in bills.divide(land, Bill {
+        ..unpaid,
+        payments: [Payment { by, amount: 400 }],
+      }).lots {
+        for at, share in lot.shares {
+          expect share.paid == 0 or records.is_held(lot.lot, at, first, last)
+        }
+      }
+    }
+  }
 }
