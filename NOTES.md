@@ -21,8 +21,8 @@
 - A bill is divided among the lots that exist at the end of its tax year or on its due date, whichever is later.
 - Odd cents between lots go to the largest remainders, and then to the lot that's listed first. Between owners, the tax up to each closing is rounded to the nearest cent, with a half going up.
 - An exemption that names no lot is spread over its holder's shares in proportion to their tax.
-- A payment that names no lot goes toward the lots that the payer owns on the due date, or if there are none, toward all that they ever own, in proportion to those lots' parts of the bill.
+- A payment that names no lot goes toward the lots that the payer owns on the due date, in proportion to those lots' parts of the bill. If there are none, it goes toward those that they own in the tax year or between it and the due date. Only if there are none of those does another time as owner count.
 - A lot whose exemptions are more than its tax counts as 0 when a payment is spread, so the other lots' owners pay the county less than their parts. The rest is settled through their sales.
-- If a payer owned a lot twice, the payment counts for the last time that they took it by the due date, or if they hadn't yet, for the first time.
+- If that leaves two times that a payer owned one lot, the payment counts for the last time that they took it by the due date, or if they hadn't yet, for the first time.
 - A sale is settled over the tax year of the seller's last day, each year that it has an estimate for, and any other billed year in which one side paid the other's tax. A year with no estimate counts as a credit of 0.
 - Sales of one lot on one day are put in the order that makes each seller the owner. If an owner sells it twice that day, the one that's listed first comes first.

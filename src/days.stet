@@ -6,6 +6,8 @@ pub type Day = time.DayNumber
 // The days from `start` up to, but not including, `end`. It may be empty.
 pub data Span { start: Day, end: Day } where start <= end
 
+pub const all_time = Span { start: -719_528, end: 2_932_896 }
+
 pub fn Span.size(self) -> Int { @end - @start }
 
 pub spec fn Span.has(self, day: Int) -> Bool { @start <= day < @end }

@@ -274,16 +274,29 @@ fn World.turn_on(self, lot: Name, day: Date) -> Int {
   @chain(@plot(lot)).count(sale => has_closed(sale, day))
 }
 
+// Says whether an owner had the lot in a bill's tax year, or between that year and its due date.
+fn World.is_around(self, bill: Bill, stint: Stint) -> Bool {
+  days = @plot(stint.lot).days_of(bill.year)
+  @turn_on(stint.lot, min(days[0], bill.due)) <= stint.turn
+    and stint.turn <= @turn_on(stint.lot, max(days[days.size - 1], bill.due))
+}
+
 // Returns the lots that a payment goes toward, each with the payer's turn.
-fn World.paid_for(self, lots: [List<Stint>], payment: Payment, due: Date) -> List<(Int, Int)> {
+fn World.paid_for(self, lots: [List<Stint>], payment: Payment, bill: Bill) -> List<(Int, Int)> {
+  var all_own = lots.map(lot => {
+    lot.filter(stint => stint.owner == payment.by and @is_meant(payment.lot, stint.lot))
+  })
+
+  around = all_own.map(own => own.filter(stint => @is_around(bill, stint)))
+  if around.any(own => not own.is_empty()) { all_own = around }
+
   var owned = List<(Int, Int)>()
-  for at, lot in lots {
-    own = lot.filter(stint => stint.owner == payment.by and @is_meant(payment.lot, stint.lot))
-    begun = own.filter(stint => stint.turn <= @turn_on(stint.lot, due))
+  for at, own in all_own {
+    begun = own.filter(stint => stint.turn <= @turn_on(stint.lot, bill.due))
     if (begun.last() else own.first()) is some(stint) { owned.push((at, stint.turn)) }
   }
 
-  when_due = owned.filter(((at, turn)) => turn == @turn_on(lots[at][0].lot, due))
+  when_due = owned.filter(((at, turn)) => turn == @turn_on(lots[at][0].lot, bill.due))
   if when_due.is_empty() { owned } else { when_due }
 }
 
@@ -301,7 +314,7 @@ fn World.stints(self, bill: Bill) -> List<Stint> {
   var lots = plots.map(plot => @stints_on(plot, bill))
   for exemption in bill.exemptions { @exempt(edit lots, exemption) }
   for payment in bill.payments {
-    pay(edit lots, payment.amount, @paid_for(lots, payment, bill.due))
+    pay(edit lots, payment.amount, @paid_for(lots, payment, bill))
   }
 
   if bill.payments.is_empty() {

@@ -1,4 +1,5 @@
 // Who paid a bill to the county, and toward which lots.
+import ./days { Day, Span }
 import ./land { Land }
 import ./money
 import ./problems { Problem }
@@ -88,8 +89,20 @@ pub fn outlays(land: Land, bill: Bill, lots: [LotTax]) -> List<Outlay> {
   all
 }
 
+// When a payer owned a lot, with the likeliest reason for a payment first. `around_the_year` is the
+// tax year, and the time between it and the due date.
+type Timing = when_due | around_the_year | ever
+
+fn Timing.period(self, year: Span, due: Day) -> Span {
+  match self {
+    :when_due => Span { start: due, end: due + 1 }
+    :around_the_year => Span { start: min(year.start, due), end: max(year.end, due + 1) }
+    :ever => days.all_time
+  }
+}
+
 // Returns the payer's tenure in each lot that a payment goes toward. Those are the lots that they
-// own on the due date, or if there are none, the ones that they own at any time.
+// own at the first Timing that has any.
 fn payers_tenures(land: Land, bill: Bill, lots: [LotTax], payment: Payment) -> List<Size?> {
   proved require land.is_forest() and have_owners(lots, land)
   claim if succeeds {
@@ -98,19 +111,23 @@ fn payers_tenures(land: Land, bill: Bill, lots: [LotTax], payment: Payment) -> L
 
   due = bill.due.day_number()
   scope = land.scope(payment.lot)
-  var ever = List<Size?>(), when_due = List<Size?>()
-  for at, lot in lots {
-    invariant ever.size == at and are_tenures_of(ever, payment.by, lots)
-    invariant when_due.size == at and are_tenures_of(when_due, payment.by, lots)
+  for timing in Timing.all {
+    var tenures = List<Size?>()
+    for at, lot in lots {
+      invariant tenures.size == at and are_tenures_of(tenures, payment.by, lots)
 
-    title = land.title(lot.lot)
-    tenure = if scope.has(lot.lot) { title.tenure_of(payment.by, due) } else { none }
-    ever.push(tenure)
-    when_due.push(if tenure == title.holder_on(due) { tenure } else { none })
+      tenures.push(
+        if scope.has(lot.lot) {
+          land.title(lot.lot).tenure_of(payment.by, timing.period(lot.year, due), due)
+        } else {
+          none
+        }
+      )
+    }
+
+    if tenures.any(tenure => tenure is not none) { return tenures }
   }
 
-  if when_due.any(tenure => tenure is not none) { return when_due }
-  if ever.any(tenure => tenure is not none) { return ever }
   fail Problem.payer_is_not_owner(bill.id, payment.by)
 }
 

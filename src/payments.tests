@@ -70,6 +70,39 @@ test "a payer who owned a lot twice is credited for the last time that they took
   }
 }
 
+test "a lot counts toward a payment from the tax year's first day to its last, or to the due date" {
+  (due, bought, sold, counts) = each(
+    ("2025-06-01", "2024-06-01", "2025-01-01", false),
+    ("2025-06-01", "2024-06-01", "2025-01-02", true),
+    ("2025-06-01", "2025-12-31", "2027-01-01", true),
+    ("2025-06-01", "2026-01-01", "2027-01-01", false),
+    ("2026-03-01", "2026-02-01", "2026-03-01", true),
+    ("2026-03-01", "2026-03-02", "2027-01-01", false),
+    ("2024-11-01", "2024-06-01", "2024-11-01", false),
+    ("2024-11-01", "2024-11-02", "2024-12-01", true),
+  )
+
+  // Bo owns lot a for a month of the year, and never owns either lot on the due date.
+  land = Land.new(Records {
+    parcels: [elm],
+    splits: [split("elm", "2020-01-01", [("a", 1), ("b", 1)])],
+    sales: [
+      sale("a", "2025-04-01", "Ann", "Bo"),
+      sale("a", "2025-05-01", "Bo", "Cy"),
+      sale("b", bought, "Ann", "Bo"),
+      sale("b", sold, "Bo", "Cy"),
+    ],
+  })
+
+  by_bo = Bill { ..paid([Payment { by: "Bo", amount: 400 }]), due: date(due) }
+  expect bills.divide(land, by_bo).lots[1].shares[1].paid == if counts { 200 } else { 0 }
+}
+
+test "a payer who only owned the land at some other time is still credited" {
+  by_bo = Bill { ..bill("c", each(2020, 2030), 400), payments: [Payment { by: "Bo", amount: 400 }] }
+  expect who_paid(by_bo) == ["c Bo 400.00"]
+}
+
 test "payments have to come from owners, and add up to the bill" {
   expect who_paid(paid([Payment { by: "Bo", amount: 399.99 }])) fails :payments_differ(
     "elm-2025",

@@ -16,7 +16,7 @@ pub type Title { pub readonly tenures: List<Tenure> }
     every j in i..@tenures.size { @tenures[i].start <= @tenures[j].start }
   }
 
-const before_any_bill: Day = -719_528
+const before_any_bill: Day = days.all_time.start
 
 pub fn Title.new(owner: Name) -> Title {
   claim result.tenures.size == 1
@@ -67,12 +67,19 @@ pub fn Title.holder_on(self, day: Day) -> Size {
     else panic("the first tenure starts before any day")
 }
 
-// Returns the position of a person's latest tenure that has begun by `day`, or else of their first.
-pub fn Title.tenure_of(self, person: Name, day: Day) -> Size? {
+// Of a person's tenures during `period`, returns the position of the latest that has begun by
+// `day`, or else of the first.
+pub fn Title.tenure_of(self, person: Name, period: Span, day: Day) -> Size? {
+  require period.start < period.end
   claim if result is some(at) { at < @tenures.size and @tenures[at].owner == person }
 
-  @tenures.find_last_where(tenure => tenure.owner == person and tenure.start <= day)
-    else @tenures.find_where(tenure => tenure.owner == person)
+  var found: Size? = none
+  for at in @holder_on(period.start)..@holder_on(period.end - 1) + 1 {
+    tenure = @tenures[at]
+    if tenure.owner == person and (found is none or tenure.start <= day) { found = at }
+  }
+
+  found
 }
 
 // Returns the days of `year` that are in the tenure at this position.
