@@ -109,6 +109,30 @@ test "someone who buys their old home back is credited under the new contract" {
   }) == [:final, :exact]
 }
 
+// Bo owns both lots for all of 2025, so nothing is owed on either sale, however Bo's bill is made
+// up.
+fn outcomes_for_both_lots(of: Bill) -> List<Outcome> {
+  east = sale("east", "2025-01-01", "Ann", "Bo")
+  outcomes(Records {
+    parcels: [elm],
+    splits: [split("elm", "2010-01-01", [("east", 1), ("west", 1)])],
+    sales: [east, Sale { ..east, id: "west", lot: "west" }],
+    bills: [bill("elm", 2024, 0), of],
+  })
+}
+
+test "paying for two lots in installments leaves no cent owing" {
+  half = Payment { by: "Bo", amount: 1825.01 }
+  expect outcomes_for_both_lots(Bill { ..bill("elm", 2025, 3650.02), payments: [half, half] })
+    == [:exact, :exact]
+}
+
+test "two exemptions that together cover two lots leave no cent owing" {
+  half = Exemption { holder: "Bo", amount: 1825.01 }
+  expect outcomes_for_both_lots(Bill { ..bill("elm", 2025, 0), exemptions: [half, half] })
+    == [:exact, :exact]
+}
+
 test "sales and bills each have their own id" {
   expect settle(Records {
     ..sold_twice(),
