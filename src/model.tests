@@ -438,6 +438,28 @@ test "each owner's tax, exemption and payment are the model's, to the cent" (sto
   }
 }
 
+test "entering a payment or an exemption in two parts changes nobody's figures" (
+  story: Story,
+  cents: Cents,
+) {
+  original = world_of(story).records
+  first_part = Usd.units(cents)
+  in_parts = original.bills.map(bill => Bill {
+    ..bill,
+    exemptions: bill.exemptions.map(held => Exemption {
+      ..held,
+      amount: min(held.amount, first_part),
+    })
+      + bill.exemptions.map(held => Exemption { ..held, amount: max(held.amount - first_part, 0) }),
+    payments: bill.payments.map(paid => Payment { ..paid, amount: min(paid.amount, first_part) })
+      + bill.payments.map(paid => Payment { ..paid, amount: max(paid.amount - first_part, 0) }),
+  })
+
+  expect proration.settle(Records { ..original, bills: in_parts }).divisions
+      .map(division => division.lots)
+    == proration.settle(original).divisions.map(division => division.lots)
+}
+
 // Only the payments between owners come from the library.
 test "once every sale is reopened in full, each owner has paid just their own share" (
   story: Story,
