@@ -20,6 +20,7 @@
 ## Other rules
 - A bill is divided among the lots that exist at the end of its tax year or on its due date, whichever is later.
 - Odd cents between lots go to the largest remainders, and then to the lot that's listed first. Between owners, the tax up to each closing is rounded to the nearest cent, with a half going up.
+- A person's payments on a bill are added up before they're spread, if they name the same lot or none. So are their exemptions.
 - An exemption that names no lot is spread over its holder's shares in proportion to their tax.
 - A payment that names no lot goes toward the lots that the payer owns on the due date, in proportion to those lots' parts of the bill. If there are none, it goes toward those that they own in the tax year or between it and the due date. Only if there are none of those does another time as owner count.
 - A lot whose exemptions are more than its tax counts as 0 when a payment is spread, so the other lots' owners pay the county less than their parts. The rest is settled through their sales.

@@ -1,5 +1,6 @@
 // A real bill, divided among the lots that it covers and their owners.
 import ./days { Span }
+import ./entries { Entry, cents_of, pooled }
 import ./land { Land }
 import ./money
 import ./payments { Outlay }
@@ -116,7 +117,8 @@ pub fn divide(land: Land, bill: Bill) -> Division {
   full_tax = bill.amount + bill.exemptions.sum(exemption => exemption.amount)
   var lots = before_exemptions(land, bill.lot, bill.year, bill.due, full_tax)
   spec plain = lots
-  for at, exemption in bill.exemptions {
+  exemptions = pooled_exemptions(bill.exemptions)
+  for at, exemption in exemptions {
     invariant are_taxed_as(lots, plain)
     invariant every lot in lots {
       every share in lot.shares { share.paid == 0 }
@@ -124,15 +126,15 @@ pub fn divide(land: Land, bill: Bill) -> Division {
 
     invariant every lot in lots { lot.exempts_only(bill.exemptions) }
     invariant lots.sum(lot => lot.total())
-      == full_tax.units - bill.exemptions[..at].sum(done => done.amount.units)
+      == full_tax.units - exemptions[..at].sum(done => done.amount.units)
     invariant every person: Name {
-      lots.sum(lot => lot.relief(person)) == held_by(bill.exemptions[..at], person)
+      lots.sum(lot => lot.relief(person)) == cents_of(exemptions[..at], person)
     }
 
     scope = land.scope(exemption.lot)
-    stakes = lots.map(lot => if scope.has(lot.lot) { lot.tax_of(exemption.holder) } else { none })
+    stakes = lots.map(lot => if scope.has(lot.lot) { lot.tax_of(exemption.person) } else { none })
     if stakes.all(stake => stake is none) {
-      fail Problem.holder_is_not_owner(bill.id, exemption.holder)
+      fail Problem.holder_is_not_owner(bill.id, exemption.person)
     }
 
     exempt(edit lots, exemption, stakes)
@@ -180,16 +182,26 @@ fn before_exemptions(
   lots
 }
 
-fn exempt(edit lots: List<LotTax>, exemption: Exemption, stakes: [Usd?]) {
+fn pooled_exemptions(exemptions: [Exemption]) -> List<Entry> {
+  claim result.sum(sum => sum.amount.units) == exemptions.sum(held => held.amount.units)
+  claim every person: Name { cents_of(result, person) == held_by(exemptions, person) }
+  claim every sum in result {
+    any held in exemptions { held.holder == sum.person }
+  }
+
+  pooled(exemptions.map(held => Entry { person: held.holder, amount: held.amount, lot: held.lot }))
+}
+
+fn exempt(edit lots: List<LotTax>, exemption: Entry, stakes: [Usd?]) {
   require stakes.size == lots.size
   claim are_taxed_as(lots, old lots)
-  claim every at, lot in lots { lot.exempts_more((old lots)[at], exemption.holder) }
+  claim every at, lot in lots { lot.exempts_more((old lots)[at], exemption.person) }
   claim lots.sum(lot => lot.paid()) == (old lots).sum(lot => lot.paid())
   claim lots.sum(lot => lot.total()) == (old lots).sum(lot => lot.total()) - exemption.amount.units
   claim every person: Name {
     lots.sum(lot => lot.relief(person))
       == (old lots).sum(lot => lot.relief(person))
-        + if person == exemption.holder { exemption.amount.units } else { 0 }
+        + if person == exemption.person { exemption.amount.units } else { 0 }
   }
 
   parts = money.spread(exemption.amount, stakes)
@@ -199,10 +211,10 @@ fn exempt(edit lots: List<LotTax>, exemption: Exemption, stakes: [Usd?]) {
     invariant every person: Name {
       lots.sum(lot => lot.relief(person))
         == (old lots).sum(lot => lot.relief(person))
-          + if person == exemption.holder { parts[..at].sum().units } else { 0 }
+          + if person == exemption.person { parts[..at].sum().units } else { 0 }
     }
 
-    if part != 0 { lots[at].exempt(exemption.holder, part) }
+    if part != 0 { lots[at].exempt(exemption.person, part) }
   }
 }
 

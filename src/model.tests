@@ -312,9 +312,12 @@ fn pay(edit lots: List<List<Stint>>, amount: Usd, payers: [(Int, Int)]) {
 fn World.stints(self, bill: Bill) -> List<Stint> {
   plots = @plots_of(bill.lot, bill.year, bill.due).sorted_by(plot => plot.name)
   var lots = plots.map(plot => @stints_on(plot, bill))
-  for exemption in bill.exemptions { @exempt(edit lots, exemption) }
-  for payment in bill.payments {
-    pay(edit lots, payment.amount, @paid_for(lots, payment, bill))
+  for _, own in bill.exemptions.group_by(held => (held.holder, held.lot)) {
+    @exempt(edit lots, Exemption { ..own[0], amount: own.sum(held => held.amount) })
+  }
+
+  for _, own in bill.payments.group_by(paid => (paid.by, paid.lot)) {
+    pay(edit lots, own.sum(paid => paid.amount), @paid_for(lots, own[0], bill))
   }
 
   if bill.payments.is_empty() {

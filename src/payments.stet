@@ -1,5 +1,6 @@
 // Who paid a bill to the county, and toward which lots.
 import ./days { Day, Span }
+import ./entries { Entry, cents_of, pooled }
 import ./land { Land }
 import ./money
 import ./problems { Problem }
@@ -74,19 +75,27 @@ pub fn outlays(land: Land, bill: Bill, lots: [LotTax]) -> List<Outlay> {
   paid = bill.payments.sum(payment => payment.amount)
   if paid != bill.amount { fail Problem.payments_differ(bill.id, paid, bill.amount) }
 
+  payments = pooled_payments(bill.payments)
   var all = List<Outlay>()
-  for at, payment in bill.payments {
+  for at, payment in payments {
     invariant every person: Name {
-      cents_from(all, person, lots) == listed(bill.payments[..at], person)
+      cents_from(all, person, lots) == cents_of(payments[..at], person)
     }
 
     parts = spread(payment.amount, lots, payers_tenures(land, bill, lots, payment))
-    prove every part in parts { part.is_from(payment.by, lots) }
+    prove every part in parts { part.is_from(payment.person, lots) }
 
     all.append(parts)
   }
 
   all
+}
+
+fn pooled_payments(payments: [Payment]) -> List<Entry> {
+  claim result.sum(sum => sum.amount.units) == payments.sum(payment => payment.amount.units)
+  claim every person: Name { cents_of(result, person) == listed(payments, person) }
+
+  pooled(payments.map(paid => Entry { person: paid.by, amount: paid.amount, lot: paid.lot }))
 }
 
 // When a payer owned a lot, with the likeliest reason for a payment first. `around_the_year` is the
@@ -103,10 +112,10 @@ fn Timing.period(self, year: Span, due: Day) -> Span {
 
 // Returns the payer's tenure in each lot that a payment goes toward. Those are the lots that they
 // own at the first Timing that has any.
-fn payers_tenures(land: Land, bill: Bill, lots: [LotTax], payment: Payment) -> List<Size?> {
+fn payers_tenures(land: Land, bill: Bill, lots: [LotTax], payment: Entry) -> List<Size?> {
   proved require land.is_forest() and have_owners(lots, land)
   claim if succeeds {
-    result.size == lots.size and are_tenures_of(result, payment.by, lots)
+    result.size == lots.size and are_tenures_of(result, payment.person, lots)
   }
 
   due = bill.due.day_number()
@@ -114,11 +123,11 @@ fn payers_tenures(land: Land, bill: Bill, lots: [LotTax], payment: Payment) -> L
   for timing in Timing.all {
     var tenures = List<Size?>()
     for at, lot in lots {
-      invariant tenures.size == at and are_tenures_of(tenures, payment.by, lots)
+      invariant tenures.size == at and are_tenures_of(tenures, payment.person, lots)
 
       tenures.push(
         if scope.has(lot.lot) {
-          land.title(lot.lot).tenure_of(payment.by, timing.period(lot.year, due), due)
+          land.title(lot.lot).tenure_of(payment.person, timing.period(lot.year, due), due)
         } else {
           none
         }
@@ -128,7 +137,7 @@ fn payers_tenures(land: Land, bill: Bill, lots: [LotTax], payment: Payment) -> L
     if tenures.any(tenure => tenure is not none) { return tenures }
   }
 
-  fail Problem.payer_is_not_owner(bill.id, payment.by)
+  fail Problem.payer_is_not_owner(bill.id, payment.person)
 }
 
 spec fn are_tenures_of(tenures: [Size?], person: Name, lots: [LotTax]) -> Bool {
