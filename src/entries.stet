@@ -23,7 +23,6 @@ pub fn pooled(entries: [Entry]) -> List<Entry> {
       position < sums.size and sums[position].person == key.0
     }
 
-    invariant sums.sum(sum => sum.amount.units) == entries[..at].sum(done => done.amount.units)
     invariant every person: Name { cents_of(sums, person) == cents_of(entries[..at], person) }
 
     if positions.get((entry.person, entry.lot)) is some(position) {

@@ -303,6 +303,8 @@ fn Land.record(edit self, id: LotId, sales: [Sale], splits: [Split], records: Pr
 
   @record_sales(id, sales, splits.first()?.date)
   if splits.first() is some(split) { @record_split(id, split) }
+
+  // The earlier lots keep their splits, and this one now has its own.
   prove every at in 0..Int(id) { @has_split(at, records.splits) }
   prove @has_split(Int(id), records.splits)
 }

@@ -154,6 +154,7 @@ proof fn report_balances(report: Report, records: Records, land: Land, person: N
       == owing.in_all(report.divisions, settled.sale.id)
   }
 
+  // So what passes between owners is just what the bills call for.
   prove to_other_owners(report.settlements, person) == report.settlements.sum(
     settled => borne(settled.sale, person, owing.in_all(report.divisions, settled.sale.id))
   )
