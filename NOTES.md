@@ -7,6 +7,8 @@
 - **Is the threshold for each tax year, or for the sale?** For the sale. It's settled in one payment, when the bills for all of its years are in.
 - **What if a bill comes for a year that a sale has no estimate for?** If one side paid the other's tax, that year is added to the sale, even one that had looked settled. Payments between owners aren't recorded, so each letter gives the whole amount since closing, and says that it replaces earlier ones. An estimate with a credit of 0 makes a sale wait for that year.
 - **Who paid the bill?** The spec doesn't say, and who owes whom depends on it. Unless a bill lists its payments, each lot's part is taken to be paid by whoever owns that lot on the due date.
+- **Which lots is a payment for, if it names none?** Payments have no dates, so it's a guess, by the rule below. The guess is wrong for someone who paid for two lots and sold one before the due date, or who names a lot for just some of their payments. That moves money from one of their sales to another, which changes what they get if one is final. Even a right guess can be a cent off for each payer. The alternatives are to refuse such a payment, or to put it toward what's still unpaid.
+- **Should odd cents be settled for each lot, or for the whole bill?** For each lot, as if it had its own bill. So the cents add up for someone who sold land that was then split: 22 cents on an $8,000 bill for 200 equal lots, and $8.22 for 2,000. Rounding each owner's total would end that, but a lot's figures would then depend on its neighbors'.
 - **Who owns the day of closing?** The buyer, unless the sale says otherwise.
 
 ## Rules that must always hold

@@ -20,7 +20,8 @@ They're one JSON object with four lists, as in [examples/elm-street.json](exampl
 | `bills`? | `id`, `lot`, `year`, `due`, `amount` (after exemptions), `exemptions`?: [`holder`, `amount` (the tax saved), `lot`?], `payments`?: [`by`, `amount`, `lot`?] |
 
 - A `clause` is `{"type": "final"}` or `{"type": "adjust", "threshold": 50}`. The threshold is 0 if it's left out. A difference that reaches it is paid in full.
-- Land has one bill for a year, on the parcel or on its lots. Enter installments as that bill's `payments`, which have to add up to it, and a correction by changing the bill. With no `payments`, each lot's part is taken to be paid by its owner on the due date. For a bill that was paid late, give the day that it was paid as `due`.
+- Land has one bill for a year, on the parcel or on its lots. Enter installments as that bill's `payments`, which have to add up to it, and a correction by changing the bill. With no `payments`, each lot's part is taken to be paid by its owner on the due date. For a bill that was paid late, give the day that it was paid as `due`, and for installments, the day of the last one.
+- If someone has owned more than one of a bill's lots, name the `lot` of each of their payments and exemptions. Otherwise the library guesses, which can move money from one of their sales to another.
 - A sale is of one lot, and lots can't be merged.
 
 ## How a sale is settled
@@ -44,7 +45,7 @@ These are proved for every report that the library returns. To read the claims, 
 **Land and bills**
 - The lots, their splits and their owners are just what the records say. Each bill and each sale appears once, and no land has two bills for one year.
 - A bill is divided among all of its own land, each part just once, for its own tax year. At each split, a lot's part goes by its weight, to within a cent.
-- On each lot, each day of that year is in exactly one share, which is that day's owner's. Before exemptions, they all pay the lot's daily rate, and each share is right to within a cent.
+- On each lot, each day of that year is in exactly one share, which is that day's owner's. Before exemptions, they all pay the lot's daily rate, and each share is right to within a cent. Over many lots, those cents can add up.
 - A bill's shares add up to it, to the cent, and so do the payments that its owners are credited with.
 - What's taken off a person's tax is their own exemptions, in full. Apart from that, each share is what it would be if nobody had an exemption.
 - If a bill lists its payments, each person is credited with just their own. If not, only the owners on the due date are, each with their own lot's part, so long as no lot's part is below zero.
@@ -63,6 +64,6 @@ The proofs stop short of these, which are only tested:
 - The rows of an account. Only what the buyer's side overpaid in all is proved.
 - Reading the records, the text of the letters, statements and refusals, and the command.
 
-The tests are examples, and generated histories that are checked to the cent against a day-by-day model ([src/model.tests](src/model.tests)). A history has up to three parcels, splits of up to four ways, estimates for up to three years of a sale, bills that may be missing, and exemptions and payments that may name a lot.
+The tests are examples, and generated histories that are checked to the cent against a day-by-day model ([src/model.tests](src/model.tests)). A history has up to three parcels, splits of up to four ways, estimates for up to three years of a sale, bills that may be missing, and exemptions and payments that may name a lot. Other generated trades check who's credited when the same people own lots again and again ([src/payments.tests](src/payments.tests)).
 
 Arithmetic and indexes that aren't proved safe are checked at run time. Records whose amounts total more than about 46 quadrillion dollars are refused, so that sums fit. Writing letters and shares for 100,000 parcels takes a few seconds. One bill for 10,000 lots, each with its own exemption and payment, takes about 10 seconds, which grows with the square of the lots.
