@@ -1,15 +1,21 @@
 # Notes
 
-## Open questions about the spec
+## Questions about the spec
+One is open.
+- **Which lots is a payment for, if it names none?** Payments have no dates, so it's a guess, by the rule below. The guess is wrong for someone who paid for two lots and sold one before the due date, or who names a lot for just some of their payments. That moves money from one of their sales to another, which changes what they get if one is final. Even a right guess can be a cent off for each payer. The alternatives are to refuse such a payment, or to put it toward what's still unpaid.
+
+The owner has decided the rest.
 - **What if an exemption is larger than its holder's share?** A seller who left in January may hold an exemption for the whole year. Giving the rest to the other owners would break "benefits only its holder", and dropping it would break "the shares equal the bill". So the holder keeps all of it, and their share is negative.
 - **What if an exemption's holder owned the land on no day of that year?** The records are refused. It's most likely a misspelled name, or an exemption that the county left on by mistake and will take back.
-- **What if a final sale keeps an exemption from reaching its holder?** The contract wins. The shares still give the exemption to its holder alone, but a final sale, or a difference below the threshold, moves no money.
+- **What if a final sale keeps an exemption from reaching its holder?** The contract wins. The shares still give the exemption to its holder alone, but a final sale, or a difference below the threshold, moves no money. A final sale moves none even where a neighbor's exemption lowered what its buyer paid the county.
 - **Is the threshold for each tax year, or for the sale?** For the sale. It's settled in one payment, when the bills for all of its years are in.
-- **What if a bill comes for a year that a sale has no estimate for?** If one side paid the other's tax, that year is added to the sale, even one that had looked settled. Payments between owners aren't recorded, so each letter gives the whole amount since closing, and says that it replaces earlier ones. An estimate with a credit of 0 makes a sale wait for that year.
+- **What if a bill comes for a year that a sale has no estimate for?** If one side paid the other's tax, that year is added to the sale, even one that had looked settled. Payments between owners aren't recorded, so each letter gives the whole amount since closing, and says that it replaces earlier ones.
+- **Does a sale wait for last year's bill?** Only if it has an estimate for that year, or the seller's last day is in it. An estimate with a credit of 0 makes it wait.
 - **Who paid the bill?** The spec doesn't say, and who owes whom depends on it. Unless a bill lists its payments, each lot's part is taken to be paid by whoever owns that lot on the due date.
-- **Which lots is a payment for, if it names none?** Payments have no dates, so it's a guess, by the rule below. The guess is wrong for someone who paid for two lots and sold one before the due date, or who names a lot for just some of their payments. That moves money from one of their sales to another, which changes what they get if one is final. Even a right guess can be a cent off for each payer. The alternatives are to refuse such a payment, or to put it toward what's still unpaid.
-- **Should odd cents be settled for each lot, or for the whole bill?** For each lot, as if it had its own bill. So the cents add up for someone who sold land that was then split: 22 cents on an $8,000 bill for 200 equal lots, and $8.22 for 2,000. Rounding each owner's total would end that, but a lot's figures would then depend on its neighbors'.
+- **Should odd cents be settled for each lot, or for the whole bill?** For each lot, as if it had its own bill. So the cents add up for someone who sold land that was then split: 22 cents on an $8,000 bill for 200 equal lots, and $8.22 for 2,000.
 - **Who owns the day of closing?** The buyer, unless the sale says otherwise.
+- **Should any records that are refused be accepted?** No, though some can be real: an exemption left over from last year's owner, sales of one day that return to an owner and are listed out of order, and a payment by the buyer of a lot that was split off after both the tax year and the due date.
+- **Is about 10 seconds acceptable for one bill of 10,000 lots?** Yes.
 
 ## Rules that must always hold
 1. Each day of tax on each lot belongs to exactly one owner.

@@ -22,12 +22,13 @@ They're one JSON object with four lists, as in [examples/elm-street.json](exampl
 - A `clause` is `{"type": "final"}` or `{"type": "adjust", "threshold": 50}`. The threshold is 0 if it's left out. A difference that reaches it is paid in full.
 - Land has one bill for a year, on the parcel or on its lots. Enter installments as that bill's `payments`, which have to add up to it, and a correction by changing the bill. With no `payments`, each lot's part is taken to be paid by its owner on the due date. For a bill that was paid late, give the day that it was paid as `due`, and for installments, the day of the last one.
 - If someone has owned more than one of a bill's lots, name the `lot` of each of their payments and exemptions. Otherwise the library guesses, which can move money from one of their sales to another.
+- A sale waits for the bill of the tax year that has the seller's last day, and of each year that it has an estimate for. To make it wait for last year's bill too, give it an estimate of 0 for that year.
 - A sale is of one lot, and lots can't be merged.
 
 ## How a sale is settled
 A bill's tax before exemptions is divided among lots by weight, and among each lot's owners by the day. Each exemption then comes off its holder's share.
 
-The seller owes the buyer what the buyer and any later owners paid the county, less their own shares, less the credit at closing. If that's negative, the buyer owes. So money passes only between the two parties to a contract, and one sale's clause never changes what's owed on another. [NOTES.md](NOTES.md) has the finer rules, and the questions that the spec left open.
+The seller owes the buyer what the buyer and any later owners paid the county, less their own shares, less the credit at closing. If that's negative, the buyer owes. So money passes only between the two parties to a contract, and one sale's clause never changes what's owed on another. [NOTES.md](NOTES.md) has the finer rules, and the owner's decisions on what the spec left open.
 
 ## The library
 [examples/demo.stet](examples/demo.stet) is a whole program that uses it.
