@@ -1,0 +1,72 @@
+import ./helpers { bill, sale, split }
+import ./letters
+import ./proration
+import ./records { Amount, Bill, Estimate, Name, Parcel, Payment, Records, Sale }
+
+fn pays(by: Name, amount: Amount, lot: Name? = none) -> Payment { Payment { by, amount, lot } }
+
+// Ann sells lots a and b to Bo. Her credits are exact if the payments come to $730.
+fn both_kept(payments: [Payment]) -> Records {
+  to_bo = Sale {
+    ..sale("a", "2025-04-11", "Ann", "Bo"),
+    estimates: [Estimate { year: 2025, credit: 100 }],
+  }
+
+  Records {
+    parcels: [Parcel { id: "p", owner: "Ann" }],
+    splits: [split("p", "2024-06-01", [("a", 1), ("b", 1)])],
+    sales: [Sale { ..to_bo, id: "S1", clause: :final }, Sale { ..to_bo, id: "S2", lot: "b" }],
+    bills: [Bill { ..bill("p", 2025, payments.sum(paid => paid.amount)), id: "T", payments }],
+  }
+}
+
+// Bo then sells lot a to Cy, between the tax year and the due date.
+fn one_resold(payments: [Payment]) -> Records {
+  kept = both_kept(payments)
+  Records { ..kept, sales: kept.sales + [Sale { ..sale("a", "2026-01-01", "Bo", "Cy"), id: "S3" }] }
+}
+
+// Returns what the letters ask for, or else why the records are refused.
+fn answer(of: Records) -> List<Text> {
+  report = proration.settle(of) catch problem { return ["{problem}"] }
+  report.settlements.flat_map(settled => {
+    letters.write(settled)
+      .lines()
+      .filter(line => line.contains(" owes "))
+      .map(line => "{settled.sale.id}: {line}")
+  })
+}
+
+fn refusal(payer: Name) -> List<Text> {
+  [
+    "bill T: {payer} made a payment that could be for several lots, and guessing leaves one overpaid or underpaid, so name the lot of each of their payments",
+  ]
+}
+
+test "a payment for two lots is refused if it would all go to the one that wasn't resold" {
+  expect answer(one_resold([pays("Bo", 730)])) == refusal("Bo")
+  expect answer(one_resold([pays("Bo", 730, "p")])) == refusal("Bo")
+  expect answer(one_resold([pays("Bo", 365, "a"), pays("Bo", 365, "b")])) == []
+}
+
+test "a payment is refused if part of it would go to a lot that's already paid for" {
+  expect answer(both_kept([pays("Bo", 365), pays("Bo", 365, "a")])) == refusal("Bo")
+  expect answer(both_kept([pays("Bo", 730)])) == []
+}
+
+test "everyone's payments count toward a lot, but only a guessed one is blamed" {
+  expect answer(one_resold([pays("Cy", 365), pays("Bo", 365)])) == ["S3: Bo owes Cy $365.00."]
+  expect answer(one_resold([pays("Cy", 182.50), pays("Bo", 547.50)])) == refusal("Bo")
+}
+
+test "payments that aren't guessed needn't match their lots' parts" {
+  expect answer(both_kept([pays("Bo", 400, "a"), pays("Bo", 330, "b")]))
+    == ["S2: Bo owes Ann $35.00."]
+}
+
+test "a lot may be out by a cent for each guessed payment that could be for it" {
+  expect answer(both_kept([pays("Bo", 0.02, "a"), pays("Bo", 730)])) == ["S2: Bo owes Ann $0.01."]
+  expect answer(both_kept([pays("Ann", 365.01), pays("Bo", 365.01)]))
+    == ["S2: Bo owes Ann $182.51."]
+  expect answer(both_kept([pays("Bo", 0.04, "a"), pays("Bo", 729.98)])) == refusal("Bo")
+}
