@@ -26,7 +26,18 @@ data Deal {
 }
 
 // One year's bills, which are for the lots that `depth` splits make, or else for the last ones.
-data Levy { depth: Pick, amount: Cents, due: Pick, exemptions: Entries, payments: Entries }
+data Levy {
+  depth: Pick,
+  amount: Cents,
+  due: Pick,
+  exemptions: Entries,
+  payments: Entries,
+  rest: Rest,
+}
+
+// How the rest of a bill is paid. Lot by lot, the first lot gets a few cents too many or too few.
+type Rest = with_last_payment | lot_by_lot(Slip)
+type Slip = Int where -3 <= it <= 3
 
 // An exemption or a payment. `named` picks a lot that shares ground with the owner's.
 data Entry { owner: Pick, cents: Cents, named: Pick? }
@@ -166,13 +177,35 @@ fn World.bill_for(self, billed: Plot, year: Int, levy: Levy, cents: Int) -> Bill
   var payments = List<Payment>(), left = cents
   for at, entry in levy.payments {
     (payer, lot) = @owner_and_lot(entry, plots, later(days[0], (entry.owner - 2) * 100))
-    part = if at == levy.payments.size - 1 { left } else { min(entry.cents, left / 2) }
+    pays_rest = at == levy.payments.size - 1 and levy.rest is :with_last_payment
+    part = if pays_rest { left } else { min(entry.cents, left / 2) }
     payments.push(Payment { by: payer, amount: Usd.units(part), lot })
     left -= part
   }
 
   id: Name = "{billed.name} {year}"
-  Bill { id, lot: billed.name, year, due, amount: Usd.units(cents), exemptions, payments }
+  bill = Bill { id, lot: billed.name, year, due, amount: Usd.units(cents), exemptions, payments }
+  if levy.rest is :lot_by_lot(slip) and not payments.is_empty() {
+    @paid_up(bill, slip)
+  } else {
+    bill
+  }
+}
+
+// Adds a payment for what's left of each lot's part, as far as the bill's amount allows.
+fn World.paid_up(self, bill: Bill, slip: Slip) -> Bill {
+  var payments = copy bill.payments
+  stints = @stints(bill)
+  lots = stints.chunks_by(stint => stint.lot).list()
+  for at, lot in lots {
+    left = bill.amount.units - payments.sum(paid => paid.amount.units)
+    wanted = unpaid(lot) + if at == 0 { slip } else { 0 }
+    cents = if at == lots.size - 1 { left } else { wanted.clamp(0, left) }
+    by = @owner_on(@plot(lot[0].lot), bill.due)
+    payments.push(Payment { by, amount: Usd.units(cents), lot: lot[0].lot })
+  }
+
+  Bill { ..bill, payments }
 }
 
 fn World.owner_and_lot(self, entry: Entry, plots: [Plot], day: Date) -> (Name, Name?) {
@@ -211,6 +244,10 @@ fn world_of(story: Story) -> World {
 
 // One owner's turn on one lot of a bill, in cents. The first owner's turn is 0.
 data Stint { lot: Name, turn: Int, owner: Name, days: Int, tax: Int, exemption: Int, paid: Int }
+
+fn unpaid(stints: [Stint]) -> Int {
+  stints.sum(stint => stint.tax - stint.exemption - stint.paid)
+}
 
 // Divides cents by the largest remainders, or equally if no stake is above zero.
 fn by_stakes(cents: Int, stakes: [Int]) -> List<Int> {
@@ -281,8 +318,8 @@ fn World.is_around(self, bill: Bill, stint: Stint) -> Bool {
     and stint.turn <= @turn_on(stint.lot, max(days[days.size - 1], bill.due))
 }
 
-// Returns the lots that a payment goes toward, each with the payer's turn.
-fn World.paid_for(self, lots: [List<Stint>], payment: Payment, bill: Bill) -> List<(Int, Int)> {
+// Returns the lots that a payment could be for, each with the payer's turn.
+fn World.could_be_for(self, lots: [List<Stint>], payment: Payment, bill: Bill) -> List<(Int, Int)> {
   var all_own = lots.map(lot => {
     lot.filter(stint => stint.owner == payment.by and @is_meant(payment.lot, stint.lot))
   })
@@ -296,6 +333,12 @@ fn World.paid_for(self, lots: [List<Stint>], payment: Payment, bill: Bill) -> Li
     if (begun.last() else own.first()) is some(stint) { owned.push((at, stint.turn)) }
   }
 
+  owned
+}
+
+// Returns those of them that it goes toward.
+fn World.paid_for(self, lots: [List<Stint>], payment: Payment, bill: Bill) -> List<(Int, Int)> {
+  owned = @could_be_for(lots, payment, bill)
   when_due = owned.filter(((at, turn)) => turn == @turn_on(lots[at][0].lot, bill.due))
   if when_due.is_empty() { owned } else { when_due }
 }
@@ -329,6 +372,24 @@ fn World.stints(self, bill: Bill) -> List<Stint> {
   }
 
   lots.flat_map(lot => lot)
+}
+
+// Returns the payer of the first guessed payment that could be for a lot that's out.
+fn World.misplaced_payer(self, bill: Bill) -> Name? {
+  lots = @stints(bill).group_by(stint => stint.lot).values()
+  var guesses = List<(Name, List<Int>)>()
+  for _, own in bill.payments.group_by(paid => (paid.by, paid.lot)) {
+    places = @could_be_for(lots, own[0], bill).map(((at, _)) => at)
+    if places.size >= 2 { guesses.push((own[0].by, places)) }
+  }
+
+  for (payer, places) in guesses {
+    for at in places {
+      if unpaid(lots[at]).abs() > guesses.count(guess => guess.1.has(at)) { return payer }
+    }
+  }
+
+  none
 }
 
 // A sale's figures for one year, in cents. `unbilled` has only lots that were never split.
@@ -438,6 +499,23 @@ test "each owner's tax, exemption and payment are the model's, to the cent" (sto
     }))
 
     expect found == world.stints(division.bill)
+  }
+}
+
+fn refusal(of: Records) -> Text? {
+  _ = proration.settle(of) catch problem { return "{problem}" }
+  none
+}
+
+test "a bill is refused just when a guessed payment leaves a lot overpaid or underpaid" (
+  story: Story,
+) {
+  world = world_of(story)
+  for bill in world.records.bills {
+    expect refusal(Records { ..world.records, bills: [bill] })
+      == world.misplaced_payer(bill).map(payer => {
+        "bill {bill.id}: {payer} made a payment that could be for several lots, and guessing leaves one overpaid or underpaid, so name the lot of each of their payments"
+      })
   }
 }
 
