@@ -1,10 +1,7 @@
 # Notes
 
 ## Questions about the spec
-One is open.
-- **Which lots is a payment for, if it names none?** Payments have no dates, so it's a guess, by the rule below. The guess is wrong for someone who paid for two lots and sold one before the due date, or who names a lot for just some of their payments. That moves money from one of their sales to another, which changes what they get if one is final. Even a right guess can be a cent off for each payer. The alternatives are to refuse such a payment, or to put it toward what's still unpaid.
-
-The owner has decided the rest.
+The owner has decided each of these, and none is open.
 - **What if an exemption is larger than its holder's share?** A seller who left in January may hold an exemption for the whole year. Giving the rest to the other owners would break "benefits only its holder", and dropping it would break "the shares equal the bill". So the holder keeps all of it, and their share is negative.
 - **What if an exemption's holder owned the land on no day of that year?** The records are refused. It's most likely a misspelled name, or an exemption that the county left on by mistake and will take back.
 - **What if a final sale keeps an exemption from reaching its holder?** The contract wins. The shares still give the exemption to its holder alone, but a final sale, or a difference below the threshold, moves no money. A final sale moves none even where a neighbor's exemption lowered what its buyer paid the county.
@@ -12,6 +9,7 @@ The owner has decided the rest.
 - **What if a bill comes for a year that a sale has no estimate for?** If one side paid the other's tax, that year is added to the sale, even one that had looked settled. Payments between owners aren't recorded, so each letter gives the whole amount since closing, and says that it replaces earlier ones.
 - **Does a sale wait for last year's bill?** Only if it has an estimate for that year, or the seller's last day is in it. An estimate with a credit of 0 makes it wait.
 - **Who paid the bill?** The spec doesn't say, and who owes whom depends on it. Unless a bill lists its payments, each lot's part is taken to be paid by whoever owns that lot on the due date.
+- **Which lots is a payment for, if it could be for several?** Payments have no dates, so it's a guess, by the rule below. The guess isn't to be sharpened. Where it doesn't add up, the records are refused, as README.md says.
 - **Should odd cents be settled for each lot, or for the whole bill?** For each lot, as if it had its own bill. So the cents add up for someone who sold land that was then split: 22 cents on an $8,000 bill for 200 equal lots, and $8.22 for 2,000.
 - **Who owns the day of closing?** The buyer, unless the sale says otherwise.
 - **Should any records that are refused be accepted?** No, though some can be real: an exemption left over from last year's owner, sales of one day that return to an owner and are listed out of order, and a payment by the buyer of a lot that was split off after both the tax year and the due date.
@@ -24,6 +22,8 @@ The owner has decided the rest.
 4. Nobody is asked to pay on a sale marked final, or for a difference below their contract's threshold.
 5. Nobody is asked to pay until the real bills are in, and then they're asked for exactly the difference.
 6. If every sale is reopened in full, each owner ends up having paid just their own share.
+7. No letter is written from a guessed payment that leaves one of its lots overpaid or underpaid, beyond a cent for each guessed payment that could be for that lot.
+8. A payment that can be for only one lot is never refused as a guess.
 
 ## Other rules
 - A bill is divided among the lots that exist at the end of its tax year or on its due date, whichever is later.
@@ -33,5 +33,7 @@ The owner has decided the rest.
 - A payment that names no lot goes toward the lots that the payer owns on the due date, in proportion to those lots' parts of the bill. If there are none, it goes toward those that they own in the tax year or between it and the due date. Only if there are none of those does another time as owner count.
 - A lot whose exemptions are more than its tax counts as 0 when a payment is spread, so the other lots' owners pay the county less than their parts. The rest is settled through their sales.
 - If that leaves two times that a payer owned one lot, the payment counts for the last time that they took it by the due date, or if they hadn't yet, for the first time.
+- A payment of 0 can be guessed like any other. A guess that could be for a lot whose part is below zero, beyond the odd cents, is always refused.
+- Someone who bought and resold a lot on one day counts as having owned it then, for a payment, unless that's the first day of the time in question.
 - A sale is settled over the tax year of the seller's last day, each year that it has an estimate for, and any other billed year in which one side paid the other's tax. A year with no estimate counts as a credit of 0.
 - Sales of one lot on one day are put in the order that makes each seller the owner. If an owner sells it twice that day, the one that's listed first comes first.

@@ -25,6 +25,13 @@ They're one JSON object with four lists, as in [examples/elm-street.json](exampl
 - A sale waits for the bill of the tax year that has the seller's last day, and of each year that it has an estimate for. To make it wait for last year's bill too, give it an estimate of 0 for that year.
 - A sale is of one lot, and lots can't be merged.
 
+### Payments that are guessed
+A payment *could be for* each of the bill's lots that its payer owns in the tax year, on the due date, or between the two. If there are none, it could be for those that they own at any other time. Naming a `lot` narrows this to that lot's land. A payment that could be for two or more lots is *guessed*, even if it names the lot that they were split from. A person's payments that name the same lot, or none, count as one.
+
+All payments are spread as [NOTES.md](NOTES.md) says. Then, on each lot that a guessed payment could be for, what everyone is credited with has to equal the lot's part of the bill after exemptions, give or take a cent for each guessed payment that could be for it. If not, the records are refused. The message names the bill, and the payer of the first guessed payment that could be for a lot that's out. Name the lot of each of their payments, dividing any that was for several.
+
+A guess that adds up can still be wrong. If two people each paid for one of two lots that both have owned, each may be credited with half of both.
+
 ## How a sale is settled
 A bill's tax before exemptions is divided among lots by weight, and among each lot's owners by the day. Each exemption then comes off its holder's share.
 
@@ -61,6 +68,7 @@ The proofs stop short of these, which are only tested:
 - That good records are accepted, and that other contradictions, such as the sale of a lot that was already split, are refused. The proofs don't say that there will be a report.
 - Who gets an odd cent, and the order of a lot's sales on one day.
 - How one person's exemption or payment is spread over their own lots and their times as owner, including when it names a lot. That can change which sales the money passes through.
+- That a guessed payment is refused just when it doesn't add up.
 - How much each owner on the due date pays when some lot's part is below zero.
 - The rows of an account. Only what the buyer's side overpaid in all is proved.
 - Reading the records, the text of the letters, statements and refusals, and the command.

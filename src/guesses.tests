@@ -1,7 +1,7 @@
 import ./helpers { bill, sale, split }
 import ./letters
 import ./proration
-import ./records { Amount, Bill, Estimate, Name, Parcel, Payment, Records, Sale }
+import ./records { Amount, Bill, Estimate, Exemption, Name, Parcel, Payment, Records, Sale }
 
 fn pays(by: Name, amount: Amount, lot: Name? = none) -> Payment { Payment { by, amount, lot } }
 
@@ -69,4 +69,37 @@ test "a lot may be out by a cent for each guessed payment that could be for it" 
   expect answer(both_kept([pays("Ann", 365.01), pays("Bo", 365.01)]))
     == ["S2: Bo owes Ann $182.51."]
   expect answer(both_kept([pays("Bo", 0.04, "a"), pays("Bo", 729.98)])) == refusal("Bo")
+}
+
+test "payments that are added up count as one guess, and others each count" {
+  first: List<Payment> = [pays("Bo", 365), pays("Bo", 0.04, "a")]
+  expect answer(both_kept(first + [pays("Bo", 364.98)])) == refusal("Bo")
+  expect answer(both_kept(first + [pays("Bo", 364.98, "p")])) == ["S2: Bo owes Ann $0.02."]
+}
+
+test "the first guess that could be for a lot that's out is blamed, and not an earlier one" {
+  // Cy's guess for lots c and d adds up. Bo's, for a and b, doesn't.
+  kept = both_kept([pays("Cy", 730), pays("Bo", 365), pays("Bo", 365, "a")])
+  to_cy = sale("c", "2025-04-11", "Ann", "Cy")
+  expect answer(Records {
+    ..kept,
+    splits: [split("p", "2024-06-01", [("a", 1), ("b", 1), ("c", 1), ("d", 1)])],
+    sales: kept.sales + [to_cy, Sale { ..to_cy, id: "S4", lot: "d" }],
+  }) == refusal("Bo")
+
+  (first, second) = each(("Ann", "Bo"), ("Bo", "Ann"))
+  expect answer(one_resold([pays(first, 365), pays(second, 365)])) == refusal(first)
+}
+
+test "a payment is guessed too if its payer only owned the lots at some other time" {
+  payments: List<Payment> = [pays("Bo", 365, "a"), pays("Ann", 365)]
+  years_later = Bill { ..bill("p", 2030, 730), id: "T", payments }
+  expect answer(Records { ..both_kept([]), bills: [years_later] }) == refusal("Ann")
+}
+
+test "a guess has to meet each lot's part after exemptions, which it can't if one is below zero" {
+  (exempted, expected): (Amount, List<Text>) = each((65, []), (365, []), (400, refusal("Bo")))
+  var records = both_kept([pays("Bo", 730 - exempted)])
+  records.bills[0].exemptions = [Exemption { holder: "Bo", amount: exempted, lot: "a" }]
+  expect answer(records) == expected
 }

@@ -195,8 +195,7 @@ fn World.bill_for(self, billed: Plot, year: Int, levy: Levy, cents: Int) -> Bill
 // Adds a payment for what's left of each lot's part, as far as the bill's amount allows.
 fn World.paid_up(self, bill: Bill, slip: Slip) -> Bill {
   var payments = copy bill.payments
-  stints = @stints(bill)
-  lots = stints.chunks_by(stint => stint.lot).list()
+  lots = @stints_by_lot(bill)
   for at, lot in lots {
     left = bill.amount.units - payments.sum(paid => paid.amount.units)
     wanted = unpaid(lot) + if at == 0 { slip } else { 0 }
@@ -214,7 +213,7 @@ fn World.owner_and_lot(self, entry: Entry, plots: [Plot], day: Date) -> (Name, N
   (@owner_on(plot, day), entry.named.map(pick => related[pick % related.size].name))
 }
 
-fn world_of(story: Story) -> World {
+fn drawn_world(story: Story) -> World {
   var today = date("{first_year + 1}-01-01")
   var world = World { records: Records { parcels: [] }, plots: [] }
   for at, (owner, tax_year_starts) in story.parcels {
@@ -239,6 +238,24 @@ fn world_of(story: Story) -> World {
 
   // Every year that a sale could wait for is billed.
   for year in first_year..=today.year + 1 { world.levy(year, story.levies[year % 3]) }
+  world
+}
+
+// Returns a history that's accepted. Where a drawn bill would be refused, it does as the refusal
+// says, and names the lot of each of that person's payments.
+fn world_of(story: Story) -> World {
+  drawn = drawn_world(story)
+  var world = copy drawn
+  for edit bill in world.records.bills {
+    while drawn.misplaced_payer(bill) is some(payer) {
+      lots = drawn.stints_by_lot(bill)
+      bill.payments = bill.payments.map(paid => {
+        (at, _) = drawn.paid_for(lots, paid, bill)[0]
+        if paid.by == payer { Payment { ..paid, lot: lots[at][0].lot } } else { paid }
+      })
+    }
+  }
+
   world
 }
 
@@ -352,7 +369,7 @@ fn pay(edit lots: List<List<Stint>>, amount: Usd, payers: [(Int, Int)]) {
 }
 
 // Returns each owner's figures for a bill. Sorting the lots by name puts them in the order listed.
-fn World.stints(self, bill: Bill) -> List<Stint> {
+fn World.stints_by_lot(self, bill: Bill) -> List<List<Stint>> {
   plots = @plots_of(bill.lot, bill.year, bill.due).sorted_by(plot => plot.name)
   var lots = plots.map(plot => @stints_on(plot, bill))
   for _, own in bill.exemptions.group_by(held => (held.holder, held.lot)) {
@@ -371,12 +388,14 @@ fn World.stints(self, bill: Bill) -> List<Stint> {
     )
   }
 
-  lots.flat_map(lot => lot)
+  lots
 }
+
+fn World.stints(self, bill: Bill) -> List<Stint> { @stints_by_lot(bill).flat_map(lot => lot) }
 
 // Returns the payer of the first guessed payment that could be for a lot that's out.
 fn World.misplaced_payer(self, bill: Bill) -> Name? {
-  lots = @stints(bill).group_by(stint => stint.lot).values()
+  lots = @stints_by_lot(bill)
   var guesses = List<(Name, List<Int>)>()
   for _, own in bill.payments.group_by(paid => (paid.by, paid.lot)) {
     places = @could_be_for(lots, own[0], bill).map(((at, _)) => at)
@@ -510,7 +529,7 @@ fn refusal(of: Records) -> Text? {
 test "a bill is refused just when a guessed payment leaves a lot overpaid or underpaid" (
   story: Story,
 ) {
-  world = world_of(story)
+  world = drawn_world(story)
   for bill in world.records.bills {
     expect refusal(Records { ..world.records, bills: [bill] })
       == world.misplaced_payer(bill).map(payer => {

@@ -1,6 +1,7 @@
 // Who paid a bill to the county, and toward which lots.
 import ./days { Day, Span }
 import ./entries { Entry, cents_of, pooled }
+import ./guesses { Guess, first_wrong }
 import ./land { Land }
 import ./money
 import ./problems { Problem }
@@ -76,19 +77,37 @@ pub fn outlays(land: Land, bill: Bill, lots: [LotTax]) -> List<Outlay> {
   if paid != bill.amount { fail Problem.payments_differ(bill.id, paid, bill.amount) }
 
   payments = pooled_payments(bill.payments)
-  var all = List<Outlay>()
+  var all = List<Outlay>(), guesses = List<Guess>()
   for at, payment in payments {
     invariant every person: Name {
       cents_from(all, person, lots) == cents_of(payments[..at], person)
     }
 
-    parts = spread(payment.amount, lots, payers_tenures(land, bill, lots, payment))
+    var tenures = possible_tenures(land, bill, lots, payment)
+    possible = positions_of(tenures)
+    if possible.size > 1 {
+      guesses.push(Guess { payer: payment.person, lots: possible })
+      tenures = likeliest(tenures, land, lots, bill.due.day_number())
+    }
+
+    parts = spread(payment.amount, lots, tenures)
     prove every part in parts { part.is_from(payment.person, lots) }
 
     all.append(parts)
   }
 
+  if first_wrong(guesses, unpaid(lots, all)) is some(guess) {
+    fail Problem.payment_cannot_be_placed(bill.id, guess.payer)
+  }
+
   all
+}
+
+// Returns what's left of each lot's part of the bill.
+fn unpaid(lots: [LotTax], outlays: [Outlay]) -> List<Usd> {
+  var left = lots.map(lot => lot.amount())
+  for outlay in outlays { left[outlay.lot] -= outlay.amount }
+  left
 }
 
 fn pooled_payments(payments: [Payment]) -> List<Entry> {
@@ -99,20 +118,19 @@ fn pooled_payments(payments: [Payment]) -> List<Entry> {
 }
 
 // When a payer owned a lot, with the likeliest reason for a payment first. `around_the_year` is the
-// tax year, and the time between it and the due date.
-type Timing = when_due | around_the_year | ever
+// tax year, the due date, and the time between the two.
+type Timing = around_the_year | ever
 
 fn Timing.period(self, year: Span, due: Day) -> Span {
   match self {
-    :when_due => Span { start: due, end: due + 1 }
     :around_the_year => Span { start: min(year.start, due), end: max(year.end, due + 1) }
     :ever => days.all_time
   }
 }
 
-// Returns the payer's tenure in each lot that a payment goes toward. Those are the lots that they
+// Returns the payer's tenure in each lot that a payment could be for. Those are the lots that they
 // own at the first Timing that has any.
-fn payers_tenures(land: Land, bill: Bill, lots: [LotTax], payment: Entry) -> List<Size?> {
+fn possible_tenures(land: Land, bill: Bill, lots: [LotTax], payment: Entry) -> List<Size?> {
   proved require land.is_forest() and have_owners(lots, land)
   claim if succeeds {
     result.size == lots.size and are_tenures_of(result, payment.person, lots)
@@ -138,6 +156,30 @@ fn payers_tenures(land: Land, bill: Bill, lots: [LotTax], payment: Entry) -> Lis
   }
 
   fail Problem.payer_is_not_owner(bill.id, payment.person)
+}
+
+// Keeps just the tenures that have the due date, if any do.
+fn likeliest(tenures: [Size?], land: Land, lots: [LotTax], due: Day) -> List<Size?> {
+  require tenures.size == lots.size
+  claim if succeeds {
+    result.size == lots.size and every at, kept in result { kept is none or kept == tenures[at] }
+  }
+
+  when_due: List<Size?> = List.filled_by(lots.size, at => {
+    tenure = try tenures[at]
+    if tenure == land.title(lots[at].lot).holder_on(due) { tenure } else { none }
+  })
+
+  if when_due.any(tenure => tenure is not none) { when_due } else { tenures }
+}
+
+fn positions_of(tenures: [Size?]) -> Set<Size> {
+  var positions = Set<Size>()
+  for at, tenure in tenures {
+    if tenure is not none { _ = positions.add(at) }
+  }
+
+  positions
 }
 
 spec fn are_tenures_of(tenures: [Size?], person: Name, lots: [LotTax]) -> Bool {

@@ -39,14 +39,21 @@ test "a lot whose part is below zero pays nothing, and the others pay the bill" 
 }
 
 test "a payment goes toward the payer's lots on the due date, or the lot that it names" {
-  expect who_paid(paid([Payment { by: "Bo", amount: 150 }, Payment { by: "Ann", amount: 250 }]))
-    == ["a Ann 250.00", "b Bo 150.00"]
+  by_bo = Payment { by: "Bo", amount: 100 }
+  expect who_paid(paid([by_bo, Payment { ..by_bo, by: "Ann" }, Payment { by: "Cy", amount: 200 }]))
+    == ["a Ann 100.00", "b Bo 100.00", "c Cy 200.00"]
+  uneven = paid([Payment { by: "Bo", amount: 150 }, Payment { by: "Ann", amount: 250 }])
+  expect who_paid(uneven) fails :payment_cannot_be_placed("elm-2025", "Bo")
   expect who_paid(paid([Payment { by: "Bo", amount: 400, lot: "c" }])) == ["c Bo 400.00"]
 }
 
 test "a later owner may pay a bill that's overdue" {
-  overdue = Bill { ..paid([Payment { by: "Bo", amount: 400 }]), due: date("2025-02-01") }
-  expect who_paid(overdue) == ["b Bo 133.33", "c Bo 266.67"]
+  by_ann = Payment { by: "Ann", amount: 100, lot: "a" }
+  overdue = Bill { ..paid([by_ann, Payment { by: "Bo", amount: 300 }]), due: date("2025-02-01") }
+  expect who_paid(overdue) == ["a Ann 100.00", "b Bo 100.00", "c Bo 200.00"]
+
+  all_by_bo = Bill { ..overdue, payments: [Payment { by: "Bo", amount: 400 }] }
+  expect who_paid(all_by_bo) fails :payment_cannot_be_placed("elm-2025", "Bo")
 }
 
 test "a payer who owned a lot twice is credited for the last time that they took it by the due date" {
@@ -154,6 +161,20 @@ fn Records.is_held(self, lot: Name, at: Int, first: Date, last: Date) -> Bool {
     and at <= sales.count(sold => sold.closing <= last)
 }
 
+fn Records.owned_by(self, person: Name, lots: [LotTax], first: Date, last: Date) -> List<LotTax> {
+  lots.filter(lot => {
+    List
+      .filled_by(lot.shares.size, at => at)
+      .any(at => lot.shares[at].owner == person and @is_held(lot.lot, at, first, last))
+  })
+}
+
+// Lists the payments that a lot is credited with, naming the lot.
+fn payments_on(lot: LotTax) -> List<Payment> {
+  payers = lot.shares.filter(share => share.paid != 0)
+  payers.map(share => Payment { by: share.owner, amount: share.paid, lot: lot.lot })
+}
+
 test "an owner's payment is never credited to a time that has nothing to do with the bill" (
   trades: Trades,
   due: Month,
@@ -161,21 +182,32 @@ test "an owner's payment is never credited to a time that has nothing to do with
   records = traded(trades)
   land = Land.new(records)
   for year in 2021..=2028 {
-    unpaid = Bill { ..bill("elm", year, 400), due: first_of(due) }
-    first = min(date("{year}-01-01"), unpaid.due)
-    last = max(date("{year}-12-31"), unpaid.due)
-    var payers = Set<Name>()
-    for lot in bills.divide(land, unpaid).lots {
-      for at, share in lot.shares {
-        if records.is_held(lot.lot, at, first, last) { _ = payers.add(share.owner) }
-      }
-    }
+    plain = Bill { ..bill("elm", year, 400), due: first_of(due) }
+    first = min(date("{year}-01-01"), plain.due)
+    last = max(date("{year}-12-31"), plain.due)
+    lots = bills.divide(land, plain).lots
+    for by in traders {
+      possible = records.owned_by(by, lots, first, last)
+      if possible.is_empty() { continue }
 
-    for by in payers {
-      for lot in bills.divide(land, Bill {
-        ..unpaid,
-        payments: [Payment { by, amount: 400 }],
-      }).lots {
+      // They pay for their own lots, or for all three, and name none.
+      when_due = records.owned_by(by, lots, plain.due, plain.due)
+      own = if when_due.is_empty() { possible } else { when_due }
+      others = lots.filter(lot => not own.has(lot)).flat_map(payments_on)
+      for_own = Bill {
+        ..plain,
+        payments: others + [Payment { by, amount: own.sum(lot => lot.amount()) }],
+      }
+
+      for_all = Bill { ..plain, payments: [Payment { by, amount: 400 }] }
+      var accepted: List<Bill> = [for_own]
+      if possible.size == 1 or own.size == 3 {
+        accepted.push(for_all)
+      } else {
+        expect bills.divide(land, for_all) fails :payment_cannot_be_placed(_, _)
+      }
+
+      for lot in accepted.flat_map(of => bills.divide(land, of).lots) {
         for at, share in lot.shares {
           expect share.paid == 0 or records.is_held(lot.lot, at, first, last)
         }

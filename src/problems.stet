@@ -17,6 +17,7 @@ pub type Problem =
   | holder_is_not_owner(bill: Name, holder: Name)
   | payer_is_not_owner(bill: Name, payer: Name)
   | payments_differ(bill: Name, paid: Usd, amount: Usd)
+  | payment_cannot_be_placed(bill: Name, payer: Name)
   | billed_twice(first: Name, second: Name)
   | estimated_twice(sale: Name, year: Int)
   | too_much_money
@@ -41,6 +42,7 @@ pub Problem is Shown {
         "bill {bill}: {payer} made a payment, but isn't among that land's owners"
       :payments_differ(bill, paid, amount) =>
         "bill {bill}: its payments add up to {paid}, and not to {amount}"
+      :payment_cannot_be_placed(bill, payer) => "bill {bill}: {payer} made a payment that could be for several lots, and guessing leaves one overpaid or underpaid, so name the lot of each of their payments"
       :billed_twice(first, second) =>
         "bills {first} and {second} tax the same land for the same year"
       :estimated_twice(sale, year) => "sale {sale}: it has more than one estimate for {year}"

@@ -13,6 +13,7 @@ test message {
   :holder_is_not_owner("T", "Ann")       => "bill T: Ann has an exemption, but didn't own that land on any day of the tax year"
   :payer_is_not_owner("T", "Ann")        => "bill T: Ann made a payment, but isn't among that land's owners"
   :payments_differ("T", 399.99, 400)     => "bill T: its payments add up to 399.99, and not to 400.00"
+  :payment_cannot_be_placed("T", "Ann")  => "bill T: Ann made a payment that could be for several lots, and guessing leaves one overpaid or underpaid, so name the lot of each of their payments"
   :billed_twice("T", "U")                => "bills T and U tax the same land for the same year"
   :estimated_twice("S", 2025)            => "sale S: it has more than one estimate for 2025"
   :too_much_money                        => "the amounts add up to more than can be counted, about 46 quadrillion dollars"

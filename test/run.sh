@@ -30,6 +30,19 @@ echo '{}' > empty.json
 expect_exit 1 "$PROGRAM" letters empty.json
 expect_text err '"parcels": is needed'
 
+# Bo pays for two lots without naming them, and sells one before the due date.
+cat > guessed.json <<'END'
+{"parcels": [{"id": "p", "owner": "Bo"}],
+ "splits": [{"lot": "p", "date": "2024-06-01", "into": [{"id": "a", "weight": 1}, {"id": "b", "weight": 1}]}],
+ "sales": [{"id": "S", "lot": "a", "closing": "2026-01-01", "seller": "Bo", "buyer": "Cy", "clause": {"type": "adjust"}}],
+ "bills": [{"id": "T", "lot": "p", "year": 2025, "due": "2026-03-01", "amount": 730, "payments": [{"by": "Bo", "amount": 730}]}]}
+END
+for command in letters shares; do
+  expect_exit 1 "$PROGRAM" "$command" guessed.json
+  expect_text err 'bill T: Bo made a payment that could be for several lots'
+  test ! -s out
+done
+
 expect_exit 2 "$PROGRAM" letters missing
 expect_text err 'no such file or folder'
 
