@@ -1,7 +1,10 @@
-// Short ways to write records in tests.
+// Short ways to write and try records in tests.
 import time
 import ./days { Day }
-import ./records { Adjustment, Amount, Bill, Date, Name, NewLot, Parcel, Sale, Split, Weight, Year }
+import ./proration
+import ./records {
+  Adjustment, Amount, Bill, Date, Name, NewLot, Parcel, Records, Sale, Split, Weight, Year,
+}
 
 pub fn date(text: Str) -> Date { time.Date.parse(text) else panic("{text} isn't a date") }
 
@@ -28,4 +31,10 @@ pub fn split(lot: Name, on: Str, into: [(Name, Weight)]) -> Split {
 // A bill that's due on March 1 of the next year. Its id is like "elm-2025".
 pub fn bill(lot: Name, year: Year, amount: Amount) -> Bill {
   Bill { id: "{lot}-{year}", lot, year, due: date("{year + 1}-03-01"), amount }
+}
+
+// Returns why the records are refused, or none if they're accepted.
+pub fn refusal(of: Records) -> Text? {
+  _ = proration.settle(of) catch problem { return "{problem}" }
+  none
 }

@@ -1,7 +1,7 @@
 // Generated histories of a few parcels, checked against a slow model that goes a day at a time. The
 // model is written from the spec, and calls none of the library's code.
 import time
-import ./helpers { date }
+import ./helpers { date, refusal }
 import ./letters
 import ./proration { Report }
 import ./records {
@@ -519,11 +519,6 @@ test "each owner's tax, exemption and payment are the model's, to the cent" (sto
 
     expect found == world.stints(division.bill)
   }
-}
-
-fn refusal(of: Records) -> Text? {
-  _ = proration.settle(of) catch problem { return "{problem}" }
-  none
 }
 
 test "a bill is refused just when a guessed payment leaves a lot overpaid or underpaid" (

@@ -1,5 +1,5 @@
 import ./clauses { Outcome }
-import ./helpers { bill, date, elm, sale, split }
+import ./helpers { bill, date, elm, refusal, sale, split }
 import ./letters
 import ./records {
   Adjustment, Amount, Bill, Estimate, Exemption, Parcel, Party, Payment, Sale, Usd,
@@ -197,4 +197,37 @@ test "a bill for a year with no estimate adds to the total, and a credit of 0 wa
   }
 
   expect outcomes(Records { ..records, sales: [forewarned] }) == [:awaiting_bills]
+}
+
+// Ann sells to Bo with a credit of $1,000, and the 2025 bill is $12 a day.
+fn due_on(due: Str) -> Records {
+  Records {
+    parcels: [elm],
+    sales: [credited(1000, to_bo())],
+    bills: [Bill { id: "T", lot: "elm", year: 2025, due: date(due), amount: 4380 }],
+  }
+}
+
+fn too_early(due: Str) -> Text {
+  "bill T: it's for tax year 2025, so it can't be due on {due}, before the previous tax year began"
+}
+
+test "a due date that's years early is refused, and one that's years late isn't" {
+  expect outcomes(due_on(each("2026-03-01", "2036-03-01"))) == [:seller_pays(200)]
+  expect refusal(due_on("2016-03-01")) == too_early("2016-03-01")
+}
+
+test "a bill may be due from the first day of its land's previous tax year" {
+  (month, day_before, first_day) =
+    each((1, "2023-12-31", "2024-01-01"), (7, "2024-06-30", "2024-07-01"))
+  var records = due_on(day_before)
+  records.parcels[0].tax_year_starts = month
+  if each(false, true) {
+    records.bills[0].payments = [Payment { by: "Bo", amount: 4380 }]
+  }
+
+  expect refusal(records) == too_early(day_before)
+
+  records.bills[0].due = date(first_day)
+  expect refusal(records) is none
 }
