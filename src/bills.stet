@@ -60,6 +60,12 @@ pub spec fn Division.is_paid_when_due(self, land: Land) -> Bool {
   }
 }
 
+// Says whether a bill is due more than twelve months before its land's tax year begins.
+pub spec fn is_due_too_early(bill: Bill, land: Land) -> Bool {
+  land.lots.get(land.position(bill.lot)) is some(lot)
+    and 12 * (bill.year - bill.due.year) + lot.tax_year_starts - bill.due.month > 12
+}
+
 spec fn is_land_of(lots: [LotTax], billed: Name, year: Year, due: Date, land: Land) -> Bool {
   opaque
   whole = land.position(billed)
@@ -96,6 +102,7 @@ pub fn divide(land: Land, bill: Bill) -> Division {
   proved require land.is_forest()
   claim if succeeds { result.bill == bill and result.is_of(land) }
   claim if succeeds { result.goes_by_weight(land) }
+  claim if succeeds { not is_due_too_early(bill, land) }
   claim if succeeds and bill.payments.size == 0 { result.is_paid_when_due(land) }
 
   // Of the exemptions, only their total bears on the tax for anyone's days.

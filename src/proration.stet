@@ -48,6 +48,12 @@ pub fn settle(records: Records) -> Report fails Problem {
     }
   }
 
+  // No bill is due before the first day of its land's previous tax year.
+  claim if succeeds {
+    Land.new(records) returns land
+      and every division in result.divisions { not bills.is_due_too_early(division.bill, land) }
+  }
+
   // No land is taxed twice for one year.
   claim if succeeds {
     Land.new(records) returns land and is_billed_once(land, records.bills)
