@@ -21,6 +21,7 @@ They're one JSON object with four lists, as in [examples/elm-street.json](exampl
 
 - A `clause` is `{"type": "final"}` or `{"type": "adjust", "threshold": 50}`. The threshold is 0 if it's left out. A difference that reaches it is paid in full.
 - Land has one bill for a year, on the parcel or on its lots. Enter installments as that bill's `payments`, which have to add up to it, and a correction by changing the bill. With no `payments`, each lot's part is taken to be paid by its owner on the due date. For a bill that was paid late, give the day that it was paid as `due`, and for installments, the day of the last one.
+- A bill that's due before the first day of its land's previous tax year is refused, whether or not it lists payments. There's no latest date, since a bill can be paid years late. So a due date that's mistyped too late, or only a little too early, isn't caught, and it can change who owes.
 - If someone has owned more than one of a bill's lots, name the `lot` of each of their payments and exemptions. Otherwise the library guesses, which can move money from one of their sales to another.
 - A sale waits for the bill of the tax year that has the seller's last day, and of each year that it has an estimate for. To make it wait for last year's bill too, give it an estimate of 0 for that year.
 - A sale is of one lot, and lots can't be merged.
@@ -52,6 +53,7 @@ These are proved for every report that the library returns. To read the claims, 
 
 **Land and bills**
 - The lots, their splits and their owners are just what the records say. Each bill and each sale appears once, and no land has two bills for one year.
+- No bill is due before the first day of its land's previous tax year.
 - A bill is divided among all of its own land, each part just once, for its own tax year. At each split, a lot's part goes by its weight, to within a cent.
 - On each lot, each day of that year is in exactly one share, which is that day's owner's. Before exemptions, they all pay the lot's daily rate, and each share is right to within a cent. Over many lots, those cents can add up.
 - A bill's shares add up to it, to the cent, and so do the payments that its owners are credited with.

@@ -1,4 +1,5 @@
 // A real bill, divided among the lots that it covers and their owners.
+import time
 import ./days { Span }
 import ./entries { Entry, cents_of, pooled }
 import ./land { Land }
@@ -114,10 +115,12 @@ pub fn divide(land: Land, bill: Bill) -> Division {
     }
   }
 
-  // A plain bill for known land is never refused.
+  // A plain bill for known land is only refused for being due too early.
   claim if bill.exemptions.size == 0 and bill.payments.size == 0 {
-    fails == (land.position(bill.lot) < 0)
+    fails == (land.position(bill.lot) < 0 or is_due_too_early(bill, land))
   }
+
+  check_due_date(land, bill)
 
   // The tax is divided as if nobody had an exemption, so that one can't lower another owner's
   // share.
@@ -154,6 +157,16 @@ pub fn divide(land: Land, bill: Bill) -> Division {
 
   proof same_land(lots, plain, bill.lot, bill.year, bill.due, land)
   Division { bill, lots }
+}
+
+// The due date decides who paid, so a mistyped year can reverse who owes. There's no latest date,
+// since a bill can be paid years late.
+fn check_due_date(land: Land, bill: Bill) {
+  claim fails == (land.position(bill.lot) < 0 or is_due_too_early(bill, land))
+
+  month = land.lots[land.find(bill.lot)].tax_year_starts
+  earliest = time.Date { year: bill.year - 1, month, day: 1 }
+  if bill.due < earliest { fail Problem.due_too_early(bill.id, bill.due, bill.year) }
 }
 
 fn before_exemptions(

@@ -42,6 +42,9 @@ test "a new lot keeps its parcel's tax year" {
   fiscal = Records { ..field_sold(), parcels: [Parcel { ..elm, tax_year_starts: 7 }] }
   expect shares_of(fiscal, bill("field", 2024, 365))
     == ["field Ann 284 284.00", "field Bo 81 81.00"]
+
+  early = Bill { ..bill("field", 2024, 365), due: date("2023-06-30") }
+  expect shares_of(fiscal, early) fails :due_too_early("field-2024", _, 2024)
 }
 
 test "a bill has to be for known land" {

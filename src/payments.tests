@@ -183,6 +183,11 @@ test "an owner's payment is never credited to a time that has nothing to do with
   land = Land.new(records)
   for year in 2021..=2028 {
     plain = Bill { ..bill("elm", year, 400), due: first_of(due) }
+    if plain.due.year < year - 1 {
+      expect bills.divide(land, plain) fails :due_too_early(_, _, _)
+      continue
+    }
+
     first = min(date("{year}-01-01"), plain.due)
     last = max(date("{year}-12-31"), plain.due)
     lots = bills.divide(land, plain).lots

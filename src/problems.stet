@@ -1,6 +1,6 @@
 // The ways that records can contradict one another. Each is refused, since any guess would put
 // someone's tax on someone else.
-import ./records { Name, Usd }
+import ./records { Date, Name, Usd }
 
 pub type Kind = lot | sale | bill
 
@@ -14,6 +14,7 @@ pub type Problem =
   | split_before_it_exists(lot: Name)
   | sold_before_it_exists(sale: Name, lot: Name)
   | sold_after_split(sale: Name, lot: Name)
+  | due_too_early(bill: Name, due: Date, year: Int)
   | holder_is_not_owner(bill: Name, holder: Name)
   | payer_is_not_owner(bill: Name, payer: Name)
   | payments_differ(bill: Name, paid: Usd, amount: Usd)
@@ -37,6 +38,7 @@ pub Problem is Shown {
         "sale {sale}: it closes before the split that made lot {lot}"
       :sold_after_split(sale, lot) =>
         "sale {sale}: it closes after lot {lot} was split, so it has to name a new lot"
+      :due_too_early(bill, due, year) => "bill {bill}: it's for tax year {year}, so it can't be due on {due}, before the previous tax year began"
       :holder_is_not_owner(bill, holder) => "bill {bill}: {holder} has an exemption, but didn't own that land on any day of the tax year"
       :payer_is_not_owner(bill, payer) =>
         "bill {bill}: {payer} made a payment, but isn't among that land's owners"

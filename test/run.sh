@@ -30,6 +30,10 @@ echo '{}' > empty.json
 expect_exit 1 "$PROGRAM" letters empty.json
 expect_text err '"parcels": is needed'
 
+sed 's/"due": "2026/"due": "2016/' "$example" > mistyped.json
+expect_exit 1 "$PROGRAM" letters mistyped.json
+expect_text err "bill T-2025: it's for tax year 2025, so it can't be due on 2016-03-01"
+
 # Bo pays for two lots without naming them, and sells one before the due date.
 cat > guessed.json <<'END'
 {"parcels": [{"id": "p", "owner": "Bo"}],
