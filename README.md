@@ -39,14 +39,36 @@ A bill's tax before exemptions is divided among lots by weight, and among each l
 The seller owes the buyer what the buyer and any later owners paid the county, less their own shares, less the credit at closing. If that's negative, the buyer owes. So money passes only between the two parties to a contract, and one sale's clause never changes what's owed on another. [NOTES.md](NOTES.md) has the finer rules, and the owner's decisions on what the spec left open.
 
 ## The library
-[examples/demo.stet](examples/demo.stet) is a whole program that uses it.
+To use it from another Stet project, set `LIBRARY` to the full path of this folder (here, `LIBRARY=$PWD`). Then run these steps in any folder outside it. A project that you already have needs only the `stet add` and the `import`.
+
+```sh
+stet new my-app tool empty
+cd my-app
+stet add "$LIBRARY" tax/reprorate
+cat > src/main.stet <<'END'
+import io
+import tax/reprorate
+
+fn main() {
+  records = reprorate.read(io.read_stdin())
+  for settlement in reprorate.settle(records).settlements {
+    Console.print(reprorate.letter(settlement))
+  }
+}
+END
+stet run < "$LIBRARY/examples/elm-street.json"
+```
+
+That prints a letter for each sale. `stet add` copies the library, so run it again to take a newer version. It needs no grants.
 
 | Call | Gives |
 |-|-|
-| `records.read(json)` | `Records`, which you can also build in code |
-| `proration.settle(records)` | a `Report` with a `Division` for each bill and a `Settlement` for each sale, or it fails with a `Problem` if the records contradict one another |
-| `letters.write(settlement)` | the letter |
-| `statements.write(division)` | the table of shares |
+| `reprorate.read(json)` | `Records`, which you can also build in code, as [examples/demo.stet](examples/demo.stet) does |
+| `reprorate.settle(records)` | a `Report` with a `Division` for each bill and a `Settlement` for each sale, or it fails with a `Problem` if the records are refused |
+| `reprorate.letter(settlement)` | the letter |
+| `reprorate.statement(division)` | the table of shares |
+
+[reprorate.stet](reprorate.stet) lists the types.
 
 ## What's proved, and what's tested
 These are proved for every report that the library returns. To read the claims, start at `settle` in [src/proration.stet](src/proration.stet).

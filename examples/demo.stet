@@ -1,8 +1,7 @@
 // Uses the library directly: it builds the records in code, settles them and prints the letter.
+// In another project, the import is of tax/reprorate.
+import reprorate { Adjustment, Bill, Estimate, Parcel, Records, Sale }
 import time
-import /src/letters
-import /src/proration
-import /src/records { Adjustment, Bill, Estimate, Parcel, Records, Sale }
 
 fn main() {
   sale = Sale {
@@ -16,7 +15,7 @@ fn main() {
   }
 
   due = time.Date { year: 2026, month: 3, day: 1 }
-  report = proration.settle(Records {
+  report = reprorate.settle(Records {
     parcels: [Parcel { id: "elm", owner: "Ann" }],
     sales: [sale],
     bills: [Bill { id: "T-1", lot: "elm", year: 2025, due, amount: 3650 }],
@@ -24,6 +23,6 @@ fn main() {
 
   for settlement in report.settlements {
     Console.print("The seller pays {settlement.outcome.payment()}.\n")
-    Console.print(letters.write(settlement))
+    Console.print(reprorate.letter(settlement))
   }
 }

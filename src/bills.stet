@@ -41,19 +41,19 @@ spec fn held_by(exemptions: [Exemption], person: Name) -> Int {
 }
 
 // Says whether the lots are the bill's land, each just once, in its tax year and with their owners.
-pub spec fn Division.is_of(self, land: Land) -> Bool {
+internal spec fn Division.is_of(self, land: Land) -> Bool {
   is_land_of(@lots, @bill.lot, @bill.year, @bill.due, land)
 }
 
 // Says whether the bill, before exemptions, is divided among the lots by their weights.
-pub spec fn Division.goes_by_weight(self, land: Land) -> Bool {
+internal spec fn Division.goes_by_weight(self, land: Land) -> Bool {
   any tax: Usd {
     tax.units == full_cents(@bill) and are_weighted(@lots, @bill.lot, tax, land)
   }
 }
 
 // Says whether only each lot's owner on the due date is credited with paying anything.
-pub spec fn Division.is_paid_when_due(self, land: Land) -> Bool {
+internal spec fn Division.is_paid_when_due(self, land: Land) -> Bool {
   every lot in @lots {
     every at, share in lot.shares {
       share.paid == 0 or payments.is_held_when_due(land, @bill, lot.lot, at)

@@ -44,7 +44,7 @@ pub type LotTax {
   claim every share in @shares { share.days.start < share.days.end or share.exemption == 0 }
 
 // Says whether each owner has just the days of the year that the title gives them.
-pub spec fn LotTax.follows(self, title: Title) -> Bool {
+internal spec fn LotTax.follows(self, title: Title) -> Bool {
   opaque
   @shares.size == title.tenures.size and every at, share in @shares {
     share.owner == title.tenures[at].owner
@@ -103,7 +103,7 @@ pub spec fn LotTax.relief(self, person: Name) -> Int {
   @shares.sum(share => if share.owner == person { share.exemption.units } else { 0 })
 }
 
-pub fn LotTax.divide(lot: Name, title: Title, year: Span, tax: Usd) -> LotTax {
+internal fn LotTax.divide(lot: Name, title: Title, year: Span, tax: Usd) -> LotTax {
   require tax >= 0 and year.start < year.end
   claim result.lot == lot and result.year == year and result.tax == tax and result.follows(title)
   claim result.total() == tax.units
@@ -142,7 +142,7 @@ pub fn LotTax.tax_of(self, person: Name) -> Usd? {
 }
 
 // Takes an exemption off its holder's shares. The holder has to have a day in the year.
-pub fn LotTax.exempt(edit self, holder: Name, amount: Usd) {
+internal fn LotTax.exempt(edit self, holder: Name, amount: Usd) {
   claim @total() == (old self).total() - amount.units and @paid() == (old self).paid()
   claim every person: Name {
     @relief(person) == (old self).relief(person) + if person == holder { amount.units } else { 0 }
@@ -172,7 +172,7 @@ pub fn LotTax.exempt(edit self, holder: Name, amount: Usd) {
   }
 }
 
-pub fn LotTax.pay(edit self, tenure: Size, amount: Usd) {
+internal fn LotTax.pay(edit self, tenure: Size, amount: Usd) {
   claim @paid() == (old self).paid() + amount.units and @total() == (old self).total()
   claim every person: Name { @relief(person) == (old self).relief(person) }
   claim @is_taxed_as(old self)
