@@ -14,14 +14,23 @@ pub fn pooled(entries: [Entry]) -> List<Entry> {
   claim result.sum(sum => sum.amount.units) == entries.sum(entry => entry.amount.units)
   claim every person: Name { cents_of(result, person) == cents_of(entries, person) }
   claim every sum in result {
-    any entry in entries { entry.person == sum.person }
+    any entry in entries { entry.person == sum.person and entry.lot == sum.lot }
   }
+
+  claim every entry in entries {
+    any sum in result { entry.person == sum.person and entry.lot == sum.lot }
+  }
+
+  claim result.all_distinct(sum => (sum.person, sum.lot))
 
   var sums = List<Entry>(), positions = Map<(Name, Name?), Size>()
   for at, entry in entries {
     invariant every key, position in positions {
-      position < sums.size and sums[position].person == key.0
+      position < sums.size and sums[position].person == key.0 and sums[position].lot == key.1
     }
+
+    invariant every position, sum in sums { positions.get((sum.person, sum.lot)) == position }
+    invariant every done in entries[..at] { positions.has((done.person, done.lot)) }
 
     invariant every person: Name { cents_of(sums, person) == cents_of(entries[..at], person) }
 

@@ -194,16 +194,44 @@ pub fn Scope.has(self, lot: Name) -> Bool {
   }
 }
 
+// Says whether a lot shares ground with the named one, or none is named.
+pub spec fn Land.is_meant(self, named: Name?, at: Int) -> Bool {
+  name = named else return true
+  @contains(@position(name), at) or @contains(at, @position(name))
+}
+
 // Returns the lots that share ground with the named one, or every lot if none is named.
 pub fn Land.scope(self, named: Name?) -> Scope {
   proved require @is_forest()
+  claim if succeeds {
+    every at, other in @lots { result.has(other.name) == @is_meant(named, at) }
+  }
 
   lot = @find(named else return :any_lot)
   var names = Set.of(@lineage(lot).map(whole => @lots[whole].name))
   var waiting: List<LotId> = [lot]
   while waiting.pop() is some(part) {
+    invariant every left in waiting { Int(left) < @lots.size }
+    invariant every at, other in @lots {
+      @is_meant(named, at)
+        == (names.has(other.name) or waiting.count(left => @contains(Int(left), at)) > 0)
+    }
+
     _ = names.add(@lots[part].name)
-    if @lots[part].subdivision is some(split) { waiting.extend(split.lots) }
+    if @lots[part].subdivision is some(split) {
+      prove every at in 0..@lots.size {
+        split.lots.count(left => @contains(Int(left), at))
+          == if at != Int(part) and @contains(Int(part), at) { 1 } else { 0 }
+      } by {
+        in_one_part(self, Int(part), split.lots, at)
+      }
+
+      waiting.extend(split.lots)
+    } else {
+      prove every at in 0..@lots.size { @contains(Int(part), at) == (at == Int(part)) } by {
+        ground_has_no_parts(self, Int(part), at)
+      }
+    }
   }
 
   :only(names)

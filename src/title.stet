@@ -33,6 +33,16 @@ pub spec fn Title.holds(self, at: Int, day: Int) -> Bool {
     and (at + 1 == @tenures.size or day < @tenures[at + 1].start)
 }
 
+// Says whether a person's tenure, even one with no days, begins before `end` and lasts past
+// `start`.
+pub spec fn Title.is_owned_by(self, person: Name, start: Int, end: Int) -> Bool {
+  any at, tenure in @tenures {
+    tenure.owner == person
+      and tenure.start < end
+      and (at + 1 == @tenures.size or start < @tenures[at + 1].start)
+  }
+}
+
 // Says whether the lot passed to the owner at this position just as `sale` says.
 pub spec fn Title.passes_by(self, at: Int, sale: Sale) -> Bool {
   1 <= at < @tenures.size
@@ -72,6 +82,7 @@ pub fn Title.holder_on(self, day: Day) -> Size {
 pub fn Title.tenure_of(self, person: Name, period: Span, day: Day) -> Size? {
   require period.start < period.end
   claim if result is some(at) { at < @tenures.size and @tenures[at].owner == person }
+  claim (result is not none) == @is_owned_by(person, period.start, period.end)
 
   var found: Size? = none
   for at in @holder_on(period.start)..@holder_on(period.end - 1) + 1 {
