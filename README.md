@@ -81,6 +81,7 @@ These are proved for every report that the library returns. To read the claims, 
 - A bill's shares add up to it, to the cent, and so do the payments that its owners are credited with.
 - What's taken off a person's tax is their own exemptions, in full. Apart from that, each share is what it would be if nobody had an exemption.
 - If a bill lists its payments, each person is credited with just their own. If not, only the owners on the due date are, each with their own lot's part, so long as no lot's part is below zero.
+- Each lot that a guessed payment could be for is credited with its part of the bill, to within a cent for each such payment. That's checked on every call, and the check only ever blames someone who made a guessed payment ([src/payments.stet](src/payments.stet)).
 
 **Sales**
 - A sale has an account for the tax year of the seller's last day, each year with an estimate, and each year in which one side paid the other's tax, and for no other. Each has that year's estimate, what the bills say that the buyer's side overpaid, and just the land that's still unbilled.
@@ -92,11 +93,11 @@ The proofs stop short of these, which are only tested:
 - That good records are accepted, and that other contradictions, such as the sale of a lot that was already split, are refused. The proofs don't say that there will be a report.
 - Who gets an odd cent, and the order of a lot's sales on one day.
 - How one person's exemption or payment is spread over their own lots and their times as owner, including when it names a lot. That can change which sales the money passes through.
-- That a guessed payment is refused just when it doesn't add up.
+- That guesses which add up are accepted, and which of several guessed payments a refusal blames.
 - How much each owner on the due date pays when some lot's part is below zero.
 - The rows of an account. Only what the buyer's side overpaid in all is proved.
 - Reading the records, the text of the letters, statements and refusals, and the command.
 
-The tests are examples, and generated histories that are checked to the cent against a day-by-day model ([src/model.tests](src/model.tests)). A history has up to three parcels, splits of up to four ways, estimates for up to three years of a sale, bills that may be missing, and exemptions and payments that may name a lot. Other generated trades check who's credited when the same people own lots again and again ([src/payments.tests](src/payments.tests)).
+The tests are examples, and generated histories that are checked to the cent against a day-by-day model ([src/model.tests](src/model.tests)). A history has up to three parcels, splits of up to four ways, estimates for up to three years of a sale, bills that may be missing, and exemptions and payments that may name a lot. The model also says which bills are refused for a guess, and who's named. Other generated trades check who's credited when the same people own lots again and again ([src/payments.tests](src/payments.tests)). A script follows the steps above for adding the library to a new project.
 
 Arithmetic and indexes that aren't proved safe are checked at run time. Records whose amounts total more than about 46 quadrillion dollars are refused, so that sums fit. Writing letters and shares for 100,000 parcels takes a few seconds. One bill for 10,000 lots, each with its own exemption and payment, takes about 10 seconds, which grows with the square of the lots.

@@ -2,9 +2,10 @@
 import time
 import ./days { Span }
 import ./entries { Entry, cents_of, pooled }
+import ./guesses
 import ./land { Land }
 import ./money
-import ./payments { Outlay }
+import ./payments { Outlay, pooled_payments }
 import ./problems { Problem }
 import ./records { Bill, Date, Exemption, Name, Usd, Year }
 import ./shares { LotTax }
@@ -105,6 +106,9 @@ pub fn divide(land: Land, bill: Bill) -> Division {
   claim if succeeds { result.goes_by_weight(land) }
   claim if succeeds { not is_due_too_early(bill, land) }
   claim if succeeds and bill.payments.size == 0 { result.is_paid_when_due(land) }
+  claim if succeeds and bill.payments.size > 0 {
+    guesses.add_up(pooled_payments(bill.payments), land, bill.due, result.lots)
+  }
 
   // Of the exemptions, only their total bears on the tax for anyone's days.
   claim if succeeds {
@@ -153,7 +157,13 @@ pub fn divide(land: Land, bill: Bill) -> Division {
   proof same_land(lots, plain, bill.lot, bill.year, bill.due, land)
   prove every lot in lots { lot.paid() == 0 }
   prove every person: Name { lots.sum(lot => lot.paid_by(person)) == 0 }
+  spec unpaid = lots
   credit_payers(edit lots, payments.outlays(land, bill, lots))
+
+  proof guesses.same_guesses(pooled_payments(bill.payments), land, bill.due, lots, unpaid)
+  prove if bill.payments.size > 0 {
+    guesses.add_up(pooled_payments(bill.payments), land, bill.due, lots)
+  }
 
   proof same_land(lots, plain, bill.lot, bill.year, bill.due, land)
   Division { bill, lots }

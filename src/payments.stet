@@ -1,7 +1,9 @@
 // Who paid a bill to the county, and toward which lots.
 import ./days { Day, Span }
 import ./entries { Entry, cents_of, pooled }
-import ./guesses { Guess, first_wrong }
+import ./guesses {
+  Guess, could_be_for, first_wrong, guesses_for, is_ever_payers, is_guessed, is_out, is_payers_then,
+}
 import ./land { Land }
 import ./money
 import ./problems { Problem }
@@ -68,6 +70,23 @@ pub fn outlays(land: Land, bill: Bill, lots: [LotTax]) -> List<Outlay> {
     succeeds and every at, lot in lots { cents_toward(result, at) == lot.total() }
   }
 
+  // No guess leaves a lot overpaid or underpaid, beyond its odd cents.
+  claim if succeeds and bill.payments.size > 0 {
+    every at, lot in lots {
+      not is_out(
+        lot.total() - cents_toward(result, at),
+        guesses_for(lot, pooled_payments(bill.payments), land, bill.due, lots),
+      )
+    }
+  }
+
+  // A payment that can be for only one lot is never refused as a guess.
+  claim if fails Problem.payment_cannot_be_placed(id, payer) {
+    id == bill.id and any sum in pooled_payments(bill.payments) {
+      sum.person == payer and is_guessed(sum, land, bill.due, lots)
+    }
+  }
+
   if bill.payments.is_empty() {
     holders = lots.map(lot => some(land.title(lot.lot).holder_on(bill.due.day_number())))
     return spread(bill.amount, lots, holders)
@@ -83,8 +102,20 @@ pub fn outlays(land: Land, bill: Bill, lots: [LotTax]) -> List<Outlay> {
       cents_from(all, person, lots) == cents_of(payments[..at], person)
     }
 
+    invariant every nth, lot in lots {
+      guesses.count(guess => guess.lots.has(nth))
+        == guesses_for(lot, payments[..at], land, bill.due, lots)
+    }
+
+    invariant every guess in guesses {
+      any sum in payments {
+        sum.person == guess.payer and is_guessed(sum, land, bill.due, lots)
+      }
+    }
+
     var tenures = possible_tenures(land, bill, lots, payment)
     possible = positions_of(tenures)
+    prove (possible.size > 1) == is_guessed(payment, land, bill.due, lots)
     if possible.size > 1 {
       guesses.push(Guess { payer: payment.person, lots: possible })
       tenures = likeliest(tenures, land, lots, bill.due.day_number())
@@ -105,14 +136,27 @@ pub fn outlays(land: Land, bill: Bill, lots: [LotTax]) -> List<Outlay> {
 
 // Returns what's left of each lot's part of the bill.
 fn unpaid(lots: [LotTax], outlays: [Outlay]) -> List<Usd> {
+  claim result.size == lots.size
+  claim every at, lot in lots { result[at].units == lot.total() - cents_toward(outlays, at) }
+
   var left = lots.map(lot => lot.amount())
   for outlay in outlays { left[outlay.lot] -= outlay.amount }
   left
 }
 
-fn pooled_payments(payments: [Payment]) -> List<Entry> {
+pub fn pooled_payments(payments: [Payment]) -> List<Entry> {
   claim result.sum(sum => sum.amount.units) == payments.sum(payment => payment.amount.units)
   claim every person: Name { cents_of(result, person) == listed(payments, person) }
+
+  // There's one sum for each person and lot that the payments name.
+  claim result.all_distinct(sum => (sum.person, sum.lot))
+  claim every sum in result {
+    any paid in payments { paid.by == sum.person and paid.lot == sum.lot }
+  }
+
+  claim every paid in payments {
+    any sum in result { paid.by == sum.person and paid.lot == sum.lot }
+  }
 
   pooled(payments.map(paid => Entry { person: paid.by, amount: paid.amount, lot: paid.lot }))
 }
@@ -132,16 +176,33 @@ fn Timing.period(self, year: Span, due: Day) -> Span {
 // own at the first Timing that has any.
 fn possible_tenures(land: Land, bill: Bill, lots: [LotTax], payment: Entry) -> List<Size?> {
   proved require land.is_forest() and have_owners(lots, land)
+  claim never (fails Problem.payment_cannot_be_placed(_, _))
   claim if succeeds {
     result.size == lots.size and are_tenures_of(result, payment.person, lots)
   }
 
+  claim if succeeds {
+    every at, lot in lots {
+      (result[at] is not none) == could_be_for(payment, lot, land, bill.due, lots)
+    }
+  }
+
   due = bill.due.day_number()
   scope = land.scope(payment.lot)
-  for timing in Timing.all {
+  for nth, timing in Timing.all {
+    invariant nth == 0 or not lots.any(lot => is_payers_then(payment, lot, land, bill.due))
+
     var tenures = List<Size?>()
     for at, lot in lots {
       invariant tenures.size == at and are_tenures_of(tenures, payment.person, lots)
+      invariant every done, found in tenures {
+        (found is not none)
+          == if timing is :ever {
+            is_ever_payers(payment, lots[done], land)
+          } else {
+            is_payers_then(payment, lots[done], land, bill.due)
+          }
+      }
 
       tenures.push(
         if scope.has(lot.lot) {
@@ -161,6 +222,7 @@ fn possible_tenures(land: Land, bill: Bill, lots: [LotTax], payment: Entry) -> L
 // Keeps just the tenures that have the due date, if any do.
 fn likeliest(tenures: [Size?], land: Land, lots: [LotTax], due: Day) -> List<Size?> {
   require tenures.size == lots.size
+  claim never (fails Problem.payment_cannot_be_placed(_, _))
   claim if succeeds {
     result.size == lots.size and every at, kept in result { kept is none or kept == tenures[at] }
   }
@@ -174,6 +236,12 @@ fn likeliest(tenures: [Size?], land: Land, lots: [LotTax], due: Day) -> List<Siz
 }
 
 fn positions_of(tenures: [Size?]) -> Set<Size> {
+  claim every at: Size {
+    result.has(at) == (at < tenures.size and tenures[at] is not none)
+  }
+
+  claim result.size == tenures.count(tenure => tenure is not none)
+
   var positions = Set<Size>()
   for at, tenure in tenures {
     if tenure is not none { _ = positions.add(at) }

@@ -2,8 +2,10 @@
 import ./accounts { Books, are_accounts_of, count_everything_once, overpaid }
 import ./bills { Division }
 import ./coverage { Coverage, is_billed_once }
+import ./guesses
 import ./land { Land }
 import ./owing
+import ./payments { pooled_payments }
 import ./problems { Kind, Problem }
 import ./records { Name, Records, Sale }
 import ./settlements { Settlement, shortfall }
@@ -45,6 +47,19 @@ pub fn settle(records: Records) -> Report fails Problem {
   claim if succeeds {
     Land.new(records) returns land and every division in result.divisions {
       division.bill.payments.size > 0 or division.is_paid_when_due(land)
+    }
+  }
+
+  // No guessed payment leaves one of its lots overpaid or underpaid, beyond the odd cents.
+  claim if succeeds {
+    Land.new(records) returns land and every division in result.divisions {
+      division.bill.payments.size == 0
+        or guesses.add_up(
+          pooled_payments(division.bill.payments),
+          land,
+          division.bill.due,
+          division.lots,
+        )
     }
   }
 
