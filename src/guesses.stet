@@ -130,10 +130,6 @@ pub proof fn same_guesses(
       }
   } by {
     prove every at, lot in lots {
-      is_payers_then(payment, lot, land, due) == is_payers_then(payment, before[at], land, due)
-    }
-
-    prove every at, lot in lots {
       could_be_for(payment, lot, land, due, lots)
         == could_be_for(payment, before[at], land, due, before)
     }

@@ -107,6 +107,7 @@ pub fn outlays(land: Land, bill: Bill, lots: [LotTax]) -> List<Outlay> {
         == guesses_for(lot, payments[..at], land, bill.due, lots)
     }
 
+    // Only guessed payments are kept, so only their payers can be blamed.
     invariant every guess in guesses {
       any sum in payments {
         sum.person == guess.payer and is_guessed(sum, land, bill.due, lots)
