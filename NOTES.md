@@ -34,6 +34,6 @@ The owner has decided each of these, and none is open.
 - A lot whose exemptions are more than its tax counts as 0 when a payment is spread, so the other lots' owners pay the county less than their parts. The rest is settled through their sales.
 - If that leaves two times that a payer owned one lot, the payment counts for the last time that they took it by the due date, or if they hadn't yet, for the first time.
 - A payment of 0 can be guessed like any other. A guess that could be for a lot whose part is below zero, beyond the odd cents, is always refused.
-- Someone who bought and resold a lot on one day counts as having owned it then, for a payment, unless that's the first day of the time in question.
+- A payment could be for a lot that its payer bought and resold on one day, if that's in the tax year, on the due date or between the two, but not on the first day of that time.
 - A sale is settled over the tax year of the seller's last day, each year that it has an estimate for, and any other billed year in which one side paid the other's tax. A year with no estimate counts as a credit of 0.
 - Sales of one lot on one day are put in the order that makes each seller the owner. If an owner sells it twice that day, the one that's listed first comes first.
