@@ -1,12 +1,15 @@
 # Notes
 
 ## Questions about the spec
-The owner has decided each of these, and none is open.
+This one is open.
+- **Will people open the list of open sales in a spreadsheet?** It prints names and ids just as they were entered, and a spreadsheet runs one that starts with `=` as a formula. Guarding against that would change those fields, so it isn't done.
+
+The owner has decided each of these.
 - **What if an exemption is larger than its holder's share?** A seller who left in January may hold an exemption for the whole year. Giving the rest to the other owners would break "benefits only its holder", and dropping it would break "the shares equal the bill". So the holder keeps all of it, and their share is negative.
 - **What if an exemption's holder owned the land on no day of that year?** The records are refused. It's most likely a misspelled name, or an exemption that the county left on by mistake and will take back.
 - **What if a final sale keeps an exemption from reaching its holder?** The contract wins. The shares still give the exemption to its holder alone, but a final sale, or a difference below the threshold, moves no money. A final sale moves none even where a neighbor's exemption lowered what its buyer paid the county.
-- **Is the threshold for each tax year, or for the sale?** For the sale. It's settled in one payment, when the bills for all of its years are in.
-- **What if a bill comes for a year that a sale has no estimate for?** If one side paid the other's tax, that year is added to the sale, even one that had looked settled. Payments between owners aren't recorded, so each letter gives the whole amount since closing, and says that it replaces earlier ones.
+- **Is the threshold for each tax year, or for the sale?** For the sale, which is settled when the bills for all of its years are in. But if its clause says `yearly`, it's for each year, and each is settled when its own bills are in.
+- **What if a bill comes for a year that a sale has no estimate for?** If one side paid the other's tax, that year is added to the sale, even one that had looked settled. Each letter gives the whole amount since closing, less the transfers that count, and says that it replaces earlier ones.
 - **Does a sale wait for last year's bill?** Only if it has an estimate for that year, or the seller's last day is in it. An estimate with a credit of 0 makes it wait.
 - **Who paid the bill?** The spec doesn't say, and who owes whom depends on it. Unless a bill lists its payments, each lot's part is taken to be paid by whoever owns that lot on the due date.
 - **Which lots is a payment for, if it could be for several?** Payments have no dates, so it's a guess, by the rule below. The guess isn't to be sharpened. Where it doesn't add up, the records are refused, as README.md says.
@@ -19,11 +22,14 @@ The owner has decided each of these, and none is open.
 1. Each day of tax on each lot belongs to exactly one owner.
 2. The shares of a bill add up to the bill, to the cent.
 3. An exemption benefits only its holder.
-4. Nobody is asked to pay on a sale marked final, or for a difference below their contract's threshold.
-5. Nobody is asked to pay until the real bills are in, and then they're asked for exactly the difference.
-6. If every sale is reopened in full, each owner ends up having paid just their own share.
+4. Nobody is asked to pay on a sale marked final, or for a difference below their contract's threshold. On a yearly sale, that's each year's difference. The threshold never applies to the balance, so a remainder is still owed, and whoever has received too much returns it.
+5. Nobody is asked to pay until the real bills are in: all of the sale's, or on a yearly sale, all of one year's. Then they're asked for exactly the balance, which is what the contract calls for, less the seller's transfers, plus the buyer's. A transfer that names a year isn't counted while that year waits.
+6. If every sale is reopened in full, each owner ends up having paid just their own share, counting transfers and balances.
 7. No letter is written from a guessed payment that leaves one of its lots overpaid or underpaid, beyond a cent for each guessed payment that could be for that lot.
 8. A payment that can be for only one lot is never refused as a guess.
+9. Nobody is asked for the same money twice: enter the balance as a transfer that names no year, and the balance becomes 0.
+10. One sale's transfers or clause never change another sale's balance, or any share.
+11. Records with no transfers and no yearly clause get the shares and letters that they did before those fields were added.
 
 ## Other rules
 - A bill is divided among the lots that exist at the end of its tax year or on its due date, whichever is later.
@@ -37,3 +43,6 @@ The owner has decided each of these, and none is open.
 - A payment could be for a lot that its payer bought and resold on one day, if that's in the tax year, on the due date or between the two, but not on the first day of that time.
 - A sale is settled over the tax year of the seller's last day, each year that it has an estimate for, and any other billed year in which one side paid the other's tax. A year with no estimate counts as a credit of 0.
 - Sales of one lot on one day are put in the order that makes each seller the owner. If an owner sells it twice that day, the one that's listed first comes first.
+- A letter marks every transfer as not counted on a sale that's final, or that has nothing settled yet.
+- A letter calls the balance a return as far as its payer has received more in counted transfers than they've sent. If it's more than that, the letter says how much of it is a return.
+- A final sale has no waiting years, even if its bills haven't come.
