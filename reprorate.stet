@@ -39,6 +39,7 @@ pub type Party = records.Party
 pub type Clause = records.Clause
 pub type Adjustment = records.Adjustment
 pub type Estimate = records.Estimate
+pub type Transfer = records.Transfer
 pub type Bill = records.Bill
 pub type Payment = records.Payment
 pub type Exemption = records.Exemption
@@ -46,6 +47,7 @@ pub type Name = records.Name
 pub type Year = records.Year
 pub type Date = records.Date
 pub type Amount = records.Amount
+pub type PositiveAmount = records.PositiveAmount
 pub type Usd = records.Usd
 
 // What comes out.

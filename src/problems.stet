@@ -21,6 +21,9 @@ pub type Problem =
   | payment_cannot_be_placed(bill: Name, payer: Name)
   | billed_twice(first: Name, second: Name)
   | estimated_twice(sale: Name, year: Int)
+  | transfer_by_outsider(sale: Name, payer: Name)
+  | transfer_before_closing(sale: Name, date: Date)
+  | transfer_without_estimate(sale: Name, year: Int)
   | too_much_money
 
 pub Problem is Shown {
@@ -48,6 +51,12 @@ pub Problem is Shown {
       :billed_twice(first, second) =>
         "bills {first} and {second} tax the same land for the same year"
       :estimated_twice(sale, year) => "sale {sale}: it has more than one estimate for {year}"
+      :transfer_by_outsider(sale, payer) =>
+        "sale {sale}: it has a transfer by {payer}, who is neither its seller nor its buyer"
+      :transfer_before_closing(sale, date) =>
+        "sale {sale}: it has a transfer on {date}, which is before its closing"
+      :transfer_without_estimate(sale, year) =>
+        "sale {sale}: it has a transfer for {year}, but no estimate for that year"
       :too_much_money =>
         "the amounts add up to more than can be counted, about 46 quadrillion dollars"
     }

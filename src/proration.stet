@@ -9,6 +9,7 @@ import ./payments { pooled_payments }
 import ./problems { Kind, Problem }
 import ./records { Name, Records, Sale }
 import ./settlements { Settlement, shortfall }
+import ./transfers
 
 // Both lists are in the order of the records.
 pub data Report { divisions: List<Division>, settlements: List<Settlement> }
@@ -24,6 +25,12 @@ pub fn settle(records: Records) -> Report fails Problem {
   }
 
   claim if succeeds { has_distinct_ids(records.sales) }
+
+  // Each transfer is by one of its sale's parties, since closing, for a year with an estimate or
+  // none.
+  claim if succeeds {
+    every sale in records.sales { transfers.are_valid(sale) }
+  }
 
   // The land that the claims below speak of has just the records' parcels, splits and sales.
   claim if succeeds {
@@ -93,6 +100,7 @@ pub fn settle(records: Records) -> Report fails Problem {
   check_total(records)
 
   land = Land.new(records)
+  for sale in records.sales { transfers.check(sale) }
   coverage = Coverage.new(land, records.bills)
   divisions = records.bills.map(bill => bills.divide(land, bill))
   books = Books.new(divisions, coverage)
@@ -150,6 +158,8 @@ fn check_total(records: Records) {
     for estimate in sale.estimates {
       cents += max(i128(estimate.credit.units), -i128(estimate.credit.units))
     }
+
+    for transfer in sale.transfers { cents += transfer.amount.units }
   }
 
   for bill in records.bills {

@@ -5,6 +5,7 @@ import time
 
 pub type Usd = Decimal(2)
 pub type Amount = Usd where it >= 0, "can't be negative"
+pub type PositiveAmount = Usd where it > 0, "must be more than 0"
 
 // A person's name, or the id of a lot, a sale or a bill. Names are printed in letters, so a line
 // break in one could forge a line.
@@ -46,6 +47,7 @@ pub data Sale {
   closing_day: Party = :buyer,  // Who bears the tax for the day of closing.
   clause: Clause,
   estimates: List<Estimate> = [],
+  transfers: List<Transfer> = [],
 }
 
 pub type Party = seller | buyer
@@ -56,6 +58,14 @@ pub data Adjustment { threshold: Amount = 0 }
 
 // What the seller credited the buyer at closing. It's negative if the buyer credited the seller.
 pub data Estimate { year: Year, credit: Usd }
+
+// Money that has changed hands since closing.
+pub data Transfer {
+  by: Name,  // The sale's seller or its buyer, who paid the other.
+  date: Date,
+  amount: PositiveAmount,
+  year: Year? = none,  // The tax year that it's for. It's held while that year waits for a bill.
+}
 
 pub data Bill {
   id: Name,

@@ -45,3 +45,16 @@ test "a name can't be blank or forge a line of a letter" {
     == `"sales[0].buyer": must be one line of text that isn't blank`
   expect refusal("Bo", "Zoë O'Neil & 李明") == "accepted"
 }
+
+fn with_transfer(amount: Str) -> Text {
+  `"transfers": [{"by": "Ann", "date": "2026-09-01", "amount": ` + amount + `}], "estimates"`
+}
+
+test "a transfer needs no year, and has to be of more than 0" {
+  date = time.Date { year: 2026, month: 9, day: 1 }
+  expect read(sample).sales[0].transfers == []
+  expect read(sample.replace(`"estimates"`, with_transfer("0.01"))).sales[0].transfers
+    == [Transfer { by: "Ann", date, amount: 0.01, year: none }]
+  expect refusal(`"estimates"`, with_transfer(each("0", "-0.01")))
+    == `"sales[0].transfers[0].amount": must be more than 0`
+}
