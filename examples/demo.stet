@@ -22,7 +22,7 @@ fn main() {
   })
 
   for settlement in report.settlements {
-    Console.print("The seller pays {settlement.outcome.payment()}.\n")
+    Console.print("The seller owes {settlement.balance}.\n")
     Console.print(reprorate.letter(settlement))
   }
 }

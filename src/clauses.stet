@@ -9,7 +9,8 @@ pub type Outcome =
   | exact
   | below_threshold(difference: Usd, threshold: Usd)
 
-// Returns what the seller pays the buyer, which is negative if the buyer pays.
+// Returns what the contract calls for the seller to pay the buyer in all, before any transfers.
+// It's negative if the buyer pays.
 pub fn Outcome.payment(self) -> Usd {
   match self {
     :seller_pays(amount) => amount

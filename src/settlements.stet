@@ -1,12 +1,15 @@
 // The result of reopening one sale.
 import ./accounts { Account }
 import ./clauses { Outcome }
-import ./records { Sale }
+import ./records { Clause, Name, Sale, Transfer, Usd }
 
 pub type Settlement {
   pub readonly sale: Sale,
   pub readonly accounts: List<Account>,
-  pub readonly outcome: Outcome,
+  pub readonly outcome: Outcome,          // What the contract calls for.
+  pub readonly waiting_years: List<Int>,  // Oldest first. A final sale waits for none.
+  // What the seller still owes the buyer. If it's negative, the buyer owes.
+  pub readonly balance: Usd,
 }
   // Nobody pays on a final sale, or while a bill is still to come.
   claim if @sale.clause is :final { @outcome.payment() == 0 }
@@ -42,7 +45,35 @@ pub fn Settlement.new(sale: Sale, take accounts: List<Account>) -> Settlement {
   is_complete = accounts.all(account => account.unbilled.is_empty())
   difference = accounts.sum(account => account.difference())
   outcome = clauses.decide(sale.clause, if is_complete { difference } else { none })
-  Settlement { sale, accounts, outcome }
+  waiting_years = years_waited_for(sale.clause, accounts)
+  counted = sale.transfers.filter(transfer => is_counted(transfer, outcome, waiting_years))
+  balance = outcome.payment() - total_by(sale.seller, counted) + total_by(sale.buyer, counted)
+  Settlement { sale, accounts, outcome, waiting_years, balance }
+}
+
+// Says whether one of the sale's transfers is counted in its balance.
+pub fn Settlement.counts(self, transfer: Transfer) -> Bool {
+  is_counted(transfer, @outcome, @waiting_years)
+}
+
+// Returns the total of a party's transfers that are counted in the balance.
+pub fn Settlement.counted_from(self, payer: Name) -> Usd {
+  total_by(payer, @sale.transfers.filter(transfer => @counts(transfer)))
+}
+
+fn years_waited_for(clause: Clause, accounts: [Account]) -> List<Int> {
+  if clause is :final { return [] }
+  accounts.filter(account => not account.unbilled.is_empty()).map(account => account.year)
+}
+
+fn is_counted(transfer: Transfer, outcome: Outcome, waiting_years: [Int]) -> Bool {
+  if outcome is :final | :awaiting_bills { return false }
+  year = transfer.year else return true
+  not waiting_years.has(year)
+}
+
+fn total_by(payer: Name, transfers: [Transfer]) -> Usd {
+  transfers.sum(transfer => if transfer.by == payer { transfer.amount } else { 0 })
 }
 
 pub spec fn is_all_billed(accounts: [Account]) -> Bool {
