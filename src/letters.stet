@@ -3,7 +3,7 @@ import time
 import unicode
 import unicode/wrapping
 import ./accounts { Account, Line }
-import ./records { Usd }
+import ./records { Sale, Transfer, Usd }
 import ./settlements { Settlement }
 import ./wording { dollars }
 
@@ -15,16 +15,22 @@ pub fn write(settlement: Settlement) -> Text {
     "Property tax after closing: sale {sale.id}\nLot {sale.lot}, closed {long_date(sale.closing)}",
     "Dear {sale.seller} (seller) and {sale.buyer} (buyer),",
     verdict(settlement),
-    paragraph(reason(settlement)),
   ]
+
+  if settlement.returned() > 0 { blocks.push(paragraph(return_notice(settlement))) }
+  blocks.push(paragraph(reason(settlement)))
+  if not sale.transfers.is_empty() { blocks.push(transfer_table(settlement)) }
+  if shows_balance(sale) { blocks.push(balance_table(settlement)) }
 
   // A corrected or unexpected bill changes the letter, and nobody should then pay twice.
   if settlement.outcome is not :final {
-    blocks.push(
-      paragraph(
-        "This letter replaces any earlier one for this sale. It doesn't count money that has changed hands since closing, so allow for any that has."
-      )
-    )
+    caution = if shows_balance(sale) {
+      "If money has changed hands since closing that isn't listed here, have it recorded before anyone pays."
+    } else {
+      "It doesn't count money that has changed hands since closing, so allow for any that has."
+    }
+
+    blocks.push(paragraph("This letter replaces any earlier one for this sale. {caution}"))
   }
 
   lines = settlement.accounts.flat_map(account => account.lines)
@@ -48,26 +54,43 @@ pub fn write(settlement: Settlement) -> Text {
   blocks.join("\n\n") + "\n"
 }
 
+fn shows_balance(sale: Sale) -> Bool { not sale.transfers.is_empty() }
+
 fn verdict(settlement: Settlement) -> Text {
   sale = settlement.sale
-  match settlement.outcome {
-    :seller_pays(amount) => "{sale.seller} owes {sale.buyer} {dollars(amount)}."
-    :buyer_pays(amount) => "{sale.buyer} owes {sale.seller} {dollars(amount)}."
-    :awaiting_bills => "The estimate stands for now, and no payment is due yet."
-    :final | :exact | :below_threshold(_, _) => "The estimate stands, and no payment is due."
+  balance = settlement.balance
+  if balance > 0 { return "{sale.seller} owes {sale.buyer} {dollars(balance)}." }
+  if balance < 0 {
+    return "{sale.buyer} owes {sale.seller} {dollars(-balance)}."
+  }
+
+  is_waiting = not settlement.waiting_years.is_empty()
+  if sale.clause is :adjust(_) and shows_balance(sale) {
+    if is_waiting { "No payment is due yet." } else { "Nothing more is due." }
+  } else if is_waiting {
+    "The estimate stands for now, and no payment is due yet."
+  } else {
+    "The estimate stands, and no payment is due."
   }
 }
 
+fn return_notice(settlement: Settlement) -> Text {
+  returned = settlement.returned()
+  if returned == settlement.balance.abs() { return "This returns money that was paid." }
+  "Of this, {dollars(returned)} returns money that was paid. The rest is what your contract calls for."
+}
+
 fn reason(settlement: Settlement) -> Text {
+  // A verdict on the balance doesn't say this itself.
+  stands = if shows_balance(settlement.sale) { " So the estimate stands." } else { "" }
   match settlement.outcome {
     :final => "Your contract made the tax split at closing final, whatever the real bills say."
     :awaiting_bills => {
-      waiting = settlement.accounts.filter(account => not account.unbilled.is_empty())
-      years = waiting.map(account => "{account.year}").join(" and ")
+      years = settlement.waiting_years.map(year => "{year}").join(" and ")
       "The real tax for {years} isn't known yet. This sale will be settled when all of its bills are in."
     }
-    :exact => "{comparison(settlement)} There is no difference."
-    :below_threshold(difference, threshold) => "{comparison(settlement)} The difference of {dollars(difference.abs())} is below your contract's threshold of {dollars(threshold)}."
+    :exact => "{comparison(settlement)} There is no difference.{stands}"
+    :below_threshold(difference, threshold) => "{comparison(settlement)} The difference of {dollars(difference.abs())} is below your contract's threshold of {dollars(threshold)}.{stands}"
     :seller_pays(_) | :buyer_pays(_) =>
       "{comparison(settlement)} Your contract calls for the difference to be paid."
   }
@@ -82,6 +105,36 @@ fn comparison(settlement: Settlement) -> Text {
 fn credit(to_buyer: Usd) -> Text {
   if to_buyer == 0 { return "no credit" }
   "a credit of {dollars(to_buyer.abs())} to the {if to_buyer > 0 { "buyer" } else { "seller" }}"
+}
+
+fn transfer_table(settlement: Settlement) -> Text {
+  var rows: List<List<Text>> = [["Date", "Paid by", "Amount", "For"]]
+  for transfer in settlement.sale.transfers.sorted_by(transfer => transfer.date) {
+    year = if transfer.year is some(named) { "{named}" } else { "" }
+    mark = uncounted_mark(settlement, transfer)
+    rows.push(["{transfer.date}", transfer.by, dollars(transfer.amount), year, mark])
+  }
+
+  "Transfers since closing\n{wording.columns(rows, [:left, :left, :right, :left, :left])}"
+}
+
+fn uncounted_mark(settlement: Settlement, transfer: Transfer) -> Text {
+  if settlement.counts(transfer) { return "" }
+  if settlement.outcome is :final { return "not counted, as the sale is final" }
+  "not counted while a bill is awaited"
+}
+
+fn balance_table(settlement: Settlement) -> Text {
+  sale = settlement.sale
+  wording.columns(
+    [
+      ["Called for by the contract, in the buyer's favor", dollars(settlement.outcome.payment())],
+      ["Less the seller's transfers that count", dollars(settlement.counted_from(sale.seller))],
+      ["Plus the buyer's transfers that count", dollars(settlement.counted_from(sale.buyer))],
+      ["Balance in the buyer's favor", dollars(settlement.balance)],
+    ],
+    [:left, :right],
+  )
 }
 
 fn year_blocks(account: Account) -> List<Text> {

@@ -1,4 +1,4 @@
-import ./helpers { bill, date, elm, sale, split }
+import ./helpers { bill, date, elm, sale, split, together, transfer, two_credits }
 import ./proration
 import ./records { Adjustment, Bill, Clause, Estimate, Exemption, Payment, Records, Sale }
 
@@ -205,4 +205,103 @@ test "a credit for a bill that was paid before the lot existed is given back" {
   })
 
   expect letter.contains("Bo owes Ann $800.00.") and letter.contains("before the lot was split off")
+}
+
+fn verdict_of(records: Records) -> Text { verdict(proration.settle(records).settlements[0]) }
+
+// Returns what's between the greeting and the general notes.
+fn summary(records: Records) -> Text {
+  first_letter(records).cut_text("(buyer),\n\n").1?.cut_text("\n\nEach owner").0 else ""
+}
+
+fn unwrapped(records: Records) -> Text { first_letter(records).replace("\n", " ") }
+
+test "the verdict on a sale with transfers is for its balance" {
+  expect verdict_of(two_credits(together)) == "Ann owes Bo $1,880.00."
+  expect verdict_of(two_credits(together, [transfer("Ann", 1875)])) == "Ann owes Bo $5.00."
+  expect verdict_of(two_credits(together, [transfer("Ann", 1880)])) == "Nothing more is due."
+  expect verdict_of(two_credits(together, [transfer("Ann", 2000)])) == "Bo owes Ann $120.00."
+  expect verdict_of(two_credits(together, [transfer("Ann", 2000), transfer("Bo", 120)]))
+    == "Nothing more is due."
+}
+
+test "a letter lists transfers by date, with ties as listed, and shows how the balance is reached" {
+  transfers: List<Transfer> = [
+    transfer("Bo", 25),
+    transfer("Ann", 200),
+    transfer("Ann", 5, 2025),
+    Transfer { ..transfer("Ann", 1000, 2024), date: date("2025-09-15") },
+  ]
+
+  expect summary(two_credits(together, transfers)) == `
+    Ann owes Bo $700.00.
+
+    At closing there was a credit of $6,320.00 to the buyer. The real bills call
+    for a credit of $8,200.00 to the buyer. Your contract calls for the difference
+    to be paid.
+
+    Transfers since closing
+    Date        Paid by     Amount  For
+    2025-09-15  Ann      $1,000.00  2024
+    2026-09-01  Bo          $25.00
+    2026-09-01  Ann        $200.00
+    2026-09-01  Ann          $5.00  2025
+
+    Called for by the contract, in the buyer's favor  $1,880.00
+    Less the seller's transfers that count            $1,205.00
+    Plus the buyer's transfers that count                $25.00
+    Balance in the buyer's favor                        $700.00
+
+    This letter replaces any earlier one for this sale. If money has changed hands
+    since closing that isn't listed here, have it recorded before anyone pays.
+    `
+}
+
+test "a letter says when a corrected bill has money returned" {
+  var records = two_credits(together, [transfer("Ann", 1880)])
+  expect not first_letter(records).contains("return")
+
+  records.bills[0].amount = 6320
+  expect summary(records).starts_with("Bo owes Ann $1,000.00.\n\nThis returns money that was paid.")
+
+  records.bills[0].amount = 5470
+  expect summary(records).starts_with("Bo owes Ann $1,880.00.\n\nThis returns money that was paid.")
+  expect unwrapped(records)
+    .contains("$30.00 is below your contract's threshold of $50.00. So the estimate stands.")
+
+  records.bills[0].amount = 5440
+  expect unwrapped(records).contains("There is no difference. So the estimate stands.")
+}
+
+test "a letter says how much is a return, if the contract calls for the rest" {
+  var reversed = two_credits(together, [transfer("Ann", 1880)])
+  reversed.bills[0].amount = 5000
+  expect summary(reversed).starts_with("Bo owes Ann $2,320.00.\n\nOf this, $1,880.00 returns money")
+  expect summary(two_credits(together, [transfer("Bo", 100)]))
+    .starts_with("Ann owes Bo $1,980.00.\n\nOf this, $100.00 returns money")
+}
+
+test "no transfer is counted while a sale that's settled together waits" {
+  records = two_credits(together, [transfer("Ann", 1700), transfer("Ann", 300, 2025)], billed: 1)
+  expect verdict_of(records) == "No payment is due yet."
+  expect first_letter(records).count("not counted while a bill is awaited") == 2
+  expect not first_letter(records).contains("return")
+}
+
+test "a final sale keeps its verdict, and lists a transfer as not counted" {
+  expect summary(two_credits(:final, [transfer("Ann", 100)])) == `
+    The estimate stands, and no payment is due.
+
+    Your contract made the tax split at closing final, whatever the real bills
+    say.
+
+    Transfers since closing
+    Date        Paid by   Amount  For
+    2026-09-01  Ann      $100.00       not counted, as the sale is final
+
+    Called for by the contract, in the buyer's favor  $0.00
+    Less the seller's transfers that count            $0.00
+    Plus the buyer's transfers that count             $0.00
+    Balance in the buyer's favor                      $0.00
+    `
 }

@@ -61,6 +61,13 @@ pub fn Settlement.counted_from(self, payer: Name) -> Usd {
   total_by(payer, @sale.transfers.filter(transfer => @counts(transfer)))
 }
 
+// Returns how much of the balance gives back money that its payer has received, and not sent back.
+pub fn Settlement.returned(self) -> Usd {
+  sent_by_seller = @counted_from(@sale.seller) - @counted_from(@sale.buyer)
+  received = if @balance < 0 { sent_by_seller } else { -sent_by_seller }
+  if received > 0 { min(received, @balance.abs()) } else { 0 }
+}
+
 fn years_waited_for(clause: Clause, accounts: [Account]) -> List<Int> {
   if clause is :final { return [] }
   accounts.filter(account => not account.unbilled.is_empty()).map(account => account.year)
