@@ -38,6 +38,7 @@ pub type Sale = records.Sale
 pub type Party = records.Party
 pub type Clause = records.Clause
 pub type Adjustment = records.Adjustment
+pub type Settling = records.Settling
 pub type Estimate = records.Estimate
 pub type Transfer = records.Transfer
 pub type Bill = records.Bill

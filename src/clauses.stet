@@ -8,6 +8,8 @@ pub type Outcome =
   | awaiting_bills
   | exact
   | below_threshold(difference: Usd, threshold: Usd)
+  // A yearly sale has settled at least one year. The total is from the seller.
+  | by_year(total: Usd)
 
 // Returns what the contract calls for the seller to pay the buyer in all, before any transfers.
 // It's negative if the buyer pays.
@@ -15,15 +17,18 @@ pub fn Outcome.payment(self) -> Usd {
   match self {
     :seller_pays(amount) => amount
     :buyer_pays(amount) => -amount
+    :by_year(total) => total
     :final | :awaiting_bills | :exact | :below_threshold(_, _) => 0
   }
 }
 
-// `difference` is how far the seller's credit fell short. It's none until all the bills are in.
+// Decides on a whole sale, or on one year of a yearly sale. `difference` is how far the seller's
+// credit fell short. It's none until all the bills are in.
 pub fn decide(clause: Clause, difference: Usd?) -> Outcome {
   // The reason that's given is the true one.
   claim (result is :final) == (clause is :final)
   claim (result is :awaiting_bills) == (clause is :adjust(_) and difference is none)
+  claim result is not :by_year(_)
   claim if result is :exact { difference == 0 }
   claim if result is :below_threshold(short, threshold) {
     difference == short

@@ -39,6 +39,7 @@ pub fn transfer(by: Name, amount: PositiveAmount, year: Year? = none) -> Transfe
 }
 
 pub const together: Clause = :adjust(Adjustment { threshold: 50 })
+pub const yearly: Clause = :adjust(Adjustment { threshold: 50, settle: :yearly })
 
 // Ann sells to Bo in sale S1, with credits for 2024 and 2025. Only the first `billed` of those
 // years have their bills, which leave differences of $1,700 and $180 in Bo's favor.

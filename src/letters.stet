@@ -3,6 +3,7 @@ import time
 import unicode
 import unicode/wrapping
 import ./accounts { Account, Line }
+import ./clauses { Outcome }
 import ./records { Sale, Transfer, Usd }
 import ./settlements { Settlement }
 import ./wording { dollars }
@@ -18,7 +19,7 @@ pub fn write(settlement: Settlement) -> Text {
   ]
 
   if settlement.returned() > 0 { blocks.push(paragraph(return_notice(settlement))) }
-  blocks.push(paragraph(reason(settlement)))
+  blocks.append(reasons(settlement).map(text => paragraph(text)))
   if not sale.transfers.is_empty() { blocks.push(transfer_table(settlement)) }
   if shows_balance(sale) { blocks.push(balance_table(settlement)) }
 
@@ -54,7 +55,7 @@ pub fn write(settlement: Settlement) -> Text {
   blocks.join("\n\n") + "\n"
 }
 
-fn shows_balance(sale: Sale) -> Bool { not sale.transfers.is_empty() }
+fn shows_balance(sale: Sale) -> Bool { sale.clause.is_yearly() or not sale.transfers.is_empty() }
 
 fn verdict(settlement: Settlement) -> Text {
   sale = settlement.sale
@@ -80,25 +81,53 @@ fn return_notice(settlement: Settlement) -> Text {
   "Of this, {dollars(returned)} returns money that was paid. The rest is what your contract calls for."
 }
 
-fn reason(settlement: Settlement) -> Text {
+const each_by_itself = "Your contract settles each tax year by itself, and calls for their total."
+
+fn reasons(settlement: Settlement) -> List<Text> {
+  sale = settlement.sale
+  if not sale.clause.is_yearly() {
+    return [reason(sale, settlement.outcome, settlement.accounts)]
+  }
+
+  var all: List<Text> = [each_by_itself]
+  for account in settlement.accounts { all.push(year_reason(sale, account)) }
+  all
+}
+
+fn year_reason(sale: Sale, account: Account) -> Text {
+  outcome = settlements.decide_year(sale.clause, account)
+  if outcome is :awaiting_bills {
+    return "The year {account.year} waits until all of its bills are in."
+  }
+
+  payment = outcome.payment()
+  payer = if payment > 0 { "seller" } else { "buyer" }
+  called_for = if payment == 0 { "nothing" } else { "{dollars(payment.abs())} from the {payer}" }
+  "The year {account.year} calls for {called_for}. {reason(sale, outcome, [account])}"
+}
+
+// Explains the outcome of these years, which are all of a sale's or one of a yearly sale's.
+fn reason(sale: Sale, outcome: Outcome, accounts: [Account]) -> Text {
   // A verdict on the balance doesn't say this itself.
-  stands = if shows_balance(settlement.sale) { " So the estimate stands." } else { "" }
-  match settlement.outcome {
+  stands = if shows_balance(sale) { " So the estimate stands." } else { "" }
+  match outcome {
     :final => "Your contract made the tax split at closing final, whatever the real bills say."
     :awaiting_bills => {
-      years = settlement.waiting_years.map(year => "{year}").join(" and ")
+      waiting = accounts.filter(account => not account.unbilled.is_empty())
+      years = waiting.map(account => "{account.year}").join(" and ")
       "The real tax for {years} isn't known yet. This sale will be settled when all of its bills are in."
     }
-    :exact => "{comparison(settlement)} There is no difference.{stands}"
-    :below_threshold(difference, threshold) => "{comparison(settlement)} The difference of {dollars(difference.abs())} is below your contract's threshold of {dollars(threshold)}.{stands}"
+    :exact => "{comparison(accounts)} There is no difference.{stands}"
+    :below_threshold(difference, threshold) => "{comparison(accounts)} The difference of {dollars(difference.abs())} is below your contract's threshold of {dollars(threshold)}.{stands}"
     :seller_pays(_) | :buyer_pays(_) =>
-      "{comparison(settlement)} Your contract calls for the difference to be paid."
+      "{comparison(accounts)} Your contract calls for the difference to be paid."
+    :by_year(_) => each_by_itself
   }
 }
 
-fn comparison(settlement: Settlement) -> Text {
-  estimate = settlement.accounts.sum(account => account.estimate)
-  real = settlement.accounts.sum(account => account.true_credit())
+fn comparison(accounts: [Account]) -> Text {
+  estimate = accounts.sum(account => account.estimate)
+  real = accounts.sum(account => account.true_credit())
   "At closing there was {credit(estimate)}. The real bills call for {credit(real)}."
 }
 

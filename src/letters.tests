@@ -1,4 +1,4 @@
-import ./helpers { bill, date, elm, sale, split, together, transfer, two_credits }
+import ./helpers { bill, date, elm, sale, split, together, transfer, two_credits, yearly }
 import ./proration
 import ./records { Adjustment, Bill, Clause, Estimate, Exemption, Payment, Records, Sale }
 
@@ -304,4 +304,70 @@ test "a final sale keeps its verdict, and lists a transfer as not counted" {
     Plus the buyer's transfers that count             $0.00
     Balance in the buyer's favor                      $0.00
     `
+}
+
+test "a yearly sale is followed from one bill to the next" {
+  paid: List<Transfer> = [transfer("Ann", 1700)]
+  expect verdict_of(two_credits(together, billed: 1))
+    == "The estimate stands for now, and no payment is due yet."
+  expect verdict_of(two_credits(yearly, billed: 0)) == "No payment is due yet."
+  expect verdict_of(two_credits(yearly, billed: 1)) == "Ann owes Bo $1,700.00."
+  expect verdict_of(two_credits(yearly, paid, billed: 1)) == "No payment is due yet."
+  expect verdict_of(two_credits(yearly, paid)) == "Ann owes Bo $180.00."
+}
+
+test "a transfer that names a year is held until that year is billed" {
+  named: List<Transfer> = [transfer("Ann", 1700), transfer("Ann", 300, 2025)]
+  unnamed: List<Transfer> = [transfer("Ann", 1700), transfer("Ann", 300)]
+  expect summary(two_credits(yearly, named, billed: 1)) == `
+    No payment is due yet.
+
+    Your contract settles each tax year by itself, and calls for their total.
+
+    The year 2024 calls for $1,700.00 from the seller. At closing there was a
+    credit of $5,620.00 to the buyer. The real bills call for a credit of
+    $7,320.00 to the buyer. Your contract calls for the difference to be paid.
+
+    The year 2025 waits until all of its bills are in.
+
+    Transfers since closing
+    Date        Paid by     Amount  For
+    2026-09-01  Ann      $1,700.00
+    2026-09-01  Ann        $300.00  2025  not counted while a bill is awaited
+
+    Called for by the contract, in the buyer's favor  $1,700.00
+    Less the seller's transfers that count            $1,700.00
+    Plus the buyer's transfers that count                 $0.00
+    Balance in the buyer's favor                          $0.00
+
+    This letter replaces any earlier one for this sale. If money has changed hands
+    since closing that isn't listed here, have it recorded before anyone pays.
+    `
+  expect verdict_of(two_credits(yearly, unnamed, billed: 1)) == "Bo owes Ann $300.00."
+
+  either = each(named, unnamed)
+  expect verdict_of(two_credits(yearly, either)) == "Bo owes Ann $120.00."
+  expect verdict_of(two_credits(yearly, either, billed: 0)) == "No payment is due yet."
+  expect verdict_of(two_credits(together, either, billed: 1)) == "No payment is due yet."
+}
+
+test "a yearly letter says of each year what it calls for, or why its estimate stands" {
+  var records = two_credits(yearly)
+  records.sales[0].estimates = [
+    Estimate { year: 2024, credit: 7280 },
+    Estimate { year: 2025, credit: 840 },
+  ]
+  expect verdict_of(records) == "Nothing more is due."
+  expect unwrapped(records).count(
+    "The difference of $40.00 is below your contract's threshold of $50.00. So the estimate stands."
+  ) == 2
+
+  records.sales[0].estimates = [
+    Estimate { year: 2024, credit: 7320 },
+    Estimate { year: 2025, credit: 930 },
+  ]
+  expect unwrapped(records).contains(
+    "The year 2024 calls for nothing. At closing there was a credit of $7,320.00 to the buyer. The real bills call for a credit of $7,320.00 to the buyer. There is no difference. So the estimate stands."
+  )
+  expect unwrapped(records).contains("The year 2025 calls for $50.00 from the buyer.")
 }

@@ -54,7 +54,12 @@ pub type Party = seller | buyer
 
 // The contract's adjustment clause.
 pub type Clause = final | adjust(Adjustment)
-pub data Adjustment { threshold: Amount = 0 }
+pub data Adjustment { threshold: Amount = 0, settle: Settling = :together }
+
+// Whether a sale's tax years are settled on their total, or each by itself.
+pub type Settling = together | yearly
+
+pub fn Clause.is_yearly(self) -> Bool { self is :adjust(terms) and terms.settle is :yearly }
 
 // What the seller credited the buyer at closing. It's negative if the buyer credited the seller.
 pub data Estimate { year: Year, credit: Usd }

@@ -58,3 +58,13 @@ test "a transfer needs no year, and has to be of more than 0" {
   expect refusal(`"estimates"`, with_transfer(each("0", "-0.01")))
     == `"sales[0].transfers[0].amount": must be more than 0`
 }
+
+test "an adjusting clause settles its years together, unless it says yearly" {
+  expect read(sample.replace("25}", `25, "settle": "together"}`)) == read(sample)
+  expect read(sample.replace("25}", `25, "settle": "yearly"}`)).sales[0].clause
+    == :adjust(Adjustment { threshold: 25, settle: :yearly })
+  expect refusal("25}", `25, "settle": "monthly"}`)
+    == `"sales[0].clause.settle": must be together or yearly`
+  expect refusal(`"adjust", "threshold": 25`, `"final", "settle": "yearly"`)
+    == `"sales[0].clause": line 5: the name at column 33 isn't allowed here`
+}

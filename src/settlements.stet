@@ -11,24 +11,29 @@ pub type Settlement {
   // What the seller still owes the buyer. If it's negative, the buyer owes.
   pub readonly balance: Usd,
 }
-  // Nobody pays on a final sale, or while a bill is still to come.
+  // The contract calls for nothing on a final sale, or while it waits for bills.
   claim if @sale.clause is :final { @outcome.payment() == 0 }
-  claim if not is_all_billed(@accounts) { @outcome.payment() == 0 }
+  claim if is_too_early(@sale.clause, @accounts) { @outcome.payment() == 0 }
 
-  // Otherwise the whole difference is paid, unless it's below the threshold.
-  claim if @sale.clause is :adjust(terms) and is_all_billed(@accounts) {
-    @outcome.payment().units
-      == if -terms.threshold.units < shortfall(@accounts) < terms.threshold.units {
-        0
-      } else {
-        shortfall(@accounts)
+  // Otherwise it calls for the whole difference, unless that's below the threshold.
+  claim if @sale.clause is :adjust(terms)
+      and terms.settle is :together
+      and is_all_billed(@accounts) {
+        @outcome.payment().units == unless_below(terms.threshold, shortfall(@accounts))
       }
+
+  // On a yearly sale, that goes for each year whose bills are all in.
+  claim if @sale.clause is :adjust(terms) and terms.settle is :yearly {
+    @outcome.payment().units == @accounts.sum(account => called_for_in(account, terms.threshold))
   }
+
+  claim if @sale.clause.is_yearly() { @outcome is :awaiting_bills | :by_year(_) }
 
   // The outcome, which the letter is written from, names the right payer or gives the true reason.
   claim match @outcome {
     :final => @sale.clause is :final
-    :awaiting_bills => @sale.clause is :adjust(_) and not is_all_billed(@accounts)
+    :awaiting_bills => is_too_early(@sale.clause, @accounts)
+    :by_year(_) => @sale.clause.is_yearly() and not is_too_early(@sale.clause, @accounts)
     :exact => is_all_billed(@accounts) and shortfall(@accounts) == 0
     :seller_pays(amount) => amount > 0 and amount.units == shortfall(@accounts)
     :buyer_pays(amount) => amount > 0 and amount.units == -shortfall(@accounts)
@@ -42,9 +47,12 @@ pub type Settlement {
 pub fn Settlement.new(sale: Sale, take accounts: List<Account>) -> Settlement {
   claim result.sale == sale and result.accounts == old accounts
 
-  is_complete = accounts.all(account => account.unbilled.is_empty())
-  difference = accounts.sum(account => account.difference())
-  outcome = clauses.decide(sale.clause, if is_complete { difference } else { none })
+  outcome = if sale.clause.is_yearly() {
+    decide_yearly(sale.clause, accounts)
+  } else {
+    decide_together(sale.clause, accounts)
+  }
+
   waiting_years = years_waited_for(sale.clause, accounts)
   counted = sale.transfers.filter(transfer => is_counted(transfer, outcome, waiting_years))
   balance = outcome.payment() - total_by(sale.seller, counted) + total_by(sale.buyer, counted)
@@ -68,6 +76,22 @@ pub fn Settlement.returned(self) -> Usd {
   if received > 0 { min(received, @balance.abs()) } else { 0 }
 }
 
+fn decide_together(clause: Clause, accounts: [Account]) -> Outcome {
+  is_complete = accounts.all(account => account.unbilled.is_empty())
+  difference = accounts.sum(account => account.difference())
+  clauses.decide(clause, if is_complete { difference } else { none })
+}
+
+fn decide_yearly(clause: Clause, accounts: [Account]) -> Outcome {
+  if not accounts.any(account => account.unbilled.is_empty()) { return :awaiting_bills }
+  :by_year(accounts.sum(account => decide_year(clause, account).payment()))
+}
+
+// Returns what a yearly sale's clause makes of one of its years.
+pub fn decide_year(clause: Clause, account: Account) -> Outcome {
+  clauses.decide(clause, if account.unbilled.is_empty() { account.difference() } else { none })
+}
+
 fn years_waited_for(clause: Clause, accounts: [Account]) -> List<Int> {
   if clause is :final { return [] }
   accounts.filter(account => not account.unbilled.is_empty()).map(account => account.year)
@@ -87,16 +111,32 @@ pub spec fn is_all_billed(accounts: [Account]) -> Bool {
   every account in accounts { account.unbilled.size == 0 }
 }
 
+// Says whether an adjusting sale has too few of its bills to settle anything.
+spec fn is_too_early(clause: Clause, accounts: [Account]) -> Bool {
+  clause is :adjust(terms) and match terms.settle {
+    :together => not is_all_billed(accounts)
+    :yearly => every account in accounts { account.unbilled.size > 0 }
+  }
+}
+
+pub spec fn unless_below(threshold: Usd, cents: Int) -> Int {
+  if -threshold.units < cents < threshold.units { 0 } else { cents }
+}
+
+spec fn called_for_in(account: Account, threshold: Usd) -> Int {
+  if account.unbilled.size > 0 { 0 } else { unless_below(threshold, shortfall_in(account)) }
+}
+
+pub spec fn shortfall(accounts: [Account]) -> Int { accounts.sum(account => shortfall_in(account)) }
+
 // Returns the cents that the buyer's side is out of pocket: what it paid the county, less its own
 // tax after exemptions, less what it was credited at closing.
-pub spec fn shortfall(accounts: [Account]) -> Int {
-  accounts.sum(account => {
-    account.lines.sum(line => if line.side is :buyer { line.share.paid.units } else { 0 })
-      - account.lines.sum(line => if line.side is :buyer {
-        line.share.tax.units - line.share.exemption.units
-      } else {
-        0
-      })
-      - account.estimate.units
-  })
+pub spec fn shortfall_in(account: Account) -> Int {
+  account.lines.sum(line => if line.side is :buyer { line.share.paid.units } else { 0 })
+    - account.lines.sum(line => if line.side is :buyer {
+      line.share.tax.units - line.share.exemption.units
+    } else {
+      0
+    })
+    - account.estimate.units
 }

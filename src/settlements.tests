@@ -1,4 +1,4 @@
-import ./helpers { together, transfer, two_credits }
+import ./helpers { together, transfer, two_credits, yearly }
 import ./proration
 import ./records { Records }
 
@@ -46,4 +46,37 @@ test "a final sale has no balance, and waits for nothing" {
 test "the largest transfer that's accepted is counted exactly" {
   expect balance_after([transfer("Bo", 46_116_860_184_252_939.03)]) == 46_116_860_184_254_819.03
   expect balance_after([transfer("Bo", 46_116_860_184_252_939.04)]) fails :too_much_money
+}
+
+// Returns the balance if the sale is yearly, and if it's settled together.
+fn balances_on_credits(for_2024: Usd, for_2025: Usd) -> List<Usd> {
+  [yearly, together].map(clause => {
+    var records = two_credits(clause)
+    records.sales[0].estimates[0].credit = for_2024
+    records.sales[0].estimates[1].credit = for_2025
+    settled(records).balance
+  })
+}
+
+test "on a yearly sale, the threshold applies to each year's difference alone" {
+  expect balances_on_credits(5620, 910) == [1700, 1670]
+  expect balances_on_credits(5620, 930) == [1650, 1650]
+  expect balances_on_credits(7280, 840) == [0, 80]
+  expect balances_on_credits(7270, 830.01) == [50, 99.99]
+  expect balances_on_credits(7220, 970) == [10, 0]
+}
+
+test "a yearly sale settles a year as soon as it's billed, even before an earlier one" {
+  first = settled(two_credits(yearly, billed: 1))
+  expect first.balance == 1700 and first.waiting_years == [2025]
+
+  var records = two_credits(yearly)
+  _ = records.bills.remove(0)
+  expect settled(records).balance == 180 and settled(records).waiting_years == [2024]
+}
+
+test "a yearly sale has no balance while every year waits" {
+  paid = transfer(each("Ann", "Bo"), 300, each(none, 2025))
+  waiting = settled(two_credits(yearly, [transfer("Ann", 1700), paid], billed: 0))
+  expect waiting.balance == 0 and waiting.outcome == :awaiting_bills and not waiting.counts(paid)
 }
