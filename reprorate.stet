@@ -7,6 +7,7 @@ import ./src/bills
 import ./src/clauses
 import ./src/days
 import ./src/letters
+import ./src/open_sales as open_list
 import ./src/problems
 import ./src/proration
 import ./src/records
@@ -25,6 +26,9 @@ pub fn letter(settlement: Settlement) -> Text { letters.write(settlement) }
 
 // Returns a bill's table of shares, by lot and owner.
 pub fn statement(division: Division) -> Text { statements.write(division) }
+
+// Returns the sales that have a balance or a waiting year, as CSV.
+pub fn open_sales(report: Report) -> Text { open_list.write(report.settlements) }
 
 // What goes in.
 pub type Records = records.Records

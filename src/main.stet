@@ -3,6 +3,7 @@ import cli
 import io
 import system
 import ./letters
+import ./open_sales
 import ./proration { Report }
 import ./records
 import ./statements
@@ -11,6 +12,7 @@ import ./statements
 type Command =
   | letters(file: cli.FileOrDash, Selection)  // write the letter for each sale
   | shares(file: cli.FileOrDash)              // show how each bill is divided
+  | open(file: cli.FileOrDash)                // list the sales that have a balance or wait, as CSV
 
 data Selection {
   sale: Text?,  // write only this sale's letter
@@ -29,6 +31,7 @@ fn settle_file(file: cli.FileOrDash) -> Report {
 fn pages(command: Command) -> List<Text> {
   match command {
     :shares(file) => settle_file(file).divisions.map(statements.write)
+    :open(file) => [open_sales.write(settle_file(file).settlements)]
     :letters(file, selection) => {
       settlements = settle_file(file).settlements
       id = selection.sale else return settlements.map(letters.write)

@@ -46,6 +46,17 @@ test "each bill's shares are shown by lot" with scenarios {
   })
 }
 
+test "the open sales are listed as CSV, under a header that's always there" with scenarios {
+  header = "sale,lot,payer,payee,amount,waiting_for\n"
+  with_tool(() => {
+    expect run_command("open in") == CommandResult {
+      stdout: "{header}S-1,elm-street,Bo Diaz,Ann Lee,200.00,\nS-4,field,,,0.00,2026\n",
+    }
+
+    expect run_command("open -", input: `{"parcels": []}`) == CommandResult { stdout: header }
+  })
+}
+
 fn stopped(exit_code: u8, message: Str) -> CommandResult {
   CommandResult { exit_code, stderr: "reprorate: {message}\n" }
 }
@@ -56,7 +67,7 @@ test "bad records exit with 1 and a bad argument with 2, and no letter is printe
       == stopped(1, "sale S-4: the seller is Cy, but Cy Park owns the lot then")
     expect run_command("letters -", input: example.replace("6900.00", "-1"))
       == stopped(1, `"bills[0].amount": can't be negative`)
-    expect run_command("letters x") == stopped(2, `"x": no such file or folder`)
+    expect run_command("{each("letters", "open")} x") == stopped(2, `"x": no such file or folder`)
     expect run_command("letters in --sale S-9") == stopped(2, "there's no sale S-9")
   })
 }

@@ -59,6 +59,8 @@ pub fn Settlement.new(sale: Sale, take accounts: List<Account>) -> Settlement {
   Settlement { sale, accounts, outcome, waiting_years, balance }
 }
 
+pub fn Settlement.is_open(self) -> Bool { @balance != 0 or not @waiting_years.is_empty() }
+
 // Says whether one of the sale's transfers is counted in its balance.
 pub fn Settlement.counts(self, transfer: Transfer) -> Bool {
   is_counted(transfer, @outcome, @waiting_years)

@@ -47,6 +47,31 @@ for command in letters shares; do
   test ! -s out
 done
 
+# Writes records whose one sale has this type of clause and this transfer.
+with_transfer() {
+  cat > transfer.json <<END
+{"parcels": [{"id": "p", "owner": "Ann"}],
+ "sales": [{"id": "S1", "lot": "p", "closing": "2025-02-14", "seller": "Ann", "buyer": "Bo",
+            "clause": {"type": "$1"}, "estimates": [{"year": 2025, "credit": 700}], "transfers": [{$2}]}]}
+END
+}
+
+for clause in final adjust; do
+  for command in letters shares open; do
+    for bad in '"by": "Cy", "date": "2026-09-01", "amount": 100' \
+               '"by": "Ann", "date": "2025-02-13", "amount": 100' \
+               '"by": "Ann", "date": "2026-09-01", "amount": 100, "year": 2026' \
+               '"by": "Ann", "date": "2026-09-01", "amount": 0'; do
+      with_transfer "$clause" "$bad"
+      expect_exit 1 "$PROGRAM" "$command" transfer.json
+      test ! -s out
+    done
+
+    with_transfer "$clause" '"by": "Ann", "date": "2025-02-14", "amount": 100'
+    expect_exit 0 "$PROGRAM" "$command" transfer.json
+  done
+done
+
 expect_exit 2 "$PROGRAM" letters missing
 expect_text err 'no such file or folder'
 
@@ -55,8 +80,10 @@ expect_text err 'unknown command'
 
 # Not every system has a device that's always full.
 if [ -c /dev/full ]; then
-  expect_exit 3 sh -c '"$0" letters "$1" > /dev/full' "$PROGRAM" "$example"
-  expect_text err 'the output is incomplete'
+  for command in letters open; do
+    expect_exit 3 sh -c '"$0" "$1" "$2" > /dev/full' "$PROGRAM" "$command" "$example"
+    expect_text err 'the output is incomplete'
+  done
 fi
 
 expect_exit 0 "$PROGRAM" --help
