@@ -3,10 +3,11 @@
 import time
 import ./helpers { date, refusal }
 import ./letters
+import ./open_sales
 import ./proration { Report }
 import ./records {
   Adjustment, Bill, Clause, Date, Estimate, Exemption, Name, NewLot, Parcel, Party, Payment,
-  Records, Sale, Split, Usd,
+  Records, Sale, Settling, Split, Transfer, Usd,
 }
 
 type Person = ann | bo | cy | di
@@ -468,6 +469,94 @@ fn reopened_in_full(original: Records) -> Records {
   }
 }
 
+// What a sale goes on to record. `year` picks one of its estimates.
+data Sequel { settle: Settling, handovers: Handovers }
+data Handover { by: Party, gap: Gap, cents: Cents, year: Pick? }
+type Handovers = List<Handover> where it.size <= 3
+type Sequels = [Sequel; 3]
+
+fn with_sequels(original: Records, sequels: Sequels) -> Records {
+  var followed = copy original
+  for at, edit sale in followed.sales {
+    sequel = sequels[at % 3]
+    if sale.clause is :adjust(terms) {
+      sale.clause = :adjust(Adjustment { ..terms, settle: sequel.settle })
+    }
+
+    sale.transfers = sequel.handovers.map(handover => Transfer {
+      by: if handover.by is :seller { sale.seller } else { sale.buyer },
+      date: later(sale.closing, handover.gap),
+      amount: Usd.units(handover.cents + 1),
+      year: if handover.year is some(pick) { sale.estimates.get(pick % 3)?.year } else { none },
+    })
+  }
+
+  followed
+}
+
+fn without_late_bills(original: Records, is_late: [Bool; 7]) -> Records {
+  all = original.bills
+  bills = List.filled_by(all.size, at => at).filter(at => not is_late[at % 7]).map(at => all[at])
+  Records { ..original, bills }
+}
+
+// Where a sale stands. The balance is in cents.
+data Standing { balance: Int = 0, waiting: List<Int> = [], uncounted: List<Transfer> = [] }
+
+fn standing(sale: Sale, years: [Reckoning]) -> Standing {
+  :adjust(terms) = sale.clause else return Standing { uncounted: sale.transfers }
+  waiting = years.filter(year => year.unbilled.size > 0).map(year => year.year)
+  if waiting.size == years.size or (terms.settle is :together and waiting.size > 0) {
+    return Standing { waiting, uncounted: sale.transfers }
+  }
+
+  var differences =
+    years.filter(year => year.unbilled.size == 0).map(year => year.true_credit - year.estimate)
+  if terms.settle is :together { differences = [differences.sum()] }
+  balance = differences.filter(cents => cents.abs() >= terms.threshold.units).sum()
+  var found = Standing { balance, waiting }
+  for transfer in sale.transfers {
+    if waiting.any(year => transfer.year == year) {
+      found.uncounted.push(transfer)
+    } else if transfer.by == sale.seller {
+      found.balance -= transfer.amount.units
+    } else {
+      found.balance += transfer.amount.units
+    }
+  }
+
+  found
+}
+
+// Returns who pays a balance, and whom.
+fn parties(sale: Sale, cents: Int) -> (Text, Text) {
+  if cents == 0 { return ("", "") }
+  if cents > 0 { (sale.seller, sale.buyer) } else { (sale.buyer, sale.seller) }
+}
+
+fn Standing.verdict(self, sale: Sale) -> Text {
+  (payer, payee) = parties(sale, @balance)
+  if @balance != 0 {
+    return "{payer} owes {payee} ${Usd.units(@balance.abs()).text().with_commas()}."
+  }
+
+  is_followed =
+    sale.clause is :adjust(terms) and (terms.settle is :yearly or sale.transfers.size > 0)
+  match (is_followed, @waiting.size > 0) {
+    (true, true) => "No payment is due yet."
+    (true, false) => "Nothing more is due."
+    (false, true) => "The estimate stands for now, and no payment is due yet."
+    (false, false) => "The estimate stands, and no payment is due."
+  }
+}
+
+fn Standing.row(self, sale: Sale) -> Text {
+  if @balance == 0 and @waiting.size == 0 { return "" }
+  (payer, payee) = parties(sale, @balance)
+  amount = "{@balance.abs() / 100}.{(@balance.abs() % 100).zero_pad(2)}"
+  "{sale.id},{sale.lot},{payer},{payee},{amount},{@waiting.map(year => "{year}").join(" ")}\n"
+}
+
 fn payments(report: Report) -> Map<Name, Usd> {
   Map.of(report.settlements, settled => (settled.sale.id, settled.outcome.payment()))
 }
@@ -558,9 +647,11 @@ test "entering a payment or an exemption in two parts changes nobody's figures" 
 // Only the payments between owners come from the library.
 test "once every sale is reopened in full, each owner has paid just their own share" (
   story: Story,
+  sequels: Sequels,
 ) {
   world = world_of(story)
-  report = proration.settle(reopened_in_full(world.records))
+  reopened = reopened_in_full(world.records)
+  report = proration.settle(each(reopened, with_sequels(reopened, sequels)))
   var spent = Map<Name, Usd>()
   for bill in world.records.bills {
     for payment in bill.payments { spent.get_or_insert(payment.by, 0) += payment.amount }
@@ -575,9 +666,19 @@ test "once every sale is reopened in full, each owner has paid just their own sh
   }
 
   for settled in report.settlements {
-    to_buyer = settled.sale.estimates.sum(estimate => estimate.credit) + settled.outcome.payment()
+    to_buyer = settled.sale.estimates.sum(estimate => estimate.credit) + settled.balance
     spent.get_or_insert(settled.sale.seller, 0) += to_buyer
     spent.get_or_insert(settled.sale.buyer, 0) -= to_buyer
+    for transfer in settled.sale.transfers {
+      payee = if transfer.by == settled.sale.buyer {
+        settled.sale.seller
+      } else {
+        settled.sale.buyer
+      }
+
+      spent.get_or_insert(transfer.by, 0) += transfer.amount
+      spent.get_or_insert(payee, 0) -= transfer.amount
+    }
   }
 
   expect spent.all((_, beyond_share) => beyond_share == 0)
@@ -588,9 +689,7 @@ test "with any bills still to come, each sale's figures and payment are the mode
   is_late: [Bool; 7],
 ) {
   var world = world_of(story)
-  all = world.records.bills
-  world.records.bills =
-    List.filled_by(all.size, at => at).filter(at => not is_late[at % 7]).map(at => all[at])
+  world.records = without_late_bills(world.records, is_late)
   stints = world.records.bills.map(bill => world.stints(bill))
   for settled in proration.settle(world.records).settlements {
     expected = world.reckonings(settled.sale, stints)
@@ -718,5 +817,74 @@ test "a missing bill stops a payment, unless nothing said to expect it" (
     expect added.is_empty() or early.sale.estimates.all(estimate => estimate.year != absent.year)
     expect in_full[at].outcome.payment()
       == early.outcome.payment() + added.sum(account => account.difference())
+  }
+}
+
+test "each sale's balance, waiting years, letter and row are the model's" (
+  story: Story,
+  sequels: Sequels,
+  is_late: [Bool; 7],
+) {
+  var world = world_of(story)
+  world.records = with_sequels(without_late_bills(world.records, is_late), sequels)
+  stints = world.records.bills.map(bill => world.stints(bill))
+  report = proration.settle(world.records)
+  var list = "sale,lot,payer,payee,amount,waiting_for\n"
+  for settled in report.settlements {
+    sale = settled.sale
+    expected = standing(sale, world.reckonings(sale, stints))
+    expect expected == Standing {
+      balance: settled.balance.units,
+      waiting: settled.waiting_years,
+      uncounted: sale.transfers.filter(transfer => not settled.counts(transfer)),
+    }
+
+    letter = letters.write(settled)
+    expect letter.lines()[5] == expected.verdict(sale)
+    expect letter.count("not counted") == expected.uncounted.size
+    list.add(expected.row(sale))
+  }
+
+  expect open_sales.write(report.settlements) == list
+}
+
+test "entering a sale's balance as a transfer makes it 0, and changes no other balance or share" (
+  story: Story,
+  sequels: Sequels,
+  is_late: [Bool; 7],
+) {
+  var followed = with_sequels(without_late_bills(world_of(story).records, is_late), sequels)
+  first = proration.settle(followed)
+  var balances = first.settlements.map(settled => settled.balance)
+  for at, settled in first.settlements {
+    if settled.balance == 0 { continue }
+    (by, _) = parties(settled.sale, settled.balance.units)
+    followed.sales[at].transfers.push(Transfer {
+      by,
+      date: settled.sale.closing,
+      amount: settled.balance.abs(),
+    })
+
+    balances[at] = 0
+
+    after = proration.settle(followed)
+    expect after.settlements.map(other => other.balance) == balances
+    expect after.divisions == first.divisions
+  }
+}
+
+test "a sale's balance is the same whatever the other sales' clauses and transfers are" (
+  story: Story,
+  sequels: Sequels,
+  is_late: [Bool; 7],
+) {
+  original = without_late_bills(world_of(story).records, is_late)
+  followed = proration.settle(with_sequels(original, sequels))
+  for at, settled in followed.settlements {
+    var alone = reopened_in_full(original)
+    alone.sales[at] = settled.sale
+    report = proration.settle(alone)
+    expect report.settlements[at].balance == settled.balance
+    expect report.divisions == followed.divisions
   }
 }
