@@ -19,7 +19,11 @@ pub fn write(settlement: Settlement) -> Text {
   ]
 
   if settlement.returned() > 0 { blocks.push(paragraph(return_notice(settlement))) }
-  blocks.append(reasons(settlement).map(text => paragraph(text)))
+  blocks.push(paragraph(reason(sale, settlement.outcome, settlement.accounts)))
+  if sale.clause.is_yearly() {
+    for account in settlement.accounts { blocks.push(paragraph(year_reason(sale, account))) }
+  }
+
   if not sale.transfers.is_empty() { blocks.push(transfer_table(settlement)) }
   if shows_balance(sale) { blocks.push(balance_table(settlement)) }
 
@@ -81,19 +85,6 @@ fn return_notice(settlement: Settlement) -> Text {
   "Of this, {dollars(returned)} returns money that was paid. The rest is what your contract calls for."
 }
 
-const each_by_itself = "Your contract settles each tax year by itself, and calls for their total."
-
-fn reasons(settlement: Settlement) -> List<Text> {
-  sale = settlement.sale
-  if not sale.clause.is_yearly() {
-    return [reason(sale, settlement.outcome, settlement.accounts)]
-  }
-
-  var all: List<Text> = [each_by_itself]
-  for account in settlement.accounts { all.push(year_reason(sale, account)) }
-  all
-}
-
 fn year_reason(sale: Sale, account: Account) -> Text {
   outcome = settlements.decide_year(sale.clause, account)
   if outcome is :awaiting_bills {
@@ -115,13 +106,14 @@ fn reason(sale: Sale, outcome: Outcome, accounts: [Account]) -> Text {
     :awaiting_bills => {
       waiting = accounts.filter(account => not account.unbilled.is_empty())
       years = waiting.map(account => "{account.year}").join(" and ")
-      "The real tax for {years} isn't known yet. This sale will be settled when all of its bills are in."
+      subject = if sale.clause.is_yearly() { "Each year" } else { "This sale" }
+      "The real tax for {years} isn't known yet. {subject} will be settled when all of its bills are in."
     }
     :exact => "{comparison(accounts)} There is no difference.{stands}"
     :below_threshold(difference, threshold) => "{comparison(accounts)} The difference of {dollars(difference.abs())} is below your contract's threshold of {dollars(threshold)}.{stands}"
     :seller_pays(_) | :buyer_pays(_) =>
       "{comparison(accounts)} Your contract calls for the difference to be paid."
-    :by_year(_) => each_by_itself
+    :by_year(_) => "Your contract settles each tax year by itself, and calls for their total."
   }
 }
 

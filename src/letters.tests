@@ -371,3 +371,9 @@ test "a yearly letter says of each year what it calls for, or why its estimate s
   )
   expect unwrapped(records).contains("The year 2025 calls for $50.00 from the buyer.")
 }
+
+test "a yearly letter with no bills says that each year waits for its own" {
+  letter = unwrapped(two_credits(yearly, billed: 0))
+  expect letter.contains("Each year will be settled when all of its bills are in.")
+  expect letter.contains("The year {each(2024, 2025)} waits until all of its bills are in.")
+}
