@@ -6,8 +6,8 @@ import ./bills { Division }
 import ./land { Land, has_first_owner, is_chain_of_sales }
 import ./owing
 import ./proration { Report, has_distinct_ids, settle }
-import ./records { Name, Records, Sale }
-import ./settlements { Settlement, is_all_billed, shortfall }
+import ./records { Name, Records, Sale, Usd }
+import ./settlements { Settlement, is_all_billed, shortfall, shortfall_in, to_buyer }
 import ./shares { LotTax, Share }
 
 pub proof fn each_pays_their_own_share(records: Records, person: Name) {
@@ -16,30 +16,44 @@ pub proof fn each_pays_their_own_share(records: Records, person: Name) {
       == own_shares(report.divisions, person)
   }
 
-  if settle(records) returns report and Land.new(records) returns land {
-    if report.settlements.all(is_reopened_in_full) {
+  if settle(records) returns report and report.settlements.all(is_reopened_in_full) {
+    if Land.new(records) returns land {
       report_balances(report, records, land, person)
+    } else {
+      prove false  // `settle` claims that it only succeeds if the land is accepted.
     }
   }
 }
 
 // Says whether a sale's bills are all in, and nothing in its contract holds back the difference.
 spec fn is_reopened_in_full(settled: Settlement) -> Bool {
-  difference = shortfall(settled.accounts)
-  settled.sale.clause is :adjust(terms)
-    and is_all_billed(settled.accounts)
-    and (difference == 0 or not -terms.threshold.units < difference < terms.threshold.units)
+  :adjust(terms) = settled.sale.clause else return false
+  is_all_billed(settled.accounts)
+    and if terms.settle is :yearly {
+      settled.accounts.all(account => is_let_through(terms.threshold, shortfall_in(account)))
+    } else {
+      is_let_through(terms.threshold, shortfall(settled.accounts))
+    }
+}
+
+spec fn is_let_through(threshold: Usd, difference: Int) -> Bool {
+  difference == 0 or not -threshold.units < difference < threshold.units
 }
 
 spec fn to_county(divisions: [Division], person: Name) -> Int {
   divisions.sum(division => division.lots.sum(lot => lot.paid_by(person)))
 }
 
-// Returns the cents that a person gave, less those that they got, at closing and afterward.
+// Returns the cents that a person gave, less those that they got, at closing and afterward, once
+// the balances are paid.
 spec fn to_other_owners(settlements: [Settlement], person: Name) -> Int {
   settlements.sum(
-    settled => borne(settled.sale, person, credits(settled.sale) + settled.outcome.payment().units)
+    settled => borne(settled.sale, person, credits(settled.sale) + since_closing(settled))
   )
+}
+
+spec fn since_closing(settled: Settlement) -> Int {
+  settled.sale.transfers.sum(transfer => to_buyer(transfer, settled.sale)) + settled.balance.units
 }
 
 spec fn credits(sale: Sale) -> Int { sale.estimates.sum(estimate => estimate.credit.units) }

@@ -146,12 +146,11 @@ fn uncounted_mark(settlement: Settlement, transfer: Transfer) -> Text {
 }
 
 fn balance_table(settlement: Settlement) -> Text {
-  sale = settlement.sale
   wording.columns(
     [
       ["Called for by the contract, in the buyer's favor", dollars(settlement.outcome.payment())],
-      ["Less the seller's transfers that count", dollars(settlement.counted_from(sale.seller))],
-      ["Plus the buyer's transfers that count", dollars(settlement.counted_from(sale.buyer))],
+      ["Less the seller's transfers that count", dollars(settlement.sent_by_seller)],
+      ["Plus the buyer's transfers that count", dollars(settlement.sent_by_buyer)],
       ["Balance in the buyer's favor", dollars(settlement.balance)],
     ],
     [:left, :right],

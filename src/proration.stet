@@ -88,6 +88,10 @@ pub fn settle(records: Records) -> Report fails Problem {
     }
   }
 
+  claim if succeeds {
+    every settled in result.settlements { settled.accounts.size > 0 }
+  }
+
   // So its difference is what all of the bills call for, less all of its estimates.
   claim if succeeds {
     every settled in result.settlements {

@@ -8,6 +8,9 @@ pub type Settlement {
   pub readonly accounts: List<Account>,
   pub readonly outcome: Outcome,          // What the contract calls for.
   pub readonly waiting_years: List<Int>,  // Oldest first. A final sale waits for none.
+  // Each party's total of the transfers that count.
+  pub readonly sent_by_seller: Usd,
+  pub readonly sent_by_buyer: Usd,
   // What the seller still owes the buyer. If it's negative, the buyer owes.
   pub readonly balance: Usd,
 }
@@ -27,7 +30,26 @@ pub type Settlement {
     @outcome.payment().units == @accounts.sum(account => called_for_in(account, terms.threshold))
   }
 
+  // Each kind of sale has its own outcomes.
+  claim if @sale.clause is :final { @outcome is :final }
+  claim if is_too_early(@sale.clause, @accounts) { @outcome is :awaiting_bills }
   claim if @sale.clause.is_yearly() { @outcome is :awaiting_bills | :by_year(_) }
+
+  // An adjusting sale waits for just the years in which some of its land is unbilled.
+  claim if @sale.clause is :final { @waiting_years.size == 0 }
+  claim if @sale.clause is :adjust(_) {
+    @waiting_years
+      == @accounts.filter(account => account.unbilled.size > 0).map(account => account.year)
+  }
+
+  // The balance is what the contract calls for, after the transfers that count, however small it
+  // is.
+  claim @sent_by_seller.units == counted_cents(@sale.seller, @sale, @accounts, @waiting_years)
+  claim @sent_by_buyer.units == counted_cents(@sale.buyer, @sale, @accounts, @waiting_years)
+  claim @balance.units == @outcome.payment().units - @sent_by_seller.units + @sent_by_buyer.units
+
+  // Whatever was transferred, nobody is asked for anything until something is settled.
+  claim if @sale.clause is :final or is_too_early(@sale.clause, @accounts) { @balance == 0 }
 
   // The outcome, which the letter is written from, names the right payer or gives the true reason.
   claim match @outcome {
@@ -54,27 +76,36 @@ pub fn Settlement.new(sale: Sale, take accounts: List<Account>) -> Settlement {
   }
 
   waiting_years = years_waited_for(sale.clause, accounts)
-  counted = sale.transfers.filter(transfer => is_counted(transfer, outcome, waiting_years))
-  balance = outcome.payment() - total_by(sale.seller, counted) + total_by(sale.buyer, counted)
-  Settlement { sale, accounts, outcome, waiting_years, balance }
+  sent_by_seller = counted_total(sale.seller, sale.transfers, outcome, waiting_years)
+  sent_by_buyer = counted_total(sale.buyer, sale.transfers, outcome, waiting_years)
+  balance = outcome.payment() - sent_by_seller + sent_by_buyer
+  Settlement { sale, accounts, outcome, waiting_years, sent_by_seller, sent_by_buyer, balance }
 }
 
 pub fn Settlement.is_open(self) -> Bool { @balance != 0 or not @waiting_years.is_empty() }
 
 // Says whether one of the sale's transfers is counted in its balance.
 pub fn Settlement.counts(self, transfer: Transfer) -> Bool {
-  is_counted(transfer, @outcome, @waiting_years)
-}
+  claim result == should_count(transfer, @sale, @accounts, @waiting_years)
 
-// Returns the total of a party's transfers that are counted in the balance.
-pub fn Settlement.counted_from(self, payer: Name) -> Usd {
-  total_by(payer, @sale.transfers.filter(transfer => @counts(transfer)))
+  is_counted(transfer, @outcome, @waiting_years)
 }
 
 // Returns how much of the balance gives back money that its payer has received, and not sent back.
 pub fn Settlement.returned(self) -> Usd {
-  sent_by_seller = @counted_from(@sale.seller) - @counted_from(@sale.buyer)
-  received = if @balance < 0 { sent_by_seller } else { -sent_by_seller }
+  claim 0 <= result.units <= @balance.units.abs()
+
+  // Beyond a return, nobody is asked for more than the contract calls for from them.
+  claim if @balance > 0 {
+    @balance.units - result.units <= max(@outcome.payment().units, 0)
+  }
+
+  claim if @balance < 0 {
+    -@balance.units - result.units <= max(-@outcome.payment().units, 0)
+  }
+
+  buyer_received = @sent_by_seller - @sent_by_buyer
+  received = if @balance < 0 { buyer_received } else { -buyer_received }
   if received > 0 { min(received, @balance.abs()) } else { 0 }
 }
 
@@ -91,6 +122,10 @@ fn decide_yearly(clause: Clause, accounts: [Account]) -> Outcome {
 
 // Returns what a yearly sale's clause makes of one of its years.
 pub fn decide_year(clause: Clause, account: Account) -> Outcome {
+  claim if clause is :adjust(terms) {
+    result.payment().units == called_for_in(account, terms.threshold)
+  }
+
   clauses.decide(clause, if account.unbilled.is_empty() { account.difference() } else { none })
 }
 
@@ -105,8 +140,28 @@ fn is_counted(transfer: Transfer, outcome: Outcome, waiting_years: [Int]) -> Boo
   not waiting_years.has(year)
 }
 
-fn total_by(payer: Name, transfers: [Transfer]) -> Usd {
-  transfers.sum(transfer => if transfer.by == payer { transfer.amount } else { 0 })
+fn counted_total(
+  payer: Name,
+  transfers: [Transfer],
+  outcome: Outcome,
+  waiting_years: [Int],
+) -> Usd {
+  transfers.sum(transfer => {
+    if transfer.by == payer and is_counted(transfer, outcome, waiting_years) {
+      transfer.amount
+    } else {
+      0
+    }
+  })
+}
+
+// Nobody is asked for the same money twice.
+pub proof fn paying_clears_the_balance(asked: Settlement, paid: Transfer, after: Settlement) {
+  require paid.year is none and to_buyer(paid, asked.sale) == asked.balance.units
+  require after.accounts == asked.accounts and after.sale.clause == asked.sale.clause
+  require after.sale.seller == asked.sale.seller and after.sale.buyer == asked.sale.buyer
+  require after.sale.transfers == asked.sale.transfers + [paid]
+  claim after.balance == 0
 }
 
 pub spec fn is_all_billed(accounts: [Account]) -> Bool {
@@ -119,6 +174,30 @@ spec fn is_too_early(clause: Clause, accounts: [Account]) -> Bool {
     :together => not is_all_billed(accounts)
     :yearly => every account in accounts { account.unbilled.size > 0 }
   }
+}
+
+spec fn should_count(
+  transfer: Transfer,
+  sale: Sale,
+  accounts: [Account],
+  waiting_years: [Int],
+) -> Bool {
+  sale.clause is :adjust(_)
+    and not is_too_early(sale.clause, accounts)
+    and not (transfer.year is some(year) and waiting_years.has(year))
+}
+
+spec fn counted_cents(payer: Name, sale: Sale, accounts: [Account], waiting_years: [Int]) -> Int {
+  sale.transfers.sum(transfer => {
+    is_wanted = transfer.by == payer and should_count(transfer, sale, accounts, waiting_years)
+    if is_wanted { transfer.amount.units } else { 0 }
+  })
+}
+
+// Returns the cents that a transfer moves from a sale's seller to its buyer.
+pub spec fn to_buyer(transfer: Transfer, sale: Sale) -> Int {
+  (if transfer.by == sale.seller { transfer.amount.units } else { 0 })
+    - if transfer.by == sale.buyer { transfer.amount.units } else { 0 }
 }
 
 pub spec fn unless_below(threshold: Usd, cents: Int) -> Int {

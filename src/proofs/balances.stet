@@ -133,14 +133,23 @@ proof fn bills_balance(divisions: [Division], records: Records, land: Land, pers
   }
 }
 
+proof fn moves_the_difference(settled: Settlement) {
+  require is_reopened_in_full(settled) and settled.accounts.size > 0
+  claim since_closing(settled) == shortfall(settled.accounts)
+
+  prove settled.waiting_years.size == 0
+  prove settled.outcome.payment().units == shortfall(settled.accounts)
+}
+
 proof fn report_balances(report: Report, records: Records, land: Land, person: Name) {
   require has_distinct_ids(records.sales) and land.is_forest() and land.is_from(records)
   require every division in report.divisions { division.is_of(land) }
   require report.settlements.map(settled => settled.sale) == records.sales
+  require report.settlements.all(is_reopened_in_full)
+  require every settled in report.settlements { settled.accounts.size > 0 }
   require every settled in report.settlements {
-    is_reopened_in_full(settled)
-      and shortfall(settled.accounts)
-        == owing.in_all(report.divisions, settled.sale.id) - credits(settled.sale)
+    shortfall(settled.accounts)
+      == owing.in_all(report.divisions, settled.sale.id) - credits(settled.sale)
   }
 
   claim to_county(report.divisions, person) + to_other_owners(report.settlements, person)
@@ -148,10 +157,13 @@ proof fn report_balances(report: Report, records: Records, land: Land, person: N
 
   bills_balance(report.divisions, records, land, person)
 
-  // The estimates cancel out: with the payment, each sale moves just what the bills call for.
+  // The estimates cancel out: with the transfers and the balance, each sale moves just what the
+  // bills call for.
   prove every settled in report.settlements {
-    credits(settled.sale) + settled.outcome.payment().units
+    credits(settled.sale) + since_closing(settled)
       == owing.in_all(report.divisions, settled.sale.id)
+  } by {
+    moves_the_difference(settled)
   }
 
   // So what passes between owners is just what the bills call for.
