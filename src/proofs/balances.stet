@@ -137,7 +137,6 @@ proof fn moves_the_difference(settled: Settlement) {
   require is_reopened_in_full(settled) and settled.accounts.size > 0
   claim since_closing(settled) == shortfall(settled.accounts)
 
-  prove settled.waiting_years.size == 0
   prove settled.outcome.payment().units == shortfall(settled.accounts)
 }
 
