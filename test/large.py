@@ -1,5 +1,5 @@
 #!/usr/bin/env python3
-"""Runs large records through the built program: many parcels, a wide split and a deep one."""
+"""Runs large records through the built program: many parcels, a wide split, a deep one and many transfers."""
 import json
 import os
 import subprocess
@@ -49,6 +49,17 @@ def deep_split(count):
     return subdivided(count, splits + [split(f"rest{count - 1}", [(f"lot{count - 1}", 1)])])
 
 
+def many_transfers(count):
+    """One yearly sale, which waits for a thousand other years. Half of its transfers are held."""
+    records = many_parcels(1)
+    sold = records["sales"][0]
+    sold["clause"]["settle"] = "yearly"
+    sold["estimates"] += [{"year": year, "credit": 0} for year in range(2026, 3026)]
+    sold["transfers"] = [{"by": ["Ann", "Bo"][n % 2], "date": f"{3000 - n % 900}-01-01", "amount": 7,
+                          "year": 3025 if n % 4 < 2 else 2025} for n in range(count)]
+    return records
+
+
 def run(command, records):
     return subprocess.run([os.environ["PROGRAM"], command, "-"], input=json.dumps(records),
                           capture_output=True, text=True, check=True).stdout.splitlines()
@@ -61,4 +72,14 @@ for shape, count in [(many_parcels, 20_000 * scale), (wide_split, 2_000 * scale)
     verdicts = [line for line in run("letters", records) if " owes " in line]
     assert verdicts == [f"Ann owes {sold['buyer']} $100.00." for sold in records["sales"]]
     assert sum(line.startswith("Lot ") for line in run("shares", records)) == count
+    assert run("open", records)[1:] == [f"{sold['id']},{sold['lot']},Ann,{sold['buyer']},100.00," for sold in records["sales"]]
     print(f"{shape.__name__}({count}): {time.monotonic() - started:.1f} s")
+
+count = 20_000 * scale
+records = many_transfers(count)
+started = time.monotonic()
+letter = run("letters", records)
+assert letter[5] == "Ann owes Bo $100.00."
+assert sum("not counted" in line for line in letter) == count // 2
+assert run("open", records)[1:] == ["p0/Bo,p0,Ann,Bo,100.00," + " ".join(map(str, range(2026, 3026)))]
+print(f"many_transfers({count}): {time.monotonic() - started:.1f} s")
