@@ -1,13 +1,25 @@
 # Property Tax After Closing
 
-At a home sale, the seller credits the buyer for tax that hasn't been billed yet. This library reopens those estimates when the real bills come. It divides each bill among lots and successive owners, and writes a letter for each sale that says who owes whom, or why the estimate stands. A small command, `reprorate`, drives it.
+At a home sale, the seller credits the buyer for tax that hasn't been billed yet. This library reopens those estimates when the real bills come. It divides each bill among lots and successive owners, and writes a letter for each sale that says who owes whom, or why the estimate stands. It then follows each sale until it's paid. A small command, `reprorate`, drives it.
 
     stet build                                            # writes the command to tmp/main
     tmp/main letters examples/elm-street.json             # a letter for each sale
     tmp/main letters examples/elm-street.json --sale S-1  # "Bo Diaz owes Ann Lee $200.00."
     tmp/main shares examples/elm-street.json              # each bill, by lot and owner
+    tmp/main open examples/elm-street.json                # the sales that aren't finished, as CSV
 
 A file of `-` is standard input. The command exits with 1 if the records are refused, 2 for a bad argument or an unreadable file, and 3 if output was lost.
+
+## A sale from first letter to paid
+In [examples/oak-lane.json](examples/oak-lane.json), Ann sells to Bo with credits for 2024 and 2025, and their contract settles each year by itself. The bill for 2024 has come, and it's $1,700 more than Ann's credit. Make these changes to a copy, and run `letters` and `open` after each.
+
+| What happens | Add | The letter says | The row of `open` |
+|-|-|-|-|
+| The first letter | | Ann owes Bo $1,700.00. | `S1,oak-lane,Ann,Bo,1700.00,2025` |
+| Ann pays | to `transfers`: `{"by": "Ann", "date": "2025-09-01", "amount": 1700}` | No payment is due yet. | `S1,oak-lane,,,0.00,2025` |
+| The next bill comes | to `bills`: `{"id": "T25", "lot": "oak-lane", "year": 2025, "due": "2026-08-01", "amount": 7300}` | Ann owes Bo $180.00. | `S1,oak-lane,Ann,Bo,180.00,` |
+| Ann pays too much | to `transfers`: `{"by": "Ann", "date": "2026-09-01", "amount": 200}` | Bo owes Ann $20.00. | `S1,oak-lane,Bo,Ann,20.00,` |
+| Bo returns it | to `transfers`: `{"by": "Bo", "date": "2026-09-15", "amount": 20}` | Nothing more is due. | |
 
 ## The records
 They're one JSON object with four lists, as in [examples/elm-street.json](examples/elm-street.json). Amounts are dollars, dates are like `2025-04-11`, and a name has to be spelled the same way each time. Fields marked ? are optional.
@@ -16,10 +28,11 @@ They're one JSON object with four lists, as in [examples/elm-street.json](exampl
 |-|-|
 | `parcels` | `id`, `owner` (before any sale), `tax_year_starts`? (a month, 1 by default; a tax year is named by the year that it starts in) |
 | `splits`? | `lot` (a parcel, or an earlier lot), `date`, `into`: [`id`, `weight` (such as the assessed value)] |
-| `sales`? | `id`, `lot`, `closing`, `seller`, `buyer`, `clause`, `closing_day`? (`buyer` by default, or `seller`), `estimates`?: [`year`, `credit` (to the buyer; negative if to the seller)] |
+| `sales`? | `id`, `lot`, `closing`, `seller`, `buyer`, `clause`, `closing_day`? (`buyer` by default, or `seller`), `estimates`?: [`year`, `credit` (to the buyer; negative if to the seller)], `transfers`?: [`by`, `date`, `amount`, `year`?] |
 | `bills`? | `id`, `lot`, `year`, `due`, `amount` (after exemptions), `exemptions`?: [`holder`, `amount` (the tax saved), `lot`?], `payments`?: [`by`, `amount`, `lot`?] |
 
-- A `clause` is `{"type": "final"}` or `{"type": "adjust", "threshold": 50}`. The threshold is 0 if it's left out. A difference that reaches it is paid in full.
+- A `clause` is `{"type": "final"}` or `{"type": "adjust", "threshold": 50}`. The threshold is 0 if it's left out. A difference that reaches it is paid in full. An adjusting clause may add `"settle": "yearly"`, and is otherwise `"together"`.
+- A transfer is money that the sale's seller or buyer has paid the other since closing. The records are refused if it's `by` anyone else, is dated before the closing, is of 0 or less, or names a `year` that the sale has no estimate for. An estimate of 0 will do.
 - Land has one bill for a year, on the parcel or on its lots. Enter installments as that bill's `payments`, which have to add up to it, and a correction by changing the bill. With no `payments`, each lot's part is taken to be paid by its owner on the due date. For a bill that was paid late, give the day that it was paid as `due`, and for installments, the day of the last one.
 - A bill that's due before the first day of its land's previous tax year is refused, whether or not it lists payments. There's no latest date, since a bill can be paid years late. So a due date that's mistyped too late, or only a little too early, isn't caught, and it can change who owes.
 - If someone has owned more than one of a bill's lots, name the `lot` of each of their payments and exemptions. Otherwise the library guesses, which can move money from one of their sales to another.
@@ -37,6 +50,20 @@ A guess that adds up can still be wrong. If two people each paid for one of two 
 A bill's tax before exemptions is divided among lots by weight, and among each lot's owners by the day. Each exemption then comes off its holder's share.
 
 The seller owes the buyer what the buyer and any later owners paid the county, less their own shares, less the credit at closing. If that's negative, the buyer owes. So money passes only between the two parties to a contract, and one sale's clause never changes what's owed on another. [NOTES.md](NOTES.md) has the finer rules, and the owner's decisions on what the spec left open.
+
+A `together` sale waits for the bills of all its years, and its threshold is for their total. A `yearly` sale settles each year once all of the sale's land is billed for it. Its threshold is for each year's difference alone, and the contract calls for the sum of those that reach it.
+
+### The balance
+The balance is what the contract calls for, less what the seller has transferred, plus what the buyer has. If it's negative, the buyer owes.
+- The threshold never applies to it, so a remainder of $5 is still owed.
+- Whoever has received too much returns it. If a corrected bill takes the difference below the threshold, all that was paid goes back.
+- A transfer that names a year isn't counted while that year waits. So name the year of money that's paid ahead on a yearly sale, or the letter will ask for it to be returned.
+- The balance is 0, and no transfer is counted, on a final sale, on a `together` sale while any year waits, and on a `yearly` sale while every year waits.
+
+If a sale is yearly or has transfers, its letter lists them, marks those that aren't counted, and shows how the balance is reached.
+
+### The list of open sales
+`open` prints CSV with the header `sale,lot,payer,payee,amount,waiting_for`, and a row for each adjusting sale that has a balance or a waiting year, in the records' order. With no balance, the amount is `0.00` and there's no payer or payee. Waiting years are separated by spaces. Names and ids are printed as they were entered, so a spreadsheet may run one that starts with `=` as a formula.
 
 ## The library
 To use it from another Stet project, set `LIBRARY` to the full path of this folder (here, `LIBRARY=$PWD`). Then run these steps in any folder outside it. A project that you already have needs only the `stet add` and the `import`.
@@ -67,6 +94,10 @@ That prints a letter for each sale. `stet add` copies the library, so run it aga
 | `reprorate.settle(records)` | a `Report` with a `Division` for each bill and a `Settlement` for each sale, or it fails with a `Problem` if the records are refused |
 | `reprorate.letter(settlement)` | the letter |
 | `reprorate.statement(division)` | the table of shares |
+| `reprorate.open_sales(report)` | the list of open sales, as `open` prints it |
+| `settlement.balance` | what the seller still owes the buyer, which is negative if the buyer owes |
+| `settlement.waiting_years` | the years that it waits for, oldest first |
+| `settlement.outcome.payment()` | what the contract calls for from the seller in all, before any transfers |
 
 [reprorate.stet](reprorate.stet) lists the types.
 
@@ -86,8 +117,12 @@ These are proved for every report that the library returns. To read the claims, 
 **Sales**
 - A sale has an account for the tax year of the seller's last day, each year with an estimate, and each year in which one side paid the other's tax, and for no other. Each has that year's estimate, what the bills say that the buyer's side overpaid, and just the land that's still unbilled.
 - Its difference counts every bill and each of its estimates just once.
-- A final sale produces no payment. Nor does a difference below the threshold, or a sale with land still unbilled in one of those years. Any other sale's payment is exactly the difference, from the party who's behind. The outcome that the letter is written from gives the true reason.
-- If every sale is reopened in full, each owner ends up having paid just their own share ([src/balances.stet](src/balances.stet)). That means that no sale is final, waiting for a bill, or held back by its threshold.
+- A final sale's contract calls for no payment. Nor does a `together` sale's, if its difference is below the threshold or it has land still unbilled in one of those years. Otherwise it calls for exactly the difference, from the party who's behind. The outcome that the letter is written from gives the true reason.
+- A yearly sale's contract calls for the sum of the differences that reach the threshold, over just the years whose land is all billed. An adjusting sale's waiting years are just those with land still unbilled.
+- Each transfer is by its sale's seller or buyer, is dated no earlier than the closing, and names no year or one with an estimate.
+- The balance, and which transfers count in it, follow the rules above ([src/settlements.stet](src/settlements.stet)). Apart from the part that's called a return, it never asks anyone for more than the contract calls for from them.
+- With the same accounts, entering the balance as a transfer that names no year makes it 0. That a transfer leaves the accounts the same is only tested.
+- If every sale is reopened in full, each owner ends up having paid just their own share, counting transfers and balances ([src/balances.stet](src/balances.stet)). That means that no sale is final, waiting for a bill, or held back by its threshold in any year.
 
 The proofs stop short of these, which are only tested:
 - That good records are accepted, and that other contradictions, such as the sale of a lot that was already split, are refused. The proofs don't say that there will be a report.
@@ -96,8 +131,10 @@ The proofs stop short of these, which are only tested:
 - That guesses which add up are accepted, and which of several guessed payments a refusal blames.
 - How much each owner on the due date pays when some lot's part is below zero.
 - The rows of an account. Only what the buyer's side overpaid in all is proved.
-- Reading the records, the text of the letters, statements and refusals, and the command.
+- That one sale's transfers or clause change no other sale's balance, and no share.
+- That no more is called a return than its payer has received, and the reason that a yearly letter gives for each year.
+- Reading the records, the text of the letters, statements and refusals, the list of open sales, and the command.
 
-The tests are examples, and generated histories that are checked to the cent against a day-by-day model ([src/model.tests](src/model.tests)). A history has up to three parcels, splits of up to four ways, estimates for up to three years of a sale, bills that may be missing, and exemptions and payments that may name a lot. The model also says which bills are refused for a guess, and who's named. Other generated trades check who's credited when the same people own lots again and again ([src/payments.tests](src/payments.tests)). A script follows the steps above for adding the library to a new project.
+The tests are examples, and generated histories that are checked to the cent against a day-by-day model ([src/model.tests](src/model.tests)). A history has up to three parcels, splits of up to four ways, estimates for up to three years of a sale, bills that may be missing, and exemptions and payments that may name a lot. Its sales may be yearly, and have up to three transfers. The model also gives each balance, verdict and row of the list, and says which bills are refused for a guess, and who's named. Other generated trades check who's credited when the same people own lots again and again ([src/payments.tests](src/payments.tests)). A test follows the sale above from first letter to paid. A script follows the steps above for adding the library to a new project.
 
-Arithmetic and indexes that aren't proved safe are checked at run time. Records whose amounts total more than about 46 quadrillion dollars are refused, so that sums fit. Writing letters and shares for 100,000 parcels takes a few seconds. One bill for 10,000 lots, each with its own exemption and payment, takes about 10 seconds, which grows with the square of the lots.
+Arithmetic and indexes that aren't proved safe are checked at run time. Records whose amounts, with their transfers, total more than about 46 quadrillion dollars are refused, so that sums fit. Writing letters and shares for 100,000 parcels takes a few seconds. One bill for 10,000 lots, each with its own exemption and payment, takes about 10 seconds, which grows with the square of the lots.

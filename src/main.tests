@@ -90,3 +90,33 @@ test "a reader that goes away ends the tool with 141" with scenarios {
     expect process.wait_for_exit(1m) == 141
   })
 }
+
+const readme: Str = embed "../README.md"
+const oak_lane: Str = embed "../examples/oak-lane.json"
+
+// Adds an entry at the start of one of the records' lists.
+fn with_entry(source: Str, list: Str, entry: Str) -> Text {
+  start = `"` + list + `": [`
+  source.replace(start, "{start}{entry},").replace(",]", "]")
+}
+
+test "README.md's sale goes from first letter to paid as its table says" with scenarios {
+  section = readme.split_text("\n## ").first_where(text => text.starts_with("A sale from"))
+    else panic("README.md has the section")
+  steps = section.lines().filter(line => line.starts_with("| "))[1..]
+  expect steps.size == 5
+  with_tool(() => {
+    var source: Text = oak_lane
+    for step in steps {
+      [_, _, addition, verdict, row, _] =
+        step.split('|').map(cell => cell.trim()) else panic("the table has four columns")
+      if addition.split('`').list() is [_, list, _, entry, _] {
+        source = with_entry(source, list, entry)
+      }
+
+      expect run_command("letters -", input: source).stdout.lines()[5] == verdict
+      expect run_command("open -", input: source).stdout.lines()[1..].join("")
+        == row.replace("`", "")
+    }
+  })
+}
