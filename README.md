@@ -120,7 +120,7 @@ These are proved for every report that the library returns. To read the claims, 
 - A final sale's contract calls for no payment. Nor does a `together` sale's, if its difference is below the threshold or it has land still unbilled in one of those years. Otherwise it calls for exactly the difference, from the party who's behind. The outcome that the letter is written from gives the true reason.
 - A yearly sale's contract calls for the sum of the differences that reach the threshold, over just the years whose land is all billed. An adjusting sale's waiting years are just those with land still unbilled.
 - Each transfer is by its sale's seller or buyer, is dated no earlier than the closing, and names no year or one with an estimate.
-- The balance, and which transfers count in it, follow the rules above ([src/settlements.stet](src/settlements.stet)). Apart from the part that's called a return, it never asks anyone for more than the contract calls for from them.
+- The balance, and which transfers count in it, follow the rules above ([src/settlements.stet](src/settlements.stet)). The part that's called a return is no more than its payer has received and kept, and the rest is no more than the contract calls for from them.
 - With the same accounts, entering the balance as a transfer that names no year makes it 0. That a transfer leaves the accounts the same is only tested.
 - If every sale is reopened in full, each owner ends up having paid just their own share, counting transfers and balances ([src/balances.stet](src/balances.stet)). That means that no sale is final, waiting for a bill, or held back by its threshold in any year.
 
@@ -132,7 +132,7 @@ The proofs stop short of these, which are only tested:
 - How much each owner on the due date pays when some lot's part is below zero.
 - The rows of an account. Only what the buyer's side overpaid in all is proved.
 - That one sale's transfers or clause change no other sale's balance, and no share.
-- That no more is called a return than its payer has received, and the reason that a yearly letter gives for each year.
+- The reason that a yearly letter gives for each year.
 - Reading the records, the text of the letters, statements and refusals, the list of open sales, and the command.
 
 The tests are examples, and generated histories that are checked to the cent against a day-by-day model ([src/model.tests](src/model.tests)). A history has up to three parcels, splits of up to four ways, estimates for up to three years of a sale, bills that may be missing, and exemptions and payments that may name a lot. Its sales may be yearly, and have up to three transfers. The model also gives each balance, verdict and row of the list, and says which bills are refused for a guess, and who's named. Other generated trades check who's credited when the same people own lots again and again ([src/payments.tests](src/payments.tests)). A test follows the sale above from first letter to paid. A script follows the steps above for adding the library to a new project.

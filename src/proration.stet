@@ -88,15 +88,16 @@ pub fn settle(records: Records) -> Report fails Problem {
     }
   }
 
-  claim if succeeds {
-    every settled in result.settlements { settled.accounts.size > 0 }
-  }
-
   // So its difference is what all of the bills call for, less all of its estimates.
   claim if succeeds {
     every settled in result.settlements {
       shortfall(settled.accounts) == difference(settled.sale, result.divisions)
     }
+  }
+
+  // No sale is without a year, so one whose bills are all in has something settled.
+  claim if succeeds {
+    every settled in result.settlements { settled.accounts.size > 0 }
   }
 
   check_unique(:sale, records.sales.map(sale => sale.id))

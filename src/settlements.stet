@@ -95,6 +95,15 @@ pub fn Settlement.counts(self, transfer: Transfer) -> Bool {
 pub fn Settlement.returned(self) -> Usd {
   claim 0 <= result.units <= @balance.units.abs()
 
+  // Nobody returns more than they've received and kept.
+  claim if result > 0 and @balance > 0 {
+    result.units <= @sent_by_buyer.units - @sent_by_seller.units
+  }
+
+  claim if result > 0 and @balance < 0 {
+    result.units <= @sent_by_seller.units - @sent_by_buyer.units
+  }
+
   // Beyond a return, nobody is asked for more than the contract calls for from them.
   claim if @balance > 0 {
     @balance.units - result.units <= max(@outcome.payment().units, 0)
