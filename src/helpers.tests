@@ -60,6 +60,19 @@ pub fn two_credits(clause: Clause, transfers: [Transfer] = [], billed: Size = 2)
   Records { parcels: [Parcel { id: "p", owner: "Ann" }], sales: [sold], bills: bills[..billed] }
 }
 
+// Ann sells to Bo in sale S1, and stays on until April 1. The bill is $20 a day.
+pub fn stayed_on() -> Records {
+  sold = Sale {
+    ..sale("p", "2025-02-14", "Ann", "Bo"),
+    id: "S1",
+    possession: date("2025-04-01"),
+    estimates: [Estimate { year: 2025, credit: 1500 }],
+  }
+
+  t25 = Bill { id: "T25", lot: "p", year: 2025, due: date("2026-08-01"), amount: 7300 }
+  Records { parcels: [Parcel { id: "p", owner: "Ann" }], sales: [sold], bills: [t25] }
+}
+
 // Returns why the records are refused, or none if they're accepted.
 pub fn refusal(of: Records) -> Text? {
   _ = proration.settle(of) catch problem { return "{problem}" }

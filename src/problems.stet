@@ -8,6 +8,8 @@ pub type Problem =
   | seller_is_not_owner(sale: Name, seller: Name, owner: Name)
   | sold_to_self(sale: Name)
   | closing_day_claimed_twice(sale: Name)
+  | possession_before_closing(sale: Name, possession: Date)
+  | sold_during_stay(sale: Name, earlier: Name)
   | repeated_id(kind: Kind, id: Name)
   | unknown_lot(lot: Name)
   | split_twice(lot: Name)
@@ -33,6 +35,9 @@ pub Problem is Shown {
         "sale {sale}: the seller is {seller}, but {owner} owns the lot then"
       :sold_to_self(sale) => "sale {sale}: the buyer is also the seller"
       :closing_day_claimed_twice(sale) => "sale {sale}: it gives the buyer the day of closing, which an earlier sale that day gave to its seller"
+      :possession_before_closing(sale, possession) =>
+        "sale {sale}: its possession is on {possession}, which is before its closing"
+      :sold_during_stay(sale, earlier) => "sale {sale}: it gives the buyer days of tax that sale {earlier} gives to a seller who stays on, so it needs a later possession"
       :repeated_id(kind, id) => "there's more than one {kind.name} {id}"
       :unknown_lot(lot) => "{lot} isn't a parcel, or a lot that was split from one"
       :split_twice(lot) => "lot {lot} is split more than once"

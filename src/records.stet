@@ -42,9 +42,10 @@ pub data Sale {
   id: Name,
   lot: Name,
   closing: Date,
+  possession: Date? = none,  // The handover, if the tax is split then and not at closing.
   seller: Name,
   buyer: Name,
-  closing_day: Party = :buyer,  // Who bears the tax for the day of closing.
+  closing_day: Party = :buyer,  // Who bears the tax for the day of closing, or of possession.
   clause: Clause,
   estimates: List<Estimate> = [],
   transfers: List<Transfer> = [],

@@ -68,3 +68,12 @@ test "an adjusting clause settles its years together, unless it says yearly" {
   expect refusal(`"adjust", "threshold": 25`, `"final", "settle": "yearly"`)
     == `"sales[0].clause": line 5: the name at column 33 isn't allowed here`
 }
+
+test "a sale may have a possession, which is a date like any other" {
+  expect read(sample).sales[0].possession is none
+  expect read(
+    sample.replace(`"seller"`, `"possession": "2025-05-01", "seller"`)
+  ).sales[0].possession == time.Date { year: 2025, month: 5, day: 1 }
+  expect refusal(`"seller"`, `"possession": "9999-01-01", "seller"`)
+    == `"sales[0].possession": must be in the years 1000 to 9998`
+}

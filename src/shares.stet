@@ -50,7 +50,7 @@ internal spec fn LotTax.follows(self, title: Title) -> Bool {
     share.owner == title.tenures[at].owner
       and share.sale == title.tenures[at].sale
       and every day: Int {
-        share.days.has(day) == (@year.has(day) and title.holds(at, day))
+        share.days.has(day) == (@year.has(day) and title.bears(at, day))
       }
   }
 }
@@ -113,13 +113,13 @@ internal fn LotTax.divide(lot: Name, title: Title, year: Span, tax: Usd) -> LotT
   spec var reached = year.start
   for at, tenure in title.tenures {
     invariant reached
-      == if at < title.tenures.size { title.days_held(at, year).start } else { year.end }
+      == if at < title.tenures.size { title.days_borne(at, year).start } else { year.end }
     invariant shares.sum(share => share.tax) == accrued(tax, year, reached)
     invariant every day: Int {
       shares.count(share => share.days.has(day)) == if year.start <= day < reached { 1 } else { 0 }
     }
 
-    held = title.days_held(at, year)
+    held = title.days_borne(at, year)
     for_days = accrued(tax, year, held.end) - accrued(tax, year, held.start)
     shares.push(Share { owner: tenure.owner, sale: tenure.sale, days: held, tax: for_days })
     spec reached = held.end

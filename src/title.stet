@@ -1,20 +1,27 @@
-// The chain of title: who owns a lot on each day.
+// The chain of title: who holds a lot's deed on each day, and who bears its tax.
 import ./days { Day, Span }
 import ./problems { Problem }
-import ./records { Name, Sale }
+import ./records { Date, Name, Party, Sale }
 
 // One owner's turn, which lasts until the next one starts. It has no days if they resold at once.
 pub data Tenure {
   owner: Name,
-  sale: Name?,  // The sale that it began with. The first owner has none.
-  start: Day,
+  sale: Name?,      // The sale that it began with. The first owner has none.
+  start: Day,       // Their first day with the deed.
+  taxed_from: Day,  // Their first day of tax, which is later if the seller stayed on.
 }
 
 pub type Title { pub readonly tenures: List<Tenure> }
   claim @tenures.size > 0 and @tenures[0].start == before_any_bill
+  claim @tenures[0].taxed_from == before_any_bill
   claim every i in 0..@tenures.size {
-    every j in i..@tenures.size { @tenures[i].start <= @tenures[j].start }
+    every j in i..@tenures.size {
+      @tenures[i].start <= @tenures[j].start and @tenures[i].taxed_from <= @tenures[j].taxed_from
+    }
   }
+
+  // Nobody bears tax before they have the deed.
+  claim every tenure in @tenures { tenure.start <= tenure.taxed_from }
 
 const before_any_bill: Day = days.all_time.start
 
@@ -23,14 +30,23 @@ pub fn Title.new(owner: Name) -> Title {
     and result.tenures[0].owner == owner
     and result.tenures[0].sale is none
 
-  Title { tenures: [Tenure { owner, sale: none, start: before_any_bill }] }
+  Title {
+    tenures: [Tenure { owner, sale: none, start: before_any_bill, taxed_from: before_any_bill }],
+  }
 }
 
-// Says whether `day` is in the tenure at this position.
+// Says whether the owner at this position holds the deed on `day`.
 pub spec fn Title.holds(self, at: Int, day: Int) -> Bool {
   0 <= at < @tenures.size
     and @tenures[at].start <= day
     and (at + 1 == @tenures.size or day < @tenures[at + 1].start)
+}
+
+// Says whether the owner at this position bears the tax for `day`.
+pub spec fn Title.bears(self, at: Int, day: Int) -> Bool {
+  0 <= at < @tenures.size
+    and @tenures[at].taxed_from <= day
+    and (at + 1 == @tenures.size or day < @tenures[at + 1].taxed_from)
 }
 
 // Says whether a person's tenure, even one with no days, begins before `end` and lasts past
@@ -49,7 +65,8 @@ pub spec fn Title.passes_by(self, at: Int, sale: Sale) -> Bool {
     and @tenures[at - 1].owner == sale.seller
     and @tenures[at].owner == sale.buyer
     and @tenures[at].sale == sale.id
-    and @tenures[at].start == sellers_last_day(sale) + 1
+    and @tenures[at].start == sellers_last_day(Sale { ..sale, possession: none }) + 1
+    and @tenures[at].taxed_from == sellers_last_day(sale) + 1
 }
 
 // Says whether the tenures from position `first` on are just those of these sales, in some order.
@@ -69,7 +86,7 @@ pub spec fn Title.starts_with(self, earlier: Title) -> Bool {
     and every at, tenure in earlier.tenures { @tenures[at] == tenure }
 }
 
-// Returns the position of the tenure that `day` is in.
+// Returns the position of the owner who holds the deed on `day`.
 pub fn Title.holder_on(self, day: Day) -> Size {
   claim @holds(result, day)
 
@@ -93,14 +110,14 @@ pub fn Title.tenure_of(self, person: Name, period: Span, day: Day) -> Size? {
   found
 }
 
-// Returns the days of `year` that are in the tenure at this position.
-pub fn Title.days_held(self, at: Size, year: Span) -> Span {
+// Returns the days of `year` whose tax the owner at this position bears.
+pub fn Title.days_borne(self, at: Size, year: Span) -> Span {
   require at < @tenures.size
-  claim every day: Int { result.has(day) == (year.has(day) and @holds(at, day)) }
+  claim every day: Int { result.has(day) == (year.has(day) and @bears(at, day)) }
 
-  end = if @tenures.get(at + 1) is some(next) { next.start } else { year.end }
+  end = if @tenures.get(at + 1) is some(next) { next.taxed_from } else { year.end }
   Span {
-    start: @tenures[at].start.clamp(year.start, year.end),
+    start: @tenures[at].taxed_from.clamp(year.start, year.end),
     end: end.clamp(year.start, year.end),
   }
 }
@@ -148,22 +165,39 @@ fn Title.record_sale(edit self, sale: Sale) {
 
   if sale.buyer == owner { fail Problem.sold_to_self(sale.id) }
 
-  start = buyers_first_day(sale)
+  if sale.possession is some(possession) and possession < sale.closing {
+    fail Problem.possession_before_closing(sale.id, possession)
+  }
+
+  start = first_day_from(sale.closing, sale.closing_day)
   if start < @latest().start { fail Problem.closing_day_claimed_twice(sale.id) }
-  @tenures.push(Tenure { owner: sale.buyer, sale: sale.id, start })
+
+  taxed_from = buyers_first_day(sale)
+  if taxed_from < @latest().taxed_from {
+    earlier = @latest().sale else panic("the first owner is taxed from before any day")
+    fail Problem.sold_during_stay(sale.id, earlier)
+  }
+
+  @tenures.push(Tenure { owner: sale.buyer, sale: sale.id, start, taxed_from })
 }
 
 fn Title.latest(self) -> read Tenure { @tenures[@tenures.size - 1] }
 
+// Returns the last day whose tax the seller bears.
 pub spec fn sellers_last_day(sale: Sale) -> Int {
-  sale.closing.day_number() - if sale.closing_day is :seller { 0 } else { 1 }
+  (sale.possession else sale.closing).day_number() - if sale.closing_day is :seller { 0 } else { 1 }
 }
 
 pub fn buyers_first_day(sale: Sale) -> Day {
   claim result == sellers_last_day(sale) + 1
 
-  match sale.closing_day {
-    :buyer => sale.closing.day_number()
-    :seller => sale.closing.day_number() + 1
+  first_day_from(sale.possession else sale.closing, sale.closing_day)
+}
+
+// Returns a buyer's first day with what passes to them on `date`.
+fn first_day_from(date: Date, whose_day: Party) -> Day {
+  match whose_day {
+    :buyer => date.day_number()
+    :seller => date.day_number() + 1
   }
 }

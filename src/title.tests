@@ -30,7 +30,7 @@ test "sales may be listed in any order, even on one day" {
   expect title.tenures.map(tenure => tenure.owner) == ["Ann", "Bo", "Cy", "Ann"]
 
   year = days.tax_year(2025, 1)
-  expect [0, 1, 2, 3].map(at => title.days_held(at, year).size()) == [100, 0, 143, 122]
+  expect [0, 1, 2, 3].map(at => title.days_borne(at, year).size()) == [100, 0, 143, 122]
 }
 
 test "only the owner can sell, and only to someone else" {
