@@ -13,7 +13,7 @@ const page_width = 78.0
 pub fn write(settlement: Settlement) -> Text {
   sale = settlement.sale
   var blocks: List<Text> = [
-    "Property tax after closing: sale {sale.id}\nLot {sale.lot}, closed {long_date(sale.closing)}",
+    "Property tax after closing: sale {sale.id}\nLot {sale.lot}, {dates(sale)}",
     "Dear {sale.seller} (seller) and {sale.buyer} (buyer),",
     verdict(settlement),
   ]
@@ -42,7 +42,7 @@ pub fn write(settlement: Settlement) -> Text {
   if not lines.is_empty() {
     blocks.push(
       paragraph(
-        "Each owner bears the tax for their own days, and the day of closing is the {sale.closing_day.name}'s. The buyer's side, marked *, is the buyer and any later owners. Other owners settle under their own contracts."
+        "{whose_days(sale)} The buyer's side, marked *, is the buyer and any later owners. Other owners settle under their own contracts."
       )
     )
   }
@@ -57,6 +57,19 @@ pub fn write(settlement: Settlement) -> Text {
 
   for account in settlement.accounts { blocks.append(year_blocks(account)) }
   blocks.join("\n\n") + "\n"
+}
+
+fn dates(sale: Sale) -> Text {
+  closed = "closed {long_date(sale.closing)}"
+  possession = sale.possession else return closed
+  "{closed}, possession {long_date(possession)}"
+}
+
+fn whose_days(sale: Sale) -> Text {
+  rule = "Each owner bears the tax for their own days"
+  party = sale.closing_day.name
+  if sale.possession is none { return "{rule}, and the day of closing is the {party}'s." }
+  "{rule}. The tax is split at possession, and the day of possession is the {party}'s."
 }
 
 fn shows_balance(sale: Sale) -> Bool { sale.clause.is_yearly() or not sale.transfers.is_empty() }

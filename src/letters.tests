@@ -1,4 +1,6 @@
-import ./helpers { bill, date, elm, sale, split, together, transfer, two_credits, yearly }
+import ./helpers {
+  bill, date, elm, sale, split, stayed_on, together, transfer, two_credits, yearly,
+}
 import ./proration
 import ./records { Adjustment, Bill, Clause, Estimate, Exemption, Payment, Records, Sale }
 
@@ -376,4 +378,52 @@ test "a yearly letter with no bills says that each year waits for its own" {
   letter = unwrapped(two_credits(yearly, billed: 0))
   expect letter.contains("Each year will be settled when all of its bills are in.")
   expect letter.contains("The year {each(2024, 2025)} waits until all of its bills are in.")
+}
+
+test "a letter gives both dates, and says that the tax is split at possession" {
+  expect first_letter(stayed_on()) == `
+    Property tax after closing: sale S1
+    Lot p, closed February 14, 2025, possession April 1, 2025
+
+    Dear Ann (seller) and Bo (buyer),
+
+    Ann owes Bo $300.00.
+
+    At closing there was a credit of $1,500.00 to the buyer. The real bills call
+    for a credit of $1,800.00 to the buyer. Your contract calls for the difference
+    to be paid.
+
+    This letter replaces any earlier one for this sale. It doesn't count money
+    that has changed hands since closing, so allow for any that has.
+
+    Each owner bears the tax for their own days. The tax is split at possession,
+    and the day of possession is the buyer's. The buyer's side, marked *, is the
+    buyer and any later owners. Other owners settle under their own contracts.
+
+    Tax year 2025: January 1, 2025 to December 31, 2025
+
+    Bill T25, lot p
+    Owner  From        Days        Tax  Exemption      Share       Paid
+    Ann    2025-01-01    90  $1,800.00      $0.00  $1,800.00      $0.00
+    Bo *   2025-04-01   275  $5,500.00      $0.00  $5,500.00  $7,300.00
+    We assume that the owner on the due date, August 1, 2026, paid.
+
+    Paid to the county by the buyer's side  $7,300.00
+    Less the buyer's side's own share       $5,500.00
+    Credit that the buyer should have had   $1,800.00
+    Less the credit at closing              $1,500.00
+    Difference in the buyer's favor           $300.00
+
+    `
+}
+
+test "any kind of letter gives a possession and whose day it is, even on the day of closing" {
+  var records = stayed_on()
+  records.sales[0].clause = each(Clause.final, together, yearly)
+  records.sales[0].possession = date("2025-02-14")
+  records.sales[0].closing_day = :seller
+  expect first_letter(records).lines()[1]
+    == "Lot p, closed February 14, 2025, possession February 14, 2025"
+  expect unwrapped(records)
+    .contains("The tax is split at possession, and the day of possession is the seller's.")
 }
