@@ -148,7 +148,7 @@ pub fn divide(land: Land, bill: Bill) -> Division {
     scope = land.scope(exemption.lot)
     stakes = lots.map(lot => if scope.has(lot.lot) { lot.tax_of(exemption.person) } else { none })
     if stakes.all(stake => stake is none) {
-      fail Problem.holder_is_not_owner(bill.id, exemption.person)
+      fail holder_without_days(land, bill, lots.filter(lot => scope.has(lot.lot)), exemption.person)
     }
 
     exempt(edit lots, exemption, stakes)
@@ -177,6 +177,15 @@ fn check_due_date(land: Land, bill: Bill) {
   month = land.lots[land.find(bill.lot)].tax_year_starts
   earliest = time.Date { year: bill.year - 1, month, day: 1 }
   if bill.due < earliest { fail Problem.due_too_early(bill.id, bill.due, bill.year) }
+}
+
+// Says why an exemption's holder has no day on these lots, since they may have had the deed.
+fn holder_without_days(land: Land, bill: Bill, lots: [LotTax], holder: Name) -> Problem {
+  if lots.any(lot => land.title(lot.lot).has_deed_in(holder, lot.year)) {
+    :holder_lacks_possession(bill.id, holder)
+  } else {
+    :holder_is_not_owner(bill.id, holder)
+  }
 }
 
 fn before_exemptions(

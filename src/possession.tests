@@ -92,6 +92,16 @@ test "a stay into the next year waits for its bill, and takes the seller's exemp
   expect verdict(records) == "Ann owes Bo $420.00."
 }
 
+test "an exemption is refused if its holder has the deed that year, but no day of its tax" {
+  var records = over_new_year()
+  records.bills[0].exemptions = [Exemption { holder: "Bo", amount: 500 }]
+  expect refusal(records)
+    == "bill T25: Bo has an exemption, but has no day of that year's tax on that land, as an earlier seller stayed on until possession"
+
+  records.sales[0].closing = date("2026-01-01")
+  expect settle(records) fails :holder_is_not_owner("T25", "Bo")
+}
+
 test "a stay until New Year's Day only waits for that year if the day is the seller's" {
   var records = over_new_year()
   records.sales[0].possession = date("2026-01-01")

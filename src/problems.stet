@@ -18,6 +18,7 @@ pub type Problem =
   | sold_after_split(sale: Name, lot: Name)
   | due_too_early(bill: Name, due: Date, year: Int)
   | holder_is_not_owner(bill: Name, holder: Name)
+  | holder_lacks_possession(bill: Name, holder: Name)
   | payer_is_not_owner(bill: Name, payer: Name)
   | payments_differ(bill: Name, paid: Usd, amount: Usd)
   | payment_cannot_be_placed(bill: Name, payer: Name)
@@ -48,6 +49,7 @@ pub Problem is Shown {
         "sale {sale}: it closes after lot {lot} was split, so it has to name a new lot"
       :due_too_early(bill, due, year) => "bill {bill}: it's for tax year {year}, so it can't be due on {due}, before the previous tax year began"
       :holder_is_not_owner(bill, holder) => "bill {bill}: {holder} has an exemption, but didn't own that land on any day of the tax year"
+      :holder_lacks_possession(bill, holder) => "bill {bill}: {holder} has an exemption, but has no day of that year's tax on that land, as an earlier seller stayed on until possession"
       :payer_is_not_owner(bill, payer) =>
         "bill {bill}: {payer} made a payment, but isn't among that land's owners"
       :payments_differ(bill, paid, amount) =>

@@ -110,6 +110,16 @@ pub fn Title.tenure_of(self, person: Name, period: Span, day: Day) -> Size? {
   found
 }
 
+// Says whether a person holds the deed on some day of `year`.
+pub fn Title.has_deed_in(self, person: Name, year: Span) -> Bool {
+  for at, tenure in @tenures {
+    end = @tenures.get(at + 1)?.start else year.end
+    if tenure.owner == person and max(tenure.start, year.start) < min(end, year.end) { return true }
+  }
+
+  false
+}
+
 // Returns the days of `year` whose tax the owner at this position bears.
 pub fn Title.days_borne(self, at: Size, year: Span) -> Span {
   require at < @tenures.size
