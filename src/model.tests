@@ -14,12 +14,14 @@ type Person = ann | bo | cy | di
 type Pick = Int where 0 <= it <= 11
 type Cents = Int where 0 <= it <= 1_000_000
 type Gap = Int where 0 <= it <= 150
+type Stay = Int where 0 <= it <= 400
 type Weights = List<Pick> where 1 <= it.size <= 4
 type Event = sell(Deal) | subdivide(lot: Pick, gap: Gap, weights: Weights)
 
 data Deal {
   lot: Pick,
   gap: Gap,
+  stay: Stay?,  // The days from closing to possession.
   buyer: Person,
   closing_day: Party,
   credits: [Cents?; 3],  // The estimates for the year after closing, its own and the one before.
@@ -77,6 +79,28 @@ fn World.owner_on(self, plot: Plot, day: Date) -> Name {
   @chain(plot).last_where(sale => has_closed(sale, day))?.buyer else plot.parcel.owner
 }
 
+// Says whether the tax for a day falls on a sale's buyer, or on a later owner.
+fn has_handed_over(sale: Sale, day: Date) -> Bool {
+  possession = sale.possession else return has_closed(sale, day)
+  if sale.closing_day is :buyer { possession <= day } else { possession < day }
+}
+
+fn World.bearer_on(self, plot: Plot, day: Date) -> Name {
+  @chain(plot).last_where(sale => has_handed_over(sale, day))?.buyer else plot.parcel.owner
+}
+
+fn first_day_of_tax(sale: Sale) -> Date {
+  var day = sale.closing
+  while not has_handed_over(sale, day) { day = later(day, 1) }
+  day
+}
+
+// Says whether a sale gives its buyer a day that one of the earlier ones leaves with its seller.
+fn cuts_a_stay_short(sale: Sale, earlier: [Sale]) -> Bool {
+  first = first_day_of_tax(sale)
+  earlier.any(other => not has_handed_over(other, first))
+}
+
 fn Plot.days_of(self, year: Int) -> List<Date> {
   month = @parcel.tax_year_starts
   first = date("{year}-{month.zero_pad(2)}-01")
@@ -126,16 +150,22 @@ fn World.sell(edit self, deal: Deal, closing: Date) {
     estimates.push(Estimate { year: closing.year + 1 - at, credit: Usd.units(cents - 1000) })
   }
 
-  @records.sales.push(Sale {
+  var sold = Sale {
     id: "sale {@records.sales.size}",
     lot: plot.name,
     closing,
+    possession: deal.stay.map(days => later(closing, days)),
     seller,
     buyer: deal.buyer.name,
     closing_day: if is_day_taken { :seller } else { deal.closing_day },
     clause,
     estimates,
-  })
+  }
+
+  // Nobody takes over while an earlier seller stays on.
+  earlier = @chain(plot)
+  if cuts_a_stay_short(sold, earlier) { sold.possession = earlier.map(first_day_of_tax).max() }
+  @records.sales.push(sold)
 }
 
 fn World.subdivide(edit self, pick: Pick, on: Date, weights: [Int]) {
@@ -170,14 +200,16 @@ fn World.bill_for(self, billed: Plot, year: Int, levy: Levy, cents: Int) -> Bill
   due = later(days[0], levy.due * 70)
   plots = @plots_of(billed.name, year, due)
   exemptions = levy.exemptions.map(entry => {
-    (holder, lot) = @owner_and_lot(entry, plots, days[entry.owner * 33])
+    (plot, lot) = @plot_and_named(entry, plots)
+    holder = @bearer_on(plot, days[entry.owner * 33])
     Exemption { holder, amount: Usd.units(entry.cents), lot }
   })
 
   // A payer may have sold before the year began, or bought after the bill was due.
   var payments = List<Payment>(), left = cents
   for at, entry in levy.payments {
-    (payer, lot) = @owner_and_lot(entry, plots, later(days[0], (entry.owner - 2) * 100))
+    (plot, lot) = @plot_and_named(entry, plots)
+    payer = @owner_on(plot, later(days[0], (entry.owner - 2) * 100))
     pays_rest = at == levy.payments.size - 1 and levy.rest is :with_last_payment
     part = if pays_rest { left } else { min(entry.cents, left / 2) }
     payments.push(Payment { by: payer, amount: Usd.units(part), lot })
@@ -208,10 +240,10 @@ fn World.paid_up(self, bill: Bill, slip: Slip) -> Bill {
   Bill { ..bill, payments }
 }
 
-fn World.owner_and_lot(self, entry: Entry, plots: [Plot], day: Date) -> (Name, Name?) {
+fn World.plot_and_named(self, entry: Entry, plots: [Plot]) -> (Plot, Name?) {
   plot = plots[entry.owner % plots.size]
   related = @plots.filter(other => other.shares_ground(plot)).reversed()
-  (@owner_on(plot, day), entry.named.map(pick => related[pick % related.size].name))
+  (plot, entry.named.map(pick => related[pick % related.size].name))
 }
 
 fn drawn_world(story: Story) -> World {
@@ -238,6 +270,7 @@ fn drawn_world(story: Story) -> World {
   }
 
   // Every year that a sale could wait for is billed.
+  for sale in world.records.sales { today = max(today, sale.possession else today) }
   for year in first_year..=today.year + 1 { world.levy(year, story.levies[year % 3]) }
   world
 }
@@ -295,7 +328,7 @@ fn World.tax_on(self, plot: Plot, bill: Bill) -> Int {
 
 fn World.stints_on(self, plot: Plot, bill: Bill) -> List<Stint> {
   chain = @chain(plot)
-  turns = plot.days_of(bill.year).map(day => chain.count(sale => has_closed(sale, day)))
+  turns = plot.days_of(bill.year).map(day => chain.count(sale => has_handed_over(sale, day)))
   tax = @tax_on(plot, bill)
   var stints = List<Stint>()
   for turn, owner in [plot.parcel.owner] + chain.map(sale => sale.buyer) {
@@ -432,12 +465,7 @@ fn World.overpaid(self, sale: Sale, stints: [Stint]) -> List<Int> {
 
 // `stints` has those of each bill in the records.
 fn World.reckonings(self, sale: Sale, stints: [List<Stint>]) -> List<Reckoning> {
-  sellers_last_day = if sale.closing_day is :seller {
-    sale.closing
-  } else {
-    later(sale.closing, -1)
-  }
-
+  sellers_last_day = later(first_day_of_tax(sale), -1)
   var reckonings = List<Reckoning>()
   for year in first_year - 1..first_year + 8 {
     var overpaid = List<Int>(), billed = List<Name>()
@@ -577,7 +605,7 @@ test "each day on each lot is its owner's, at the lot's daily rate before exempt
       expect lot.shares.sum(share => share.days.end - share.days.start) == days.size
       for day in days {
         covering = lot.shares.filter(share => share.days.start <= day.day_number() < share.days.end)
-        expect covering.map(share => share.owner) == [world.owner_on(plot, day)]
+        expect covering.map(share => share.owner) == [world.bearer_on(plot, day)]
       }
 
       // Each split, and the division by days, may be off by less than a cent.
@@ -886,5 +914,53 @@ test "a sale's balance is the same whatever the other sales' clauses and transfe
     report = proration.settle(alone)
     expect report.settlements[at].balance == settled.balance
     expect report.divisions == followed.divisions
+  }
+}
+
+test "possessions change nobody's payments to the county, and no refusal of one" (story: Story) {
+  drawn = drawn_world(story).records
+  sales = drawn.sales.map(sale => Sale { ..sale, possession: none })
+  for bill in drawn.bills {
+    // Exemptions follow the days of tax, and so can change each lot's part.
+    stayed = Records { ..drawn, bills: [Bill { ..bill, exemptions: [] }] }
+    left = Records { ..stayed, sales }
+    expect refusal(stayed) == refusal(left)
+    if refusal(left) is none { expect county_payments(stayed) == county_payments(left) }
+  }
+}
+
+fn county_payments(of: Records) -> List<List<Usd>> {
+  proration.settle(of).divisions[0].lots.map(lot => lot.shares.map(share => share.paid))
+}
+
+test "a possession is refused just when it's before closing, or gives one day to two owners" (
+  story: Story,
+  pick: Pick,
+  stay: Stay?,
+) {
+  var world = drawn_world(story)
+  world.records.bills = []
+  if world.records.sales.is_empty() { return }
+
+  at = pick % world.records.sales.size
+  closing = world.records.sales[at].closing
+  world.records.sales[at].possession = stay.map(days => later(closing, days - 2))
+  sales = world.records.sales
+  if stay is some(days) and days < 2 {
+    expect proration.settle(world.records) fails :possession_before_closing(id, _)
+      and id == sales[at].id
+    return
+  }
+
+  clashing = sales.filter(sale => {
+    chain = world.chain(world.plot(sale.lot))
+    cuts_a_stay_short(sale, chain[..chain.find(sale) else panic("it's in its own chain")])
+  })
+
+  if clashing.is_empty() {
+    expect refusal(world.records) is none
+  } else {
+    expect proration.settle(world.records) fails :sold_during_stay(id, _)
+      and clashing.any(sale => sale.id == id)
   }
 }
