@@ -143,7 +143,11 @@ pub fn Title.record_sales(edit self, sales: [Sale]) {
   spec var done = sales[..0]
   while waiting.last() is some(earliest) {
     invariant @starts_with(old self) and @tenures.size == first + done.size
+
+    // Each sale that's done has its own tenure, in order.
     invariant every nth, sale in done { @passes_by(first + nth, sale) }
+
+    // The rest are all still waiting.
     invariant done.size + waiting.size == sales.size
     invariant every sale: Sale { sales.has(sale) == (done.has(sale) or waiting.has(sale)) }
 

@@ -99,7 +99,4 @@ pub proof fn is_in_title(land: Land, records: Records, sale: Sale) {
   require land.is_from(records) and records.sales.has(sale)
   claim land.lots.get(land.position(sale.lot)) is some(lot)
     and any at in 1..lot.title.tenures.size { lot.title.passes_by(at, sale) }
-
-  prove land.has_sales(land.position(sale.lot), records.sales)
-  prove sales_of(records.sales, sale.lot).has(sale)
 }
