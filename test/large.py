@@ -1,5 +1,5 @@
 #!/usr/bin/env python3
-"""Runs large records through the built program: many parcels, a wide split, a deep one and many transfers."""
+"""Runs large records through the built program: many parcels, many stays, a wide split, a deep one and many transfers."""
 import json
 import os
 import subprocess
@@ -26,6 +26,15 @@ def many_parcels(count):
     return {"parcels": [{"id": lot, "owner": "Ann"} for lot in lots],
             "sales": [sale(lot, "2025-04-11", "Ann", "Bo", 900) for lot in lots],
             "bills": [bill(lot, 3650) for lot in lots]}
+
+
+def many_stays(count):
+    """Ann closes two months early, and stays on. Bo has the deed when the bill is due."""
+    records = many_parcels(count)
+    for sold, billed in zip(records["sales"], records["bills"]):
+        sold.update(closing="2025-02-11", possession="2025-04-11")
+        billed["due"] = "2025-03-01"
+    return records
 
 
 def subdivided(count, splits):
@@ -66,7 +75,8 @@ def run(command, records):
 
 
 scale = int(os.environ.get("SCALE", 1))
-for shape, count in [(many_parcels, 20_000 * scale), (wide_split, 2_000 * scale), (deep_split, 2_000 * scale)]:
+for shape, count in [(many_parcels, 20_000 * scale), (many_stays, 20_000 * scale),
+                     (wide_split, 2_000 * scale), (deep_split, 2_000 * scale)]:
     records = shape(count)
     started = time.monotonic()
     verdicts = [line for line in run("letters", records) if " owes " in line]

@@ -72,6 +72,28 @@ for clause in final adjust; do
   done
 done
 
+# Writes records whose seller stays on until this date.
+with_possession() {
+  cat > possession.json <<END
+{"parcels": [{"id": "p", "owner": "Ann"}],
+ "sales": [{"id": "S1", "lot": "p", "closing": "2025-02-14", "possession": "$1", "seller": "Ann", "buyer": "Bo",
+            "clause": {"type": "adjust"}, "estimates": [{"year": 2025, "credit": 1500}]}],
+ "bills": [{"id": "T25", "lot": "p", "year": 2025, "due": "2026-08-01", "amount": 7300}]}
+END
+}
+
+with_possession 2025-04-01
+expect_exit 0 "$PROGRAM" letters possession.json
+expect_text out 'Lot p, closed February 14, 2025, possession April 1, 2025'
+expect_text out 'Ann owes Bo $300.00.'
+
+with_possession 2025-02-13
+for command in letters shares open; do
+  expect_exit 1 "$PROGRAM" "$command" possession.json
+  expect_text err 'sale S1: its possession is on 2025-02-13'
+  test ! -s out
+done
+
 expect_exit 2 "$PROGRAM" letters missing
 expect_text err 'no such file or folder'
 
