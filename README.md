@@ -28,19 +28,28 @@ They're one JSON object with four lists, as in [examples/elm-street.json](exampl
 |-|-|
 | `parcels` | `id`, `owner` (before any sale), `tax_year_starts`? (a month, 1 by default; a tax year is named by the year that it starts in) |
 | `splits`? | `lot` (a parcel, or an earlier lot), `date`, `into`: [`id`, `weight` (such as the assessed value)] |
-| `sales`? | `id`, `lot`, `closing`, `seller`, `buyer`, `clause`, `closing_day`? (`buyer` by default, or `seller`), `estimates`?: [`year`, `credit` (to the buyer; negative if to the seller)], `transfers`?: [`by`, `date`, `amount`, `year`?] |
+| `sales`? | `id`, `lot`, `closing`, `possession`? (the handover), `seller`, `buyer`, `clause`, `closing_day`? (`buyer` by default, or `seller`), `estimates`?: [`year`, `credit` (to the buyer; negative if to the seller)], `transfers`?: [`by`, `date`, `amount`, `year`?] |
 | `bills`? | `id`, `lot`, `year`, `due`, `amount` (after exemptions), `exemptions`?: [`holder`, `amount` (the tax saved), `lot`?], `payments`?: [`by`, `amount`, `lot`?] |
 
 - A `clause` is `{"type": "final"}` or `{"type": "adjust", "threshold": 50}`. The threshold is 0 if it's left out. A difference that reaches it is paid in full. An adjusting clause may add `"settle": "yearly"`, and is otherwise `"together"`.
 - A transfer is money that the sale's seller or buyer has paid the other since closing. The records are refused if it's `by` anyone else, is dated before the closing, is of 0 or less, or names a `year` that the sale has no estimate for. An estimate of 0 will do.
-- Land has one bill for a year, on the parcel or on its lots. Enter installments as that bill's `payments`, which have to add up to it, and a correction by changing the bill. With no `payments`, each lot's part is taken to be paid by its owner on the due date. For a bill that was paid late, give the day that it was paid as `due`, and for installments, the day of the last one.
+- Land has one bill for a year, on the parcel or on its lots. Enter installments as that bill's `payments`, which have to add up to it, and a correction by changing the bill. With no `payments`, each lot's part is taken to be paid by whoever holds its deed on the due date. For a bill that was paid late, give the day that it was paid as `due`, and for installments, the day of the last one.
 - A bill that's due before the first day of its land's previous tax year is refused, whether or not it lists payments. There's no latest date, since a bill can be paid years late. So a due date that's mistyped too late, or only a little too early, isn't caught, and it can change who owes.
 - If someone has owned more than one of a bill's lots, name the `lot` of each of their payments and exemptions. Otherwise the library guesses, which can move money from one of their sales to another.
 - A sale waits for the bill of the tax year that has the seller's last day, and of each year that it has an estimate for. To make it wait for last year's bill too, give it an estimate of 0 for that year.
 - A sale is of one lot, and lots can't be merged.
 
+### A seller who stays on
+If the contract has the seller bear the tax until they hand the house over, enter the true `closing`, and that date as `possession`. It works with any clause. Say that Ann closes on `2025-02-14` with `"possession": "2025-04-01"`, and the tax is $20 a day. She then bears 90 days and $1,800, in place of 44 days and $880.
+
+- **The tax is split at possession.** The seller bears it through the day before, and the buyer from that day. With `"closing_day": "seller"`, the day of possession is the seller's. The shares, the days that an exemption comes off and the seller's last day all go by this, so a stay into the next tax year waits for that year's bill.
+- **The deed still passes at closing.** Who is taken to have paid a bill, which lots a payment could be for and the earliest date for a transfer are as they would be with no `possession`. So the buyer is taken to have paid a bill that's due during the stay. If the seller paid it, list that in its `payments`.
+- The letter gives both dates, as in "Lot p, closed February 14, 2025, possession April 1, 2025". Above the shares, it says that the tax is split at possession, and whose that day is.
+- The records are refused if a possession is before its closing, or if a buyer has an exemption for a year in which they have no day of tax.
+- They're also refused if a resale would give its buyer a day that an earlier seller stays on for. So if the land is sold again during a stay, give the resale a `possession` too.
+
 ### Payments that are guessed
-A payment *could be for* each of the bill's lots that its payer owns in the tax year, on the due date, or between the two. If there are none, it could be for those that they own at any other time. Naming a `lot` narrows this to that lot's land. A payment that could be for two or more lots is *guessed*, even if it names the lot that they were split from. A person's payments that name the same lot, or none, count as one.
+A payment *could be for* each of the bill's lots whose deed its payer holds in the tax year, on the due date, or between the two. If there are none, it could be for those that they own at any other time. Naming a `lot` narrows this to that lot's land. A payment that could be for two or more lots is *guessed*, even if it names the lot that they were split from. A person's payments that name the same lot, or none, count as one.
 
 All payments are spread as [NOTES.md](NOTES.md) says. Then, on each lot that a guessed payment could be for, what everyone is credited with has to equal the lot's part of the bill after exemptions, give or take a cent for each guessed payment that could be for it. If not, the records are refused. The message names the bill, and the payer of the first guessed payment that could be for a lot that's out. Name the lot of each of their payments, dividing any that was for several.
 
@@ -108,13 +117,14 @@ These are proved for every report that the library returns. To read the claims, 
 - The lots, their splits and their owners are just what the records say. Each bill and each sale appears once, and no land has two bills for one year.
 - No bill is due before the first day of its land's previous tax year.
 - A bill is divided among all of its own land, each part just once, for its own tax year. At each split, a lot's part goes by its weight, to within a cent.
-- On each lot, each day of that year is in exactly one share, which is that day's owner's. Before exemptions, they all pay the lot's daily rate, and each share is right to within a cent. Over many lots, those cents can add up.
+- On each lot, each day of that year is in exactly one share, which is that day's owner's, counting from possession if a sale has one. Before exemptions, they all pay the lot's daily rate, and each share is right to within a cent. Over many lots, those cents can add up.
 - A bill's shares add up to it, to the cent, and so do the payments that its owners are credited with.
 - What's taken off a person's tax is their own exemptions, in full. Apart from that, each share is what it would be if nobody had an exemption.
-- If a bill lists its payments, each person is credited with just their own. If not, only the owners on the due date are, each with their own lot's part, so long as no lot's part is below zero.
+- If a bill lists its payments, each person is credited with just their own. If not, only those who hold the deeds on the due date are, each with their own lot's part, so long as no lot's part is below zero.
 - Each lot that a guessed payment could be for is credited with its part of the bill, to within a cent for each such payment. That's checked on every call, and the check only ever blames someone who made a guessed payment ([src/payments.stet](src/payments.stet)).
 
 **Sales**
+- No possession is before its closing. A buyer is never charged for a day before possession, or before closing if the sale has none, nor a seller for a day after it. That day itself goes as `closing_day` says. Unless a bill lists its payments, neither side is taken to have paid one that's due when the other has the deed ([src/possession.stet](src/possession.stet)).
 - A sale has an account for the tax year of the seller's last day, each year with an estimate, and each year in which one side paid the other's tax, and for no other. Each has that year's estimate, what the bills say that the buyer's side overpaid, and just the land that's still unbilled.
 - Its difference counts every bill and each of its estimates just once.
 - A final sale's contract calls for no payment. Nor does a `together` sale's, if its difference is below the threshold or it has land still unbilled in one of those years. Otherwise it calls for exactly the difference, from the party who's behind. The outcome that the letter is written from gives the true reason.
@@ -132,9 +142,10 @@ The proofs stop short of these, which are only tested:
 - How much each owner on the due date pays when some lot's part is below zero.
 - The rows of an account. Only what the buyer's side overpaid in all is proved.
 - That one sale's transfers or clause change no other sale's balance, and no share.
+- That records with no `possession` get just the letters and list that they did before that field was added.
 - The reason that a yearly letter gives for each year.
 - Reading the records, the text of the letters, statements and refusals, the list of open sales, and the command.
 
-The tests are examples, and generated histories that are checked to the cent against a day-by-day model ([src/model.tests](src/model.tests)). A history has up to three parcels, splits of up to four ways, estimates for up to three years of a sale, bills that may be missing, and exemptions and payments that may name a lot. Its sales may be yearly, and have up to three transfers. The model also gives each balance, verdict and row of the list, and says which bills are refused for a guess, and who's named. Other generated trades check who's credited when the same people own lots again and again ([src/payments.tests](src/payments.tests)). A test follows the sale above from first letter to paid. A script follows the steps above for adding the library to a new project.
+The tests are examples, and generated histories that are checked to the cent against a day-by-day model ([src/model.tests](src/model.tests)). A history has up to three parcels, splits of up to four ways, estimates for up to three years of a sale, bills that may be missing, and exemptions and payments that may name a lot. Its sales may be yearly, and have a possession and up to three transfers. The model also gives each balance, verdict and row of the list, and says which bills are refused for a guess, and who's named, and which possessions are refused. Other generated trades check who's credited when the same people own lots again and again ([src/payments.tests](src/payments.tests)). A test follows the sale above from first letter to paid. A script follows the steps above for adding the library to a new project.
 
 Arithmetic and indexes that aren't proved safe are checked at run time. Records whose amounts, with their transfers, total more than about 46 quadrillion dollars are refused, so that sums fit. Writing letters and shares for 100,000 parcels takes a few seconds. One bill for 10,000 lots, each with its own exemption and payment, takes about 10 seconds, which grows with the square of the lots.
