@@ -111,36 +111,41 @@ That prints a letter for each sale. `stet add` copies the library, so run it aga
 [reprorate.stet](reprorate.stet) lists the types.
 
 ## What's proved, and what's tested
-These are proved for every report that the library returns. To read the claims, start at `settle` in [src/proration.stet](src/proration.stet).
+These are proved for every report that the library returns. To read the claims, start at `settle` in [src/proration.stet](src/proration.stet). What someone *paid the county* always means what they're credited with, so it's only as right as the bill's due date, its listed payments and any guess.
 
 **Land and bills**
 - The lots, their splits and their owners are just what the records say. Each bill and each sale appears once, and no land has two bills for one year.
 - No bill is due before the first day of its land's previous tax year.
-- A bill is divided among all of its own land, each part just once, for its own tax year. At each split, a lot's part goes by its weight, to within a cent.
+- A bill is divided among all of its own land, each part just once, for its own tax year. At each split, a lot's part before exemptions goes by its weight, to within a cent.
 - On each lot, each day of that year is in exactly one share, which is that day's owner's, counting from possession if a sale has one. Before exemptions, they all pay the lot's daily rate, and each share is right to within a cent. Over many lots, those cents can add up.
 - A bill's shares add up to it, to the cent, and so do the payments that its owners are credited with.
 - What's taken off a person's tax is their own exemptions, in full. Apart from that, each share is what it would be if nobody had an exemption.
-- If a bill lists its payments, each person is credited with just their own. If not, only those who hold the deeds on the due date are, each with their own lot's part, so long as no lot's part is below zero.
-- Each lot that a guessed payment could be for is credited with its part of the bill, to within a cent for each such payment. That's checked on every call, and the check only ever blames someone who made a guessed payment ([src/payments.stet](src/payments.stet)).
+- If a bill lists its payments, each person is credited with just their own. If not, only those who hold the deeds on the due date are credited. Each is credited with their own lot's part, so long as no lot's part is below zero.
+- Each lot that a guessed payment could be for is credited with its part of the bill, to within a cent for each such payment. That's checked on every call, and a refusal for it only ever names someone who made a guessed payment ([src/payments.stet](src/payments.stet)).
 
 **Sales**
-- No possession is before its closing. A buyer is never charged for a day before possession, or before closing if the sale has none, nor a seller for a day after it. That day itself goes as `closing_day` says. Unless a bill lists its payments, neither side is taken to have paid one that's due when the other has the deed ([src/possession.stet](src/possession.stet)).
-- A sale has an account for the tax year of the seller's last day, each year with an estimate, and each year in which one side paid the other's tax, and for no other. Each has that year's estimate, what the bills say that the buyer's side overpaid, and just the land that's still unbilled.
-- Its difference counts every bill and each of its estimates just once.
-- A final sale's contract calls for no payment. Nor does a `together` sale's, if its difference is below the threshold or it has land still unbilled in one of those years. Otherwise it calls for exactly the difference, from the party who's behind. The outcome that the letter is written from gives the true reason.
+
+The *buyer's side* is the buyer and any later owners, and the *seller's side* is the seller and any earlier ones. A sale's *difference* is what the buyer's side paid the county, less its own shares, less the credit at closing.
+
+- No possession is before its closing.
+- In the shares, the days before possession are the seller's side's, and the days after it are the buyer's side's. The day itself goes as `closing_day` says, and a sale with no possession is split at closing. A final clause or a threshold can still leave one side out of pocket for the other's days.
+- Unless a bill lists its payments, neither side is taken to have paid one that's due when the other has the deed ([src/possession.stet](src/possession.stet)).
+- A sale is settled over just these tax years: the one with the seller's last day, each with an estimate, and each whose bills show that one side paid the other's tax. So if a stay runs into the next year, give the year of closing an estimate, or the sale can be settled without that year's bill.
+- For each of those years, it has the right estimate, the right total for what the buyer's side paid beyond its shares, and just the land that's still unbilled. Its difference counts every bill and each of its estimates just once.
+- A final sale's contract calls for no payment. Nor does a `together` sale's, if its difference is below the threshold or it has land still unbilled in one of those years. Otherwise it calls for exactly the difference, from the party who's behind. The reason that its letter is written from is the true one.
 - A yearly sale's contract calls for the sum of the differences that reach the threshold, over just the years whose land is all billed. An adjusting sale's waiting years are just those with land still unbilled.
 - Each transfer is by its sale's seller or buyer, is dated no earlier than the closing, and names no year or one with an estimate.
-- The balance, and which transfers count in it, follow the rules above ([src/settlements.stet](src/settlements.stet)). The part that's called a return is no more than its payer has received and kept, and the rest is no more than the contract calls for from them.
-- With the same accounts, entering the balance as a transfer that names no year makes it 0. That a transfer leaves the accounts the same is only tested.
-- If every sale is reopened in full, each owner ends up having paid just their own share, counting transfers and balances ([src/balances.stet](src/balances.stet)). That means that no sale is final, waiting for a bill, or held back by its threshold in any year.
+- The balance, and which transfers count in it, follow the rules above ([src/settlements.stet](src/settlements.stet)). Nobody is asked to return more than they've received and kept, or to pay more beyond that than the contract calls for from them.
+- Entering the balance as a transfer that names no year makes it 0, so long as each year's figures stay the same. That a transfer doesn't change them is only tested.
+- If no sale in the records is final, waiting for a bill, or held back by its threshold in any year, each owner ends up having paid just their own share. That counts what they paid the county, the credits at closing, transfers and balances ([src/balances.stet](src/balances.stet)). The proof says nothing about records that have even one such sale, on any parcel.
 
 The proofs stop short of these, which are only tested:
 - That good records are accepted, and that other contradictions, such as the sale of a lot that was already split, are refused. The proofs don't say that there will be a report.
 - Who gets an odd cent, and the order of a lot's sales on one day.
-- How one person's exemption or payment is spread over their own lots and their times as owner, including when it names a lot. That can change which sales the money passes through.
+- How one person's exemption or payment is spread over their own lots and their times as owner, including when it names a lot. That can change which sales the money passes through, and so who ends up out of pocket if one is final or has a threshold.
 - That guesses which add up are accepted, and which of several guessed payments a refusal blames.
 - How much each owner on the due date pays when some lot's part is below zero.
-- The rows of an account. Only what the buyer's side overpaid in all is proved.
+- The rows of a letter's tables of shares. Only each year's total, of what the buyer's side paid beyond its shares, is proved.
 - That one sale's transfers or clause change no other sale's balance, and no share.
 - That records with no `possession` get just the letters and list that they did before that field was added.
 - The reason that a yearly letter gives for each year.
