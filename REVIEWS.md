@@ -28,3 +28,31 @@ Each of these follows the ticket, README.md or NOTES.md, but could hurt a user. 
 10. The sale says `"closing_day": "seller"`, and Bo resells on the day of closing, with a later possession and the default `closing_day`. No day's tax has two owners, yet the message is about the day of closing. Saying `seller` on the resale gets past it, but moves a day of tax from its buyer to Bo.
 
 **Wording.** A final sale's letter says "made the tax split at closing final", and then "The tax is split at possession".
+
+## 2027-01-07, at 83ea0be
+**No bug found.** This review looked where the one above didn't.
+
+### What was tried
+- 6,000 drawn histories, against a new model that follows NOTES.md. Their payments and exemptions name no lot, their own lot or one that it was split from, and a few people own the same land again and again. The model agreed on all 4,386 that were accepted, with 21,665 sales and 2,827 guessed payments. It also agreed on the 1,301 that were refused for a guess, and on who was named, and on the 313 that were refused for an exemption.
+- The letters of those histories, read back from their text: each row of shares, each year's difference, what a yearly letter says that each year calls for, the returns, and how many transfers are marked as not counted.
+- NOTES.md's rules 11 and 13, against builds from before those fields were added. The output was the same, byte for byte, on 777 and 3,191 histories.
+- About 100 spellings of amounts, dates, clauses and names, with nulls, exponents, escaped field names and other encodings. Each was read rightly or refused.
+- Files: a link, a loop of links, a folder, a slow pipe, closed input and output, and the program piped into itself.
+- The library, from another project: writing records as JSON and reading them back, entering each balance as a transfer, and catching a refusal.
+- Size: 100,000 parcels with 300,000 sales and a million bills took 6 seconds. Case 7 has the slowest shape.
+
+### For the owner to decide
+None of these is a bug by the written rules, but each could hurt a user, and none gives a warning. The defaults are those of the review above.
+
+1. **An exemption that's entered as its assessed value is believed.** Ann sells to Bo on 2025-04-01, and the bill is $6,800 after her exemption of $500, so she owes him $1,300. Enter the exemption's $25,000 of assessed value instead, and Bo owes her $17,158.90. An exemption can be more than the bill, so should the letter ask for a check when it is?
+2. **What's entered twice counts twice.** With her $500 exemption listed twice, Ann owes $923.29, and not $1,300. With a transfer of $300 listed twice, Bo is told to return $300 that he never had.
+3. **A bill under the parcel's old number is spread over all of its lots.** A split can't give a new lot the parcel's id, though a county may keep that number for what's left. Ann splits p in 2024, keeps a, and sells b to Bo on 2025-07-01. If a's $3,650 bill is entered on p, the sale stops waiting, and she owes $905. With each lot's own bill, she owes $1,810. The slip is only caught when b's bill is entered.
+4. **A late payment that's refused from a new buyer is misplaced for one who owned the land before.** Ann sells p to Bo on 2024-07-01 (final). He splits it on 2025-06-01, and sells her b on 2025-07-01, with credits of $3,650 for 2024 and $1,810 for 2025. The 2024 bill, due on 2025-03-01, is still unpaid. It then lists $3,650 from Bo for a, and $3,650 from Ann for b. Her payment counts for her first time as owner, so the letter says "it was the seller's side that paid", and that she owes Bo $3,650. With the day of payment as `due`, as README.md asks, nobody owes anything.
+5. **Two people with one name are taken for one.** On 2025-04-01, Ann sells a to one Bo, and b to another. She paid the $6,800 bill on 2025-03-01, and the first Bo's exemption of $500 names no lot. Each is asked for $2,500, where $2,250 and $2,750 are right. README.md doesn't say that different people need different names.
+6. **An odd cent reopens a finished sale.** On 2024-01-01, Ann sells a to Cy and b to Bo, with exact credits. The 2025 bill is $7,300.01, and lists $3,650 from Cy and $3,650.01 from Bo. Both sales return to the open list, each for $0.01.
+7. **One bill for 10,000 lots can take 25 seconds,** where the owner accepted about 10. That's when each lot's exemption and payment name the parcel as their `lot`. Naming each one's own lot takes 6 seconds, and naming none takes 9.
+
+**Wording, and the command.**
+- If a bill is due during a stay, the letter's table gives that day to the seller. The next line says "We assume that the owner on the due date, March 15, 2025, paid", and means the buyer, who has the deed.
+- If a neighbor's exemption is $350 more than their lot's tax, Bo is taken to have paid $3,300 of his $3,650, and owes Ann $350. His letter doesn't mention the exemption, or say why he paid less.
+- With `--sale` given twice, only the second sale's letter is written.
