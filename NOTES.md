@@ -1,11 +1,9 @@
 # Notes
 
 ## Questions about the spec
-These are open.
+None is open. The owner has decided each of these.
 - **What if a buyer resells while the first seller is still in the house?** If the resale's buyer would bear tax before the first seller's days are over, the two contracts give the same days to two people, which breaks rule 1. Choosing one would override the other, so the records are refused, naming both sales. They're accepted once the resale has a `possession` that's late enough.
 - **What if a buyer has an exemption for a year in which they hold the deed, but don't yet have possession?** They have no day for it to come off, so the records are refused, like those of any holder with no days.
-
-The owner has decided each of these.
 - **What if an exemption is larger than its holder's share?** A seller who left in January may hold an exemption for the whole year. Giving the rest to the other owners would break "benefits only its holder", and dropping it would break "the shares equal the bill". So the holder keeps all of it, and their share is negative.
 - **What if an exemption's holder has no day of that year on that land?** The records are refused. It's most likely a misspelled name, or an exemption that the county left on by mistake and will take back.
 - **What if a final sale keeps an exemption from reaching its holder?** The contract wins. The shares still give the exemption to its holder alone, but a final sale, or a difference below the threshold, moves no money. A final sale moves none even where a neighbor's exemption lowered what its buyer paid the county.
