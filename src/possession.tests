@@ -1,9 +1,11 @@
 // Sales whose seller stays on, from the records to the verdict and the list.
-import ./helpers { date, day, refusal, sale, split, stayed_on, transfer, yearly }
+import ./helpers { date, day, refusal, sale, split, stayed_on, together, transfer, yearly }
 import ./letters
 import ./open_sales
 import ./proration { settle }
-import ./records { Bill, Estimate, Exemption, Party, Payment, Records, Sale, Transfer }
+import ./records {
+  Adjustment, Bill, Clause, Estimate, Exemption, Party, Payment, Records, Sale, Transfer,
+}
 
 fn verdict(of: Records) -> Text { letters.write(settle(of).settlements[0]).lines()[5] }
 
@@ -41,6 +43,26 @@ test "a possession before the closing is refused" {
   records.sales[0].possession = date("2025-02-13")
   records.sales[0].closing_day = each(Party.all)
   expect refusal(records) == "sale S1: its possession is on 2025-02-13, which is before its closing"
+}
+
+test "a possession more than 1,000 days after the closing is refused" {
+  var records = stayed_on()
+  mistyped = each("2052-04-01", "2027-11-12")
+  records.sales[0].possession = date(mistyped)
+  records.sales[0].clause = each(yearly, together, Clause.final)
+  records.sales[0].closing_day = each(Party.all)
+  expect refusal(records)
+    == "sale S1: its possession is on {mistyped}, which is more than 1,000 days after its closing on 2025-02-14"
+}
+
+test "a possession up to 1,000 days after the closing is believed" {
+  var records = stayed_on()
+  records.sales[0].clause = :adjust(Adjustment { settle: :yearly })
+  expect verdict(records) == "Ann owes Bo $300.00."
+
+  records.sales[0].possession = date("2027-11-11")
+  records.sales[0].closing_day = each(Party.all)
+  expect verdict(records) == "Ann owes Bo $5,800.00."
 }
 
 test "a bill that's due while the seller stays on is the buyer's to pay, unless it says otherwise" {

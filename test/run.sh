@@ -94,6 +94,16 @@ for command in letters shares open; do
   test ! -s out
 done
 
+for mistyped in 2052-04-01 2027-11-12; do
+  with_possession "$mistyped"
+  for command in letters shares open; do
+    expect_exit 1 "$PROGRAM" "$command" possession.json
+    expect_text err "sale S1: its possession is on $mistyped"
+    expect_text err 'closing on 2025-02-14'
+    test ! -s out
+  done
+done
+
 expect_exit 2 "$PROGRAM" letters missing
 expect_text err 'no such file or folder'
 
