@@ -933,10 +933,13 @@ fn county_payments(of: Records) -> List<List<Usd>> {
   proration.settle(of).divisions[0].lots.map(lot => lot.shares.map(share => share.paid))
 }
 
-test "a possession is refused just when it's before closing, or gives one day to two owners" (
+// The days from closing to possession, which may be a few too few or too many.
+type EnteredStay = Int where -2 <= it <= 1002
+
+test "a possession is refused just when it's too early or late, or gives one day to two owners" (
   story: Story,
   pick: Pick,
-  stay: Stay?,
+  stay: EnteredStay?,
 ) {
   var world = drawn_world(story)
   world.records.bills = []
@@ -944,11 +947,17 @@ test "a possession is refused just when it's before closing, or gives one day to
 
   at = pick % world.records.sales.size
   closing = world.records.sales[at].closing
-  world.records.sales[at].possession = stay.map(days => later(closing, days - 2))
+  world.records.sales[at].possession = stay.map(days => later(closing, days))
   sales = world.records.sales
-  if stay is some(days) and days < 2 {
+  if stay is some(days) and days < 0 {
     expect proration.settle(world.records) fails :possession_before_closing(id, _)
       and id == sales[at].id
+    return
+  }
+
+  if stay is some(days) and days > 1000 {
+    expect refusal(world.records)
+      == "sale {sales[at].id}: its possession is on {later(closing, days)}, which is more than 1,000 days after its closing on {closing}"
     return
   }
 

@@ -11,7 +11,7 @@ import ./shares { LotTax }
 pub proof fn each_side_keeps_its_own(records: Records, sale: Sale) {
   require records.sales.has(sale)
   claim if settle(records) returns _ and sale.possession is some(possession) {
-    possession >= sale.closing
+    possession >= sale.closing and possession.day_number() - sale.closing.day_number() <= 1000
   }
 
   claim if settle(records) returns report {
@@ -22,7 +22,7 @@ pub proof fn each_side_keeps_its_own(records: Records, sale: Sale) {
 
   if settle(records) returns report {
     if Land.new(records) returns land {
-      is_in_order(sale, records, land)
+      is_in_time(sale, records, land)
       prove every division in report.divisions {
         every lot in division.lots { is_fair_to(sale, division.bill, lot) }
       } by {
@@ -57,9 +57,11 @@ spec fn is_buyers(day: Int, from: Date, sale: Sale) -> Bool {
   day > from.day_number() or (day == from.day_number() and sale.closing_day is :buyer)
 }
 
-proof fn is_in_order(sale: Sale, records: Records, land: Land) {
+proof fn is_in_time(sale: Sale, records: Records, land: Land) {
   require land.is_from(records) and records.sales.has(sale)
-  claim if sale.possession is some(possession) { possession >= sale.closing }
+  claim if sale.possession is some(possession) {
+    possession >= sale.closing and possession.day_number() - sale.closing.day_number() <= 1000
+  }
 
   is_in_title(land, records, sale)
 }
