@@ -45,8 +45,8 @@ If the contract has the seller bear the tax until they hand the house over, ente
 - **The tax is split at possession.** The seller bears it through the day before, and the buyer from that day. With `"closing_day": "seller"`, the day of possession is the seller's. The shares, the days that an exemption comes off and the seller's last day all go by this, so a stay into the next tax year waits for that year's bill.
 - **The deed still passes at closing.** Who is taken to have paid a bill, which lots a payment could be for and the earliest date for a transfer are as they would be with no `possession`. So the buyer is taken to have paid a bill that's due during the stay. If the seller paid it, list that in its `payments`.
 - The letter gives both dates, as in "Lot p, closed February 14, 2025, possession April 1, 2025". Above the shares, it says that the tax is split at possession, and whose that day is.
-- The records are refused if a possession is before its closing, or if a buyer has an exemption for a year in which they have no day of tax.
-- They're also refused if a resale would give its buyer a day that an earlier seller stays on for. So if the land is sold again during a stay, give the resale a `possession` too.
+- The records are refused if a possession is before its closing, or more than 1,000 days after it. One that's mistyped within the 1,000 days isn't flagged, and it can change who owes.
+- They're also refused if a buyer has an exemption for a year in which they have no day of tax, or if a resale would give its buyer a day that an earlier seller stays on for. So if the land is sold again during a stay, give the resale a `possession` too.
 
 ### Payments that are guessed
 A payment *could be for* each of the bill's lots whose deed its payer holds in the tax year, on the due date, or between the two. If there are none, it could be for those that they own at any other time. Naming a `lot` narrows this to that lot's land. A payment that could be for two or more lots is *guessed*, even if it names the lot that they were split from. A person's payments that name the same lot, or none, count as one.
@@ -127,7 +127,7 @@ These are proved for every report that the library returns. To read the claims, 
 
 The *buyer's side* is the buyer and any later owners, and the *seller's side* is the seller and any earlier ones. A sale's *difference* is what the buyer's side paid the county, less its own shares, less the credit at closing.
 
-- No possession is before its closing.
+- No possession is before its closing, or more than 1,000 days after it.
 - In the shares, the days before possession are the seller's side's, and the days after it are the buyer's side's. The day itself goes as `closing_day` says, and a sale with no possession is split at closing. A final clause or a threshold can still leave one side out of pocket for the other's days.
 - Unless a bill lists its payments, neither side is taken to have paid one that's due when the other has the deed ([src/possession.stet](src/possession.stet)).
 - A sale is settled over just these tax years: the one with the seller's last day, each with an estimate, and each whose bills show that one side paid the other's tax. So if a stay runs into the next year, give the year of closing an estimate, or the sale can be settled without that year's bill.

@@ -144,6 +144,7 @@ test "a yearly sale settles the year of closing while the year of possession wai
 
 test "a stay until the last date is settled" {
   var records = stayed_on()
+  records.sales[0].closing = date("9998-02-14")
   records.sales[0].possession = date("9998-12-31")
   records.sales[0].closing_day = each(Party.all)
   expect shares(records) == ["Ann 365 7300.00", "Bo 0 0.00"]

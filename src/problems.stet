@@ -1,6 +1,6 @@
 // The ways that records can contradict one another. Each is refused, since any guess would put
 // someone's tax on someone else.
-import ./records { Date, Name, Usd }
+import ./records { Date, Name, Usd, max_stay }
 
 pub type Kind = lot | sale | bill
 
@@ -9,6 +9,7 @@ pub type Problem =
   | sold_to_self(sale: Name)
   | closing_day_claimed_twice(sale: Name)
   | possession_before_closing(sale: Name, possession: Date)
+  | possession_too_late(sale: Name, possession: Date, closing: Date)
   | sold_during_stay(sale: Name, earlier: Name)
   | repeated_id(kind: Kind, id: Name)
   | unknown_lot(lot: Name)
@@ -38,6 +39,7 @@ pub Problem is Shown {
       :closing_day_claimed_twice(sale) => "sale {sale}: it gives the buyer the day of closing, which an earlier sale that day gave to its seller"
       :possession_before_closing(sale, possession) =>
         "sale {sale}: its possession is on {possession}, which is before its closing"
+      :possession_too_late(sale, possession, closing) => "sale {sale}: its possession is on {possession}, which is more than {max_stay.with_commas()} days after its closing on {closing}"
       :sold_during_stay(sale, earlier) => "sale {sale}: it gives the buyer days of tax that sale {earlier} gives to a seller who stays on, so it needs a later possession"
       :repeated_id(kind, id) => "there's more than one {kind.name} {id}"
       :unknown_lot(lot) => "{lot} isn't a parcel, or a lot that was split from one"

@@ -51,6 +51,9 @@ pub data Sale {
   transfers: List<Transfer> = [],
 }
 
+// A possession that's more days than this after its closing is taken for a mistyped year.
+pub const max_stay = 1000
+
 pub type Party = seller | buyer
 
 // The contract's adjustment clause.

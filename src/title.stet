@@ -1,7 +1,7 @@
 // The chain of title: who holds a lot's deed on each day, and who bears its tax.
 import ./days { Day, Span }
 import ./problems { Problem }
-import ./records { Date, Name, Party, Sale }
+import ./records { Date, Name, Party, Sale, max_stay }
 
 // One owner's turn, which lasts until the next one starts. It has no days if they resold at once.
 pub data Tenure {
@@ -20,8 +20,8 @@ pub type Title { pub readonly tenures: List<Tenure> }
     }
   }
 
-  // Nobody bears tax before they have the deed.
-  claim every tenure in @tenures { tenure.start <= tenure.taxed_from }
+  // Nobody bears tax before they have the deed, and no seller stays on beyond the limit.
+  claim every tenure in @tenures { 0 <= tenure.taxed_from - tenure.start <= max_stay }
 
 const before_any_bill: Day = days.all_time.start
 
@@ -179,8 +179,11 @@ fn Title.record_sale(edit self, sale: Sale) {
 
   if sale.buyer == owner { fail Problem.sold_to_self(sale.id) }
 
-  if sale.possession is some(possession) and possession < sale.closing {
-    fail Problem.possession_before_closing(sale.id, possession)
+  if sale.possession is some(possession) {
+    if possession < sale.closing { fail Problem.possession_before_closing(sale.id, possession) }
+    if possession.day_number() - sale.closing.day_number() > max_stay {
+      fail Problem.possession_too_late(sale.id, possession, sale.closing)
+    }
   }
 
   start = first_day_from(sale.closing, sale.closing_day)
