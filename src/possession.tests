@@ -4,7 +4,7 @@ import ./letters
 import ./open_sales
 import ./proration { settle }
 import ./records {
-  Adjustment, Bill, Clause, Estimate, Exemption, Party, Payment, Records, Sale, Transfer,
+  Adjustment, Bill, Clause, Estimate, Exemption, Party, Payment, Records, Sale, Settling, Transfer,
 }
 
 fn verdict(of: Records) -> Text { letters.write(settle(of).settlements[0]).lines()[5] }
@@ -63,6 +63,7 @@ test "a possession up to 1,000 days after the closing is believed" {
   records.sales[0].possession = date("2027-11-11")
   records.sales[0].closing_day = each(Party.all)
   expect verdict(records) == "Ann owes Bo $5,800.00."
+  expect rows(records) == ["S1,p,Ann,Bo,5800.00,2026 2027"]
 }
 
 test "a bill that's due while the seller stays on is the buyer's to pay, unless it says otherwise" {
@@ -112,6 +113,57 @@ test "a stay into the next year waits for its bill, and takes the seller's exemp
   records.bills[1].exemptions = [Exemption { holder: "Ann", amount: 500 }]
   expect shares(records) == ["Ann 31 120.00", "Bo 334 6680.00"]
   expect verdict(records) == "Ann owes Bo $420.00."
+}
+
+fn credited_for_2026() -> Records {
+  var records = over_new_year()
+  records.sales[0].estimates = [Estimate { year: 2026, credit: 620 }]
+  records
+}
+
+test "a stay into the next year waits for the year of closing too, with no estimate for it" {
+  var records = credited_for_2026()
+  (settling, waiting) = each(
+    (Settling.together, "The estimate stands for now, and no payment is due yet."),
+    (Settling.yearly, "No payment is due yet."),
+  )
+  records.sales[0].clause = :adjust(Adjustment { settle: settling })
+  only_t26 = Records { ..records, bills: [t26()] }
+  expect verdict(only_t26) == waiting
+  expect rows(only_t26) == ["S1,p,,,0.00,2025"]
+
+  records.bills.push(t26())
+  expect verdict(records) == "Ann owes Bo $7,300.00."
+}
+
+test "a final sale shows each year of a stay, and waits for none" {
+  var records = Records { ..credited_for_2026(), bills: [t26()] }
+  records.sales[0].clause = :final
+  expect rows(records) == []
+  expect letters.write(settle(records).settlements[0]).contains("Tax year {each(2025, 2026)}:")
+}
+
+test "a sale waits for every year from the seller's last without the stay to their last with it" {
+  var records = Records { ..credited_for_2026(), bills: [] }
+  (closing, possession, whose_day, years) = each(
+    ("2025-12-15", "2026-02-01", Party.buyer, "2025 2026"),
+    ("2025-12-15", "2028-02-01", Party.buyer, "2025 2026 2027 2028"),
+    ("2026-01-01", "2026-02-01", Party.buyer, "2025 2026"),
+    ("2026-01-01", "2026-02-01", Party.seller, "2026"),
+  )
+  records.sales[0].closing = date(closing)
+  records.sales[0].possession = date(possession)
+  records.sales[0].closing_day = whose_day
+  expect rows(records) == ["S1,p,,,0.00,{years}"]
+}
+
+test "the years of a stay are tax years, whenever those start" {
+  var records = Records { ..credited_for_2026(), bills: [] }
+  records.parcels[0].tax_year_starts = 7
+  expect rows(records) == ["S1,p,,,0.00,2025 2026"]
+
+  records.sales[0].estimates = []
+  expect rows(records) == ["S1,p,,,0.00,2025"]
 }
 
 test "an exemption is refused if its holder has the deed that year, but no day of its tax" {
