@@ -77,15 +77,24 @@ pub spec fn are_accounts_of(
       every at in 0..later { accounts[at].year < account.year }
     })
     and (every account in accounts {
-      account.days.has(title.sellers_last_day(sale)) or counts(account.year, sale, divisions)
+      has_a_last_day(account.days, sale) or counts(account.year, sale, divisions)
     })
-    // No year is left out.
-    and (any account in accounts { account.days.has(title.sellers_last_day(sale)) })
+    // No year is left out, and so nor is any day that the seller stays on for.
+    and (every day: Int {
+      if title.sellers_last_day_with_deed(sale) <= day <= title.sellers_last_day(sale) {
+        any account in accounts { account.days.has(day) }
+      }
+    })
     and every year: Int {
       if counts(year, sale, divisions) {
         any account in accounts { account.year == year }
       }
     }
+}
+
+// Says whether a year has the seller's last day with the deed, or a day that they stay on for.
+spec fn has_a_last_day(year: Span, sale: Sale) -> Bool {
+  title.sellers_last_day_with_deed(sale) < year.end and year.start <= title.sellers_last_day(sale)
 }
 
 spec fn estimated(sale: Sale, year: Int) -> Int {

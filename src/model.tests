@@ -465,7 +465,8 @@ fn World.overpaid(self, sale: Sale, stints: [Stint]) -> List<Int> {
 
 // `stints` has those of each bill in the records.
 fn World.reckonings(self, sale: Sale, stints: [List<Stint>]) -> List<Reckoning> {
-  sellers_last_day = later(first_day_of_tax(sale), -1)
+  without_stay = later(first_day_of_tax(Sale { ..sale, possession: none }), -1)
+  last_days = without_stay.through(later(first_day_of_tax(sale), -1))
   var reckonings = List<Reckoning>()
   for year in first_year - 1..first_year + 8 {
     var overpaid = List<Int>(), billed = List<Name>()
@@ -476,7 +477,8 @@ fn World.reckonings(self, sale: Sale, stints: [List<Stint>]) -> List<Reckoning> 
     }
 
     estimate = sale.estimates.first_where(estimate => estimate.year == year)
-    is_sellers_last = @plot(sale.lot).days_of(year).has(sellers_last_day)
+    days = @plot(sale.lot).days_of(year)
+    is_sellers_last = last_days.any(day => days[0] <= day <= days[days.size - 1])
     if is_sellers_last or estimate is not none or overpaid.any(cents => cents != 0) {
       reckonings.push(Reckoning {
         year,
@@ -931,6 +933,32 @@ test "possessions change nobody's payments to the county, and no refusal of one"
 
 fn county_payments(of: Records) -> List<List<Usd>> {
   proration.settle(of).divisions[0].lots.map(lot => lot.shares.map(share => share.paid))
+}
+
+type LongStay = Int where 0 <= it <= 1000
+
+test "giving a sale a possession never stops it from waiting for a year" (
+  story: Story,
+  is_late: [Bool; 7],
+  stay: LongStay,
+) {
+  drawn = reopened_in_full(without_late_bills(world_of(story).records, is_late))
+  for at, sale in drawn.sales {
+    // Changing a possession can clash with another sale or an exemption.
+    without = waiting_years(drawn, at, none) else continue
+    for possession in [sale.possession, later(sale.closing, stay)] {
+      years = waiting_years(drawn, at, possession) else continue
+      expect without.all(year => years.has(year))
+    }
+  }
+}
+
+// Returns the years that one sale waits for with this possession, or none if that's refused.
+fn waiting_years(of: Records, at: Int, possession: Date?) -> List<Int>? {
+  var changed = copy of
+  changed.sales[at].possession = possession
+  report = proration.settle(changed) catch _ { return none }
+  report.settlements[at].waiting_years
 }
 
 // The days from closing to possession, which may be a few too few or too many.

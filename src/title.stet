@@ -65,7 +65,7 @@ pub spec fn Title.passes_by(self, at: Int, sale: Sale) -> Bool {
     and @tenures[at - 1].owner == sale.seller
     and @tenures[at].owner == sale.buyer
     and @tenures[at].sale == sale.id
-    and @tenures[at].start == sellers_last_day(Sale { ..sale, possession: none }) + 1
+    and @tenures[at].start == sellers_last_day_with_deed(sale) + 1
     and @tenures[at].taxed_from == sellers_last_day(sale) + 1
 }
 
@@ -203,6 +203,11 @@ fn Title.latest(self) -> read Tenure { @tenures[@tenures.size - 1] }
 // Returns the last day whose tax the seller bears.
 pub spec fn sellers_last_day(sale: Sale) -> Int {
   (sale.possession else sale.closing).day_number() - if sale.closing_day is :seller { 0 } else { 1 }
+}
+
+// Returns what that day would be with no possession.
+pub spec fn sellers_last_day_with_deed(sale: Sale) -> Int {
+  sellers_last_day(Sale { ..sale, possession: none })
 }
 
 pub fn buyers_first_day(sale: Sale) -> Day {
