@@ -9,7 +9,7 @@ None is open. The owner has decided each of these.
 - **What if a final sale keeps an exemption from reaching its holder?** The contract wins. The shares still give the exemption to its holder alone, but a final sale, or a difference below the threshold, moves no money. A final sale moves none even where a neighbor's exemption lowered what its buyer paid the county.
 - **Is the threshold for each tax year, or for the sale?** For the sale, which is settled when the bills for all of its years are in. But if its clause says `yearly`, it's for each year, and each is settled when its own bills are in.
 - **What if a bill comes for a year that a sale has no estimate for?** If one side paid the other's tax, that year is added to the sale, even one that had looked settled. Each letter gives the whole amount since closing, less the transfers that count, and says that it replaces earlier ones.
-- **Does a sale wait for last year's bill?** Only if it has an estimate for that year, or the seller's last day is in it. An estimate with a credit of 0 makes it wait.
+- **Does a sale wait for last year's bill?** Only if it has an estimate for that year, or the seller's last day is in it, or would be with no `possession`. An estimate with a credit of 0 makes it wait.
 - **Who paid the bill?** The spec doesn't say, and who owes whom depends on it. Unless a bill lists its payments, each lot's part is taken to be paid by whoever holds that lot's deed on the due date.
 - **Which lots is a payment for, if it could be for several?** Payments have no dates, so it's a guess, by the rule below. The guess isn't to be sharpened. Where it doesn't add up, the records are refused, as README.md says.
 - **Should odd cents be settled for each lot, or for the whole bill?** For each lot, as if it had its own bill. So the cents add up for someone who sold land that was then split: 22 cents on an $8,000 bill for 200 equal lots, and $8.22 for 2,000.
@@ -32,6 +32,7 @@ None is open. The owner has decided each of these.
 11. Records with no transfers and no yearly clause get the shares and letters that they did before those fields were added.
 12. Unless a bill lists its payments, whoever holds the deed on its due date is taken to have paid it. The deed passes at closing, whatever the possession.
 13. Records with no `possession` get the shares, letters and list that they did before that field was added.
+14. Giving a sale a possession never stops it from waiting for a year that it would have waited for.
 
 ## Other rules
 - A bill is divided among the lots that exist at the end of its tax year or on its due date, whichever is later.
@@ -44,7 +45,7 @@ None is open. The owner has decided each of these.
 - If that leaves two times that a payer owned one lot, the payment counts for the last time that they took it by the due date, or if they hadn't yet, for the first time.
 - A payment of 0 can be guessed like any other. A guess that could be for a lot whose part is below zero, beyond the odd cents, is always refused.
 - A payment could be for a lot that its payer bought and resold on one day, if that's in the tax year, on the due date or between the two, but not on the first day of that time.
-- A sale is settled over the tax year of the seller's last day, each year that it has an estimate for, and any other billed year in which one side paid the other's tax. A year with no estimate counts as a credit of 0.
+- A sale is settled over every tax year from the one that would have the seller's last day with no `possession` through the one that has it, each year that it has an estimate for, and any other billed year in which one side paid the other's tax. A year with no estimate counts as a credit of 0.
 - Sales of one lot on one day are put in the order that makes each seller the owner. If an owner sells it twice that day, the one that's listed first comes first.
 - A letter gives a sale's possession even if it's on the day of closing.
 - A letter marks every transfer as not counted on a sale that's final, or that has nothing settled yet.

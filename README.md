@@ -36,13 +36,14 @@ They're one JSON object with four lists, as in [examples/elm-street.json](exampl
 - Land has one bill for a year, on the parcel or on its lots. Enter installments as that bill's `payments`, which have to add up to it, and a correction by changing the bill. With no `payments`, each lot's part is taken to be paid by whoever holds its deed on the due date. For a bill that was paid late, give the day that it was paid as `due`, and for installments, the day of the last one.
 - A bill that's due before the first day of its land's previous tax year is refused, whether or not it lists payments. There's no latest date, since a bill can be paid years late. So a due date that's mistyped too late, or only a little too early, isn't caught, and it can change who owes.
 - If someone has owned more than one of a bill's lots, name the `lot` of each of their payments and exemptions. Otherwise the library guesses, which can move money from one of their sales to another.
-- A sale waits for the bill of the tax year that has the seller's last day, and of each year that it has an estimate for. To make it wait for last year's bill too, give it an estimate of 0 for that year.
+- A sale waits for the bill of the tax year that has the seller's last day, of each year of a stay (see below), and of each year that it has an estimate for. To make it wait for last year's bill too, give it an estimate of 0 for that year.
 - A sale is of one lot, and lots can't be merged.
 
 ### A seller who stays on
 If the contract has the seller bear the tax until they hand the house over, enter the true `closing`, and that date as `possession`. It works with any clause. Say that Ann closes on `2025-02-14` with `"possession": "2025-04-01"`, and the tax is $20 a day. She then bears 90 days and $1,800, in place of 44 days and $880.
 
-- **The tax is split at possession.** The seller bears it through the day before, and the buyer from that day. With `"closing_day": "seller"`, the day of possession is the seller's. The shares, the days that an exemption comes off and the seller's last day all go by this, so a stay into the next tax year waits for that year's bill.
+- **The tax is split at possession.** The seller bears it through the day before, and the buyer from that day. With `"closing_day": "seller"`, the day of possession is the seller's. The shares, the days that an exemption comes off and the seller's last day all go by this.
+- **The sale takes in every year of the stay,** from the tax year that would have the seller's last day with no `possession`, through the one that has it. They're waited for, settled and shown like its other years, with or without an estimate. So a stay from `2025-12-15` to `2026-02-01` waits for the bills of both 2025 and 2026.
 - **The deed still passes at closing.** Who is taken to have paid a bill, which lots a payment could be for and the earliest date for a transfer are as they would be with no `possession`. So the buyer is taken to have paid a bill that's due during the stay. If the seller paid it, list that in its `payments`.
 - The letter gives both dates, as in "Lot p, closed February 14, 2025, possession April 1, 2025". Above the shares, it says that the tax is split at possession, and whose that day is.
 - The records are refused if a possession is before its closing, or more than 1,000 days after it. One that's mistyped within the 1,000 days isn't flagged, and it can change who owes.
@@ -130,7 +131,7 @@ The *buyer's side* is the buyer and any later owners, and the *seller's side* is
 - No possession is before its closing, or more than 1,000 days after it.
 - In the shares, the days before possession are the seller's side's, and the days after it are the buyer's side's. The day itself goes as `closing_day` says, and a sale with no possession is split at closing. A final clause or a threshold can still leave one side out of pocket for the other's days.
 - Unless a bill lists its payments, neither side is taken to have paid one that's due when the other has the deed ([src/possession.stet](src/possession.stet)).
-- A sale is settled over just these tax years: the one with the seller's last day, each with an estimate, and each whose bills show that one side paid the other's tax. So if a stay runs into the next year, give the year of closing an estimate, or the sale can be settled without that year's bill.
+- A sale is settled over just these tax years: each from the one with the seller's last day with the deed through the one with their last day of tax, each with an estimate, and each whose bills show that one side paid the other's tax.
 - For each of those years, it has the right estimate, the right total for what the buyer's side paid beyond its shares, and just the land that's still unbilled. Its difference counts every bill and each of its estimates just once.
 - A final sale's contract calls for no payment. Nor does a `together` sale's, if its difference is below the threshold or it has land still unbilled in one of those years. Otherwise it calls for exactly the difference, from the party who's behind. The reason that its letter is written from is the true one.
 - A yearly sale's contract calls for the sum of the differences that reach the threshold, over just the years whose land is all billed. An adjusting sale's waiting years are just those with land still unbilled.
@@ -147,6 +148,7 @@ The proofs stop short of these, which are only tested:
 - How much each owner on the due date pays when some lot's part is below zero.
 - The rows of a letter's tables of shares. Only each year's total, of what the buyer's side paid beyond its shares, is proved.
 - That one sale's transfers or clause change no other sale's balance, and no share.
+- That giving a sale a possession never stops it from waiting for a year. The proofs leave out a year that it only has because one side paid the other's tax.
 - That records with no `possession` get just the letters and list that they did before that field was added.
 - The reason that a yearly letter gives for each year.
 - Reading the records, the text of the letters, statements and refusals, the list of open sales, and the command.

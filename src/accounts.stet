@@ -5,13 +5,14 @@
 // seller in turn looks to the sale before. So money only passes between the parties to a contract.
 part boundaries, proofs/accounts
 
+import time
 import ./bills { Division }
 import ./coverage { Coverage, are_unbilled }
-import ./days { Span }
-import ./land { Land }
+import ./days { Day, Span }
+import ./land { Land, is_in_title }
 import ./owing
 import ./problems { Problem }
-import ./records { Bill, Date, Name, Party, Sale, Usd }
+import ./records { Bill, Date, Name, Party, Records, Sale, Usd }
 import ./shares { Share }
 import ./title
 
@@ -145,8 +146,9 @@ pub fn Books.new(divisions: [Division], take coverage: Coverage) -> Books {
 
 pub spec fn Books.is_on(self, land: Land) -> Bool { land.is_forest() and @coverage.is_of(land) }
 
-// Returns a sale's accounts, oldest first. It has one for the seller's last year, for each year
-// with an estimate, and for any other year in which one side paid the other's tax.
+// Returns a sale's accounts, oldest first. It has one for each year from the seller's last with
+// the deed to their last of tax, for each year with an estimate, and for any other year in which
+// one side paid the other's tax.
 pub fn Books.accounts(self, land: Land, sale: Sale) -> List<Account> {
   proved require @is_on(land)
   claim if succeeds {
@@ -157,10 +159,13 @@ pub fn Books.accounts(self, land: Land, sale: Sale) -> List<Account> {
   first_month = land.lots[lot].tax_year_starts
   estimates = estimates_by_year(sale)
   by_year = @by_year(sale.id)
-  last_year = days.tax_year_of(title.buyers_first_day(sale) - 1, first_month)
-  years = years_to_settle(last_year, estimates, by_year)
+  last_with_deed = title.buyers_first_day_with_deed(sale) - 1
+  last_taxed = title.buyers_first_day(sale) - 1
+  first_year = days.tax_year_of(last_with_deed, first_month)
+  last_year = days.tax_year_of(last_taxed, first_month)
+  years = years_to_settle(first_year, last_year, estimates, by_year)
   prove every year: Int {
-    years.has(year) == (year == last_year or counts(year, sale, @divisions))
+    years.has(year) == (first_year <= year <= last_year or counts(year, sale, @divisions))
   }
 
   var accounts = List<Account>()
@@ -184,7 +189,12 @@ pub fn Books.accounts(self, land: Land, sale: Sale) -> List<Account> {
   }
 
   prove every at, year in years { accounts[at].year == year }
-  prove years.has(last_year)
+  prove every day in last_with_deed..last_taxed + 1 {
+    any account in accounts { account.days.has(day) }
+  } by {
+    has_day_between(accounts, last_with_deed, day, last_taxed, first_month)
+  }
+
   accounts
 }
 
@@ -209,6 +219,7 @@ fn Books.by_year(self, sale: Name) -> Map<Int, List<Boundary>> {
 }
 
 fn years_to_settle(
+  first_year: Int,
   last_year: Int,
   estimates: Map<Int, Usd>,
   by_year: Map<Int, List<Boundary>>,
@@ -219,17 +230,17 @@ fn years_to_settle(
 
   claim every year: Int {
     result.has(year)
-      == (year == last_year
+      == (first_year <= year <= last_year
         or estimates.has(year)
         or (by_year.get(year) else []).any(boundary => boundary.is_owed_across))
   }
 
   var years = Set.of(estimates.keys())
-  _ = years.add(last_year)
+  for year in first_year..last_year + 1 { _ = years.add(year) }
   for year, boundaries in by_year {
     invariant every other: Int {
       years.has(other)
-        == (other == last_year
+        == (first_year <= other <= last_year
           or estimates.has(other)
           or (not _rest.has(other)
             and (by_year.get(other) else []).any(boundary => boundary.is_owed_across)))

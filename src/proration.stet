@@ -1,5 +1,5 @@
 // The library's entry point: it divides every bill, and settles every sale.
-import ./accounts { Books, are_accounts_of, count_everything_once, overpaid }
+import ./accounts { Books, are_accounts_of, count_everything_once, has_a_year, overpaid }
 import ./bills { Division }
 import ./coverage { Coverage, is_billed_once }
 import ./guesses
@@ -117,6 +117,11 @@ pub fn settle(records: Records) -> Report fails Problem {
     prove shortfall(settled.accounts)
       == settled.accounts.sum(account => overpaid(account.lines))
         - settled.accounts.sum(account => account.estimate.units)
+  }
+
+  prove every settled in settlements { settled.accounts.size > 0 } by {
+    prove records.sales.has(settled.sale)
+    has_a_year(settled.accounts, settled.sale, land, records, divisions)
   }
 
   Report { divisions, settlements }

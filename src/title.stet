@@ -186,7 +186,7 @@ fn Title.record_sale(edit self, sale: Sale) {
     }
   }
 
-  start = first_day_from(sale.closing, sale.closing_day)
+  start = buyers_first_day_with_deed(sale)
   if start < @latest().start { fail Problem.closing_day_claimed_twice(sale.id) }
 
   taxed_from = buyers_first_day(sale)
@@ -214,6 +214,12 @@ pub fn buyers_first_day(sale: Sale) -> Day {
   claim result == sellers_last_day(sale) + 1
 
   first_day_from(sale.possession else sale.closing, sale.closing_day)
+}
+
+pub fn buyers_first_day_with_deed(sale: Sale) -> Day {
+  claim result == sellers_last_day_with_deed(sale) + 1
+
+  first_day_from(sale.closing, sale.closing_day)
 }
 
 // Returns a buyer's first day with what passes to them on `date`.

@@ -63,3 +63,40 @@ proof fn in_one_year(accounts: [Account], year: Int, cents: Int) {
 
   if accounts.size > 0 { in_one_year(accounts[..accounts.size - 1], year, cents) }
 }
+
+// The tax years from one day's to another's have every day in between.
+proof fn has_day_between(accounts: [Account], first: Day, day: Day, last: Day, month: time.Month) {
+  require first <= day <= last
+  require every account in accounts { account.days.is_tax_year(account.year, month) }
+  require every year: Int {
+    if days.tax_year_of(first, month) <= year <= days.tax_year_of(last, month) {
+      any account in accounts { account.year == year }
+    }
+  }
+
+  claim any account in accounts { account.days.has(day) }
+
+  year = days.tax_year_of(day, month)
+  prove days.tax_year_of(first, month) <= year
+  prove year <= days.tax_year_of(last, month)
+  prove any account in accounts { account.year == year }
+  prove every account in accounts {
+    if account.year == year { account.days.has(day) }
+  }
+}
+
+// No possession is before its closing, so the seller's last day is always among a sale's days.
+pub proof fn has_a_year(
+  accounts: [Account],
+  sale: Sale,
+  land: Land,
+  records: Records,
+  divisions: [Division],
+) {
+  require land.is_from(records) and records.sales.has(sale)
+  require are_accounts_of(accounts, sale, land, records.bills, divisions)
+  claim any account in accounts { account.days.has(title.sellers_last_day(sale)) }
+
+  is_in_title(land, records, sale)
+  prove title.sellers_last_day_with_deed(sale) <= title.sellers_last_day(sale)
+}
