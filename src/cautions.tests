@@ -1,0 +1,83 @@
+// Letters whose amounts are right by the records, but would mislead without a word of caution.
+import ./helpers { date, sale, split, transfer, yearly }
+import ./letters
+import ./proration { settle }
+import ./records { Amount, Bill, Clause, Estimate, Exemption, Name, Parcel, Records, Sale }
+
+// Returns each sale's letter, on one line.
+fn unwrapped(of: Records) -> List<Text> {
+  settle(of).settlements.map(settled => letters.write(settled).replace("\n", " "))
+}
+
+fn t25(amount: Amount, exemptions: [(Name, Amount)] = []) -> Bill {
+  held = exemptions.map(((holder, saved)) => Exemption { holder, amount: saved })
+  Bill { id: "T25", lot: "p", year: 2025, due: date("2026-08-01"), amount, exemptions: held }
+}
+
+fn sold_in_april(bill: Bill) -> Records {
+  Records {
+    parcels: [Parcel { id: "p", owner: "Ann" }],
+    sales: [Sale { ..sale("p", "2025-04-01", "Ann", "Bo"), id: "S1" }],
+    bills: [bill],
+  }
+}
+
+// Ann splits the parcel in 2023, and at the end of that year sells a to Bo and b to Cy.
+fn neighbors(bill: Bill) -> Records {
+  Records {
+    parcels: [Parcel { id: "p", owner: "Ann" }],
+    splits: [split("p", "2023-06-01", [("a", 1), ("b", 1)])],
+    sales: [
+      Sale { ..sale("a", "2024-01-01", "Ann", "Bo"), id: "S1" },
+      Sale { ..sale("b", "2024-01-01", "Ann", "Cy"), id: "S2" },
+    ],
+    bills: [Bill { id: "T23", lot: "p", year: 2023, due: date("2023-12-01"), amount: 7300 }, bill],
+  }
+}
+
+// Ann sells the whole parcel to Bo before it's split, and his exemption is more than its bill.
+fn sold_whole() -> Records {
+  sold = Sale {
+    ..sale("p", "2023-04-01", "Ann", "Bo"),
+    estimates: [Estimate { year: 2023, credit: 0 }, Estimate { year: 2025, credit: 0 }],
+  }
+
+  Records { ..neighbors(t25(3300, [("Bo", 4000)])), sales: [sold] }
+}
+
+fn check_exemptions(total: Str, amount: Str) -> Text {
+  "The exemptions on bill T25, {total}, are more than the bill, {amount}. Check that they're the tax saved, and not the assessed value."
+}
+
+test "an exemption that's more than its bill is kept, and the letter asks for a check" {
+  as_saved = unwrapped(sold_in_april(t25(6800, [("Ann", 500)])))[0]
+  expect as_saved.contains("Ann owes Bo $1,300.00.") and not as_saved.contains("Check")
+
+  as_assessed = unwrapped(sold_in_april(t25(6800, [("Ann", 25_000)])))[0]
+  expect as_assessed.contains("Bo owes Ann $17,158.90.")
+  expect as_assessed.contains(check_exemptions("$25,000.00", "$6,800.00"))
+}
+
+test "exemptions are added up, and have to pass the bill by a cent" {
+  expect not unwrapped(sold_in_april(t25(6800, [("Ann", 3400), ("Bo", 3400)])))[0].contains("Check")
+  expect unwrapped(sold_in_april(t25(6800, [("Ann", 3400), ("Bo", 3400.01)])))[0]
+    .contains(check_exemptions("$6,800.01", "$6,800.00"))
+}
+
+test "the check comes before any table, even that of the transfers" {
+  var records = sold_in_april(t25(6800, [("Ann", 25_000)]))
+  records.sales[0].clause = each(yearly, Clause.final)
+  records.sales[0].transfers = [transfer("Bo", 100)]
+  (before_tables, _) = unwrapped(records)[0].cut_text("Transfers since closing")
+  expect before_tables.contains(check_exemptions("$25,000.00", "$6,800.00"))
+}
+
+test "the check is asked for in a neighbor's letter too, and once however many lots it shows" {
+  check = check_exemptions("$4,000.00", "$3,300.00")
+  expect unwrapped(neighbors(t25(3300, [("Cy", 4000)]))).map(letter => letter.count(check))
+    == [1, 1]
+
+  whole = unwrapped(sold_whole())[0]
+  expect whole.contains("Bill T25, lot a") and whole.contains("Bill T25, lot b")
+  expect whole.count(check) == 1
+}
