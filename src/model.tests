@@ -878,6 +878,35 @@ test "each sale's balance, waiting years, letter and row are the model's" (
   expect open_sales.write(report.settlements) == list
 }
 
+fn dollars(cents: Int) -> Text { "${Usd.units(cents).text().with_commas()}" }
+
+// Returns a letter's paragraphs and tables, each on one line.
+fn blocks_of(letter: Str) -> List<Text> {
+  letter.trim_end().split_text("\n\n").map(block => block.replace("\n", " "))
+}
+
+test "before any table, a letter questions just those of its bills that exemptions outweigh" (
+  story: Story,
+  sequels: Sequels,
+  is_late: [Bool; 7],
+) {
+  drawn = with_sequels(without_late_bills(world_of(story).records, is_late), sequels)
+  for settled in proration.settle(drawn).settlements {
+    letter = letters.write(settled)
+    expected = drawn.bills.filter_map(bill => {
+      saved = bill.exemptions.sum(exemption => exemption.amount.units)
+      if saved <= bill.amount.units or not letter.contains("Bill {bill.id}, lot ") { return none }
+      "The exemptions on bill {bill.id}, {dollars(saved)}, are more than the bill, {dollars(bill.amount.units)}. Check that they're the tax saved, and not the assessed value."
+    })
+
+    // Only a table has two spaces in a row.
+    blocks = blocks_of(letter)
+    before_tables = blocks[..blocks.find_where(block => block.contains("  ")) else blocks.size]
+    expect before_tables.filter(block => block.starts_with("The exemptions")) == expected
+    expect letter.count("The exemptions") == expected.size
+  }
+}
+
 test "entering a sale's balance as a transfer makes it 0, and changes no other balance or share" (
   story: Story,
   sequels: Sequels,
