@@ -35,6 +35,7 @@ They're one JSON object with four lists, as in [examples/elm-street.json](exampl
 - A transfer is money that the sale's seller or buyer has paid the other since closing. The records are refused if it's `by` anyone else, is dated before the closing, is of 0 or less, or names a `year` that the sale has no estimate for. An estimate of 0 will do.
 - Land has one bill for a year, on the parcel or on its lots. Enter installments as that bill's `payments`, which have to add up to it, and a correction by changing the bill. With no `payments`, each lot's part is taken to be paid by whoever holds its deed on the due date. For a bill that was paid late, give the day that it was paid as `due`, and for installments, the day of the last one.
 - A bill that's due before the first day of its land's previous tax year is refused, whether or not it lists payments. There's no latest date, since a bill can be paid years late. So a due date that's mistyped too late, or only a little too early, isn't caught, and it can change who owes.
+- An exemption is the tax saved, and not the assessed value. If a bill's exemptions, on all of its lots, add up to more than its amount, the amounts are kept, and every letter that shows the bill asks for a check. A wrong exemption that's no more than the bill isn't flagged.
 - If someone has owned more than one of a bill's lots, name the `lot` of each of their payments and exemptions. Otherwise the library guesses, which can move money from one of their sales to another.
 - A sale waits for the bill of the tax year that has the seller's last day, of each year of a stay (see below), and of each year that it has an estimate for. To make it wait for last year's bill too, give it an estimate of 0 for that year.
 - A sale is of one lot, and lots can't be merged.

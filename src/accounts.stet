@@ -27,6 +27,9 @@ pub data Account {
 
 pub data Line {
   bill: Name,
+  // The whole bill's amount, and the total of its exemptions, on all of its lots.
+  bill_amount: Usd,
+  bill_exempted: Usd,
   lot: Name,
   side: Party,
   share: Share,
@@ -278,7 +281,15 @@ fn Books.lines(self, boundary: Boundary) -> List<Line> {
 
     if share.is_idle() { continue }
     side: Party = if at < boundary.buyer { :seller } else { :buyer }
-    lines.push(Line { bill: division.bill.id, lot: tax.lot, side, share, assumed_paid_on })
+    lines.push(Line {
+      bill: division.bill.id,
+      bill_amount: division.bill.amount,
+      bill_exempted: division.exempted,
+      lot: tax.lot,
+      side,
+      share,
+      assumed_paid_on,
+    })
   }
 
   lines

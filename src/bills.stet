@@ -10,7 +10,13 @@ import ./problems { Problem }
 import ./records { Bill, Date, Exemption, Name, Usd, Year }
 import ./shares { LotTax }
 
-pub type Division { pub readonly bill: Bill, pub readonly lots: List<LotTax> }
+pub type Division {
+  pub readonly bill: Bill,
+  pub readonly exempted: Usd,  // The total of its exemptions, on all of its lots.
+  pub readonly lots: List<LotTax>,
+}
+  claim @bill.amount.units + @exempted.units == full_cents(@bill)
+
   // The shares add up to the bill, to the cent.
   claim @lots.sum(lot => lot.total()) == @bill.amount.units
 
@@ -128,7 +134,8 @@ pub fn divide(land: Land, bill: Bill) -> Division {
 
   // The tax is divided as if nobody had an exemption, so that one can't lower another owner's
   // share.
-  full_tax = bill.amount + bill.exemptions.sum(exemption => exemption.amount)
+  exempted = bill.exemptions.sum(exemption => exemption.amount)
+  full_tax = bill.amount + exempted
   var lots = before_exemptions(land, bill.lot, bill.year, bill.due, full_tax)
   spec plain = lots
   exemptions = pooled_exemptions(bill.exemptions)
@@ -166,7 +173,7 @@ pub fn divide(land: Land, bill: Bill) -> Division {
   }
 
   proof same_land(lots, plain, bill.lot, bill.year, bill.due, land)
-  Division { bill, lots }
+  Division { bill, exempted, lots }
 }
 
 // The due date decides who paid, so a mistyped year can reverse who owes. There's no latest date,

@@ -24,6 +24,11 @@ pub fn write(settlement: Settlement) -> Text {
     for account in settlement.accounts { blocks.push(paragraph(year_reason(sale, account))) }
   }
 
+  lines = settlement.accounts.flat_map(account => account.lines)
+  for on_bill in lines.chunks_by(line => line.bill) {
+    if exemptions_caution(on_bill[0]) is some(caution) { blocks.push(paragraph(caution)) }
+  }
+
   if not sale.transfers.is_empty() { blocks.push(transfer_table(settlement)) }
   if shows_balance(sale) { blocks.push(balance_table(settlement)) }
 
@@ -38,7 +43,6 @@ pub fn write(settlement: Settlement) -> Text {
     blocks.push(paragraph("This letter replaces any earlier one for this sale. {caution}"))
   }
 
-  lines = settlement.accounts.flat_map(account => account.lines)
   if not lines.is_empty() {
     blocks.push(
       paragraph(
@@ -139,6 +143,12 @@ fn comparison(accounts: [Account]) -> Text {
 fn credit(to_buyer: Usd) -> Text {
   if to_buyer == 0 { return "no credit" }
   "a credit of {dollars(to_buyer.abs())} to the {if to_buyer > 0 { "buyer" } else { "seller" }}"
+}
+
+// Exemptions can really be more than their bill, but a slip in entering one is likelier.
+fn exemptions_caution(line: Line) -> Text? {
+  if line.bill_exempted <= line.bill_amount { return none }
+  "The exemptions on bill {line.bill}, {dollars(line.bill_exempted)}, are more than the bill, {dollars(line.bill_amount)}. Check that they're the tax saved, and not the assessed value."
 }
 
 fn transfer_table(settlement: Settlement) -> Text {
