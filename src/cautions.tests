@@ -2,7 +2,7 @@
 import ./helpers { date, sale, split, transfer, yearly }
 import ./letters
 import ./proration { settle }
-import ./records { Amount, Bill, Clause, Estimate, Exemption, Name, Parcel, Records, Sale }
+import ./records { Amount, Bill, Clause, Estimate, Exemption, Name, Parcel, Payment, Records, Sale }
 
 // Returns each sale's letter, on one line.
 fn unwrapped(of: Records) -> List<Text> {
@@ -80,4 +80,46 @@ test "the check is asked for in a neighbor's letter too, and once however many l
   whole = unwrapped(sold_whole())[0]
   expect whole.contains("Bill T25, lot a") and whole.contains("Bill T25, lot b")
   expect whole.count(check) == 1
+}
+
+fn other_lots(difference: Str) -> Text {
+  "Its owners paid {difference} than this lot's part of the bill. The difference belongs to the bill's other lots."
+}
+
+// Cy's sale is final, so Ann can't pass on to him what Bo pays for his lot.
+fn letters_after_paying(payments: [(Name, Amount)]) -> List<Text> {
+  listed = payments.map(((by, amount)) => Payment { by, amount })
+  var records = neighbors(Bill { ..t25(7300), payments: listed })
+  records.sales[1].clause = :final
+  unwrapped(records)
+}
+
+test "a letter that passes on another lot's tax says so" {
+  letters = letters_after_paying([("Bo", 7300)])
+  expect letters[0].contains("Ann owes Bo $3,650.00.")
+  expect letters[0].contains(other_lots("$3,650.00 more"))
+  expect letters[1].contains("The estimate stands, and no payment is due.")
+  expect letters[1].contains(other_lots("$3,650.00 less"))
+}
+
+test "a cent of another lot's tax is pointed out, and a lot that's paid exactly isn't" {
+  expect letters_after_paying([("Bo", 3650), ("Cy", 3650)])
+    .all(letter => not letter.contains("Its owners"))
+
+  letters = letters_after_paying([("Bo", 3650.01), ("Cy", 3649.99)])
+  expect letters[0].contains(other_lots("$0.01 more"))
+  expect letters[1].contains(other_lots("$0.01 less"))
+}
+
+test "a letter says when a neighbor's exemption lowered what its lot's owners paid" {
+  (at, verdict, difference) =
+    each((0, "Bo owes Ann $350.00.", "$350.00 less"), (1, "Ann owes Cy $350.00.", "$350.00 more"))
+  (earlier, for_2025) = unwrapped(neighbors(t25(3300, [("Cy", 4000)])))[at].cut_text("Bill T25")
+  expect earlier.contains(verdict) and earlier.contains("Bill T23")
+  expect not earlier.contains("Its owners")
+  expect for_2025?.contains(other_lots(difference)) == true
+}
+
+test "an exemption that's spread over all of the lots leaves none overpaid" {
+  expect not unwrapped(sold_whole())[0].contains("Its owners")
 }
