@@ -907,6 +907,32 @@ test "before any table, a letter questions just those of its bills that exemptio
   }
 }
 
+// Returns each letter's table for this lot of a bill, with the sentences below it.
+fn tables_of(blocks: [Text], bill: Bill, lot: Name) -> List<Text> {
+  blocks.filter(block => block.starts_with("Bill {bill.id}, lot {lot} Owner"))
+}
+
+fn all_blocks(of: Records) -> List<Text> {
+  proration.settle(of).settlements.flat_map(settled => blocks_of(letters.write(settled)))
+}
+
+test "each table of a lot that's overpaid or underpaid says by how much, and no other does" (
+  story: Story,
+) {
+  world = world_of(story)
+  blocks = all_blocks(world.records)
+  for bill in world.records.bills {
+    for lot in world.stints_by_lot(bill) {
+      cents = unpaid(lot)
+      expected = "{dollars(cents.abs())} {if cents < 0 { "more" } else { "less" }} than this lot's part of the bill. The difference belongs to the bill's other lots."
+      for shown in tables_of(blocks, bill, lot[0].lot) {
+        (_, said) = shown.cut_text("Its owners paid ")
+        if cents == 0 { expect said is none } else { expect said == expected }
+      }
+    }
+  }
+}
+
 test "entering a sale's balance as a transfer makes it 0, and changes no other balance or share" (
   story: Story,
   sequels: Sequels,
