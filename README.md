@@ -62,6 +62,8 @@ A bill's tax before exemptions is divided among lots by weight, and among each l
 
 The seller owes the buyer what the buyer and any later owners paid the county, less their own shares, less the credit at closing. If that's negative, the buyer owes. So money passes only between the two parties to a contract, and one sale's clause never changes what's owed on another. [NOTES.md](NOTES.md) has the finer rules, and the owner's decisions on what the spec left open.
 
+If a lot's owners paid more or less than its part of a bill, even by a cent, each letter says so below that lot's table. The difference is another lot's tax. It passes through the lots' common seller, who bears it if that other lot's sale is final.
+
 A `together` sale waits for the bills of all its years, and its threshold is for their total. A `yearly` sale settles each year once all of the sale's land is billed for it. Its threshold is for each year's difference alone, and the contract calls for the sum of those that reach it.
 
 ### The balance

@@ -226,9 +226,21 @@ fn lot_block(lines: [Line]) -> Text {
   })
 
   first = lines[0]
-  block = "Bill {first.bill}, lot {first.lot}\n{wording.share_table(rows)}"
-  due = first.assumed_paid_on else return block
-  "{block}\nWe assume that the owner on the due date, {long_date(due)}, paid."
+  var parts: List<Text> = ["Bill {first.bill}, lot {first.lot}", wording.share_table(rows)]
+  if first.assumed_paid_on is some(due) {
+    parts.push("We assume that the owner on the due date, {long_date(due)}, paid.")
+  }
+
+  if other_lots_caution(lines) is some(caution) { parts.push(paragraph(caution)) }
+  parts.join("\n")
+}
+
+// A bill is paid in full, so what one lot's owners pay beyond its part is another lot's tax.
+fn other_lots_caution(lines: [Line]) -> Text? {
+  overpaid = lines.sum(line => line.share.paid - line.share.amount())
+  if overpaid == 0 { return none }
+  direction = if overpaid > 0 { "more" } else { "less" }
+  "Its owners paid {dollars(overpaid.abs())} {direction} than this lot's part of the bill. The difference belongs to the bill's other lots."
 }
 
 fn paragraph(text: Str) -> Text {
