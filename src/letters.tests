@@ -417,6 +417,21 @@ test "a letter gives both dates, and says that the tax is split at possession" {
     `
 }
 
+test "a letter says that the deed decides who paid, and that it's the estimate that's final" {
+  var records = stayed_on()
+  records.bills[0].due = date("2025-03-15")
+  expect verdict_of(records) == "Ann owes Bo $300.00."
+
+  assumption = "We assume that whoever held the deed on the due date, March 15, 2025, paid."
+  records.sales[0].possession = each(date("2025-04-01"), none)
+  expect unwrapped(records).contains(assumption)
+
+  records.sales[0].clause = :final
+  expect unwrapped(records).contains(assumption)
+  expect unwrapped(records)
+    .contains("Your contract made the estimate final, whatever the real bills say.")
+}
+
 test "any kind of letter gives a possession and whose day it is, even on the day of closing" {
   var records = stayed_on()
   records.sales[0].clause = each(Clause.final, together, yearly)
