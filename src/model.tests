@@ -933,6 +933,35 @@ test "each table of a lot that's overpaid or underpaid says by how much, and no 
   }
 }
 
+test "a table says that the deed decided who paid, just when its bill lists no payments" (
+  story: Story,
+) {
+  world = world_of(story)
+  blocks = all_blocks(world.records)
+  for bill in world.records.bills {
+    due = "{time.month_names[bill.due.month - 1]} {bill.due.day}, {bill.due.year}"
+    for plot in world.plots_of(bill.lot, bill.year, bill.due) {
+      for shown in tables_of(blocks, bill, plot.name) {
+        expect shown.count("due date") == if bill.payments.is_empty() { 1 } else { 0 }
+        if not bill.payments.is_empty() { continue }
+
+        expect shown.contains("We assume that whoever held the deed on the due date, {due}, paid.")
+      }
+    }
+  }
+}
+
+test "no letter says that the tax is split on any date but the one that it's split on" (
+  story: Story,
+  sequels: Sequels,
+) {
+  for settled in proration.settle(with_sequels(world_of(story).records, sequels)).settlements {
+    letter = letters.write(settled).replace("\n", " ")
+    wrong = if settled.sale.possession is none { "possession" } else { "closing" }
+    expect not letter.contains("split at {wrong}")
+  }
+}
+
 test "entering a sale's balance as a transfer makes it 0, and changes no other balance or share" (
   story: Story,
   sequels: Sequels,
