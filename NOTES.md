@@ -29,12 +29,13 @@ None is open. The owner has decided each of these.
 8. A payment that can be for only one lot is never refused as a guess.
 9. Nobody is asked for the same money twice: enter the balance as a transfer that names no year, and the balance becomes 0.
 10. One sale's transfers or clause never change another sale's balance, or any share.
-11. Records with no transfers and no yearly clause get the shares and letters that they did before those fields were added, apart from the sentences of rules 15 and 16.
+11. Records with no transfers and no yearly clause get the shares and letters that they did before those fields were added, apart from the sentences of rules 15 to 17.
 12. Unless a bill lists its payments, whoever holds the deed on its due date is taken to have paid it. The deed passes at closing, whatever the possession.
-13. Records with no `possession` get the shares, letters and list that they did before that field was added, apart from the sentences of rules 15 and 16.
+13. Records with no `possession` get the shares, letters and list that they did before that field was added, apart from the sentences of rules 15 to 17.
 14. Giving a sale a possession never stops it from waiting for a year that it would have waited for.
 15. A letter asks for a check of each bill that it shows whose exemptions add up to more than its amount. It does so once for each, before any table.
 16. Below each table of a lot whose total paid differs from its total of shares, even by a cent, a letter says by how much.
+17. A letter's words agree with its figures, with or without a possession. So every letter says that "whoever held the deed" is assumed to have paid, and that a final contract made "the estimate" final.
 
 ## Other rules
 - A bill is divided among the lots that exist at the end of its tax year or on its due date, whichever is later.

@@ -148,7 +148,7 @@ The proofs stop short of these, which are only tested:
 - Who gets an odd cent, and the order of a lot's sales on one day.
 - How one person's exemption or payment is spread over their own lots and their times as owner, including when it names a lot. That can change which sales the money passes through, and so who ends up out of pocket if one is final or has a threshold.
 - That guesses which add up are accepted, and which of several guessed payments a refusal blames.
-- How much each owner on the due date pays when some lot's part is below zero.
+- How much each deed's holder on the due date pays when some lot's part is below zero.
 - The rows of a letter's tables of shares. Only each year's total, of what the buyer's side paid beyond its shares, is proved.
 - That one sale's transfers or clause change no other sale's balance, and no share.
 - That giving a sale a possession never stops it from waiting for a year. The proofs leave out a year that it only has because one side paid the other's tax.

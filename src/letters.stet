@@ -119,7 +119,7 @@ fn reason(sale: Sale, outcome: Outcome, accounts: [Account]) -> Text {
   // A verdict on the balance doesn't say this itself.
   stands = if shows_balance(sale) { " So the estimate stands." } else { "" }
   match outcome {
-    :final => "Your contract made the tax split at closing final, whatever the real bills say."
+    :final => "Your contract made the estimate final, whatever the real bills say."
     :awaiting_bills => {
       waiting = accounts.filter(account => not account.unbilled.is_empty())
       years = waiting.map(account => "{account.year}").join(" and ")
@@ -228,7 +228,9 @@ fn lot_block(lines: [Line]) -> Text {
   first = lines[0]
   var parts: List<Text> = ["Bill {first.bill}, lot {first.lot}", wording.share_table(rows)]
   if first.assumed_paid_on is some(due) {
-    parts.push("We assume that the owner on the due date, {long_date(due)}, paid.")
+    parts.push(
+      paragraph("We assume that whoever held the deed on the due date, {long_date(due)}, paid.")
+    )
   }
 
   if other_lots_caution(lines) is some(caution) { parts.push(paragraph(caution)) }

@@ -53,7 +53,7 @@ test "a letter shows who owes whom, and every figure behind it" {
     Ann    2025-01-01   100  $1,000.00    $400.00    $600.00      $0.00
     Bo *   2025-04-11   143  $1,430.00      $0.00  $1,430.00      $0.00
     Cy *   2025-09-01   122  $1,220.00      $0.00  $1,220.00  $3,250.00
-    We assume that the owner on the due date, March 1, 2026, paid.
+    We assume that whoever held the deed on the due date, March 1, 2026, paid.
 
     Paid to the county by the buyer's side  $3,250.00
     Less the buyer's side's own share       $2,650.00
@@ -107,7 +107,7 @@ test "a letter shows each year and each lot, and opens with their total" {
     Owner  From        Days        Tax  Exemption      Share       Paid
     Ann    2024-01-01   366  $3,000.00      $0.00  $3,000.00      $0.00
     Bo *                  0      $0.00      $0.00      $0.00  $3,000.00
-    We assume that the owner on the due date, May 1, 2025, paid.
+    We assume that whoever held the deed on the due date, May 1, 2025, paid.
 
     Paid to the county by the buyer's side  $3,000.00
     Less the buyer's side's own share           $0.00
@@ -121,13 +121,13 @@ test "a letter shows each year and each lot, and opens with their total" {
     Owner  From        Days        Tax  Exemption      Share       Paid
     Ann    2025-01-01   100    $750.00      $0.00    $750.00      $0.00
     Bo *   2025-04-11   265  $1,987.50      $0.00  $1,987.50  $2,737.50
-    We assume that the owner on the due date, March 1, 2026, paid.
+    We assume that whoever held the deed on the due date, March 1, 2026, paid.
 
     Bill elm-2025, lot west
     Owner  From        Days      Tax  Exemption    Share     Paid
     Ann    2025-01-01   100  $250.00      $0.00  $250.00    $0.00
     Bo *   2025-04-11   265  $662.50      $0.00  $662.50  $912.50
-    We assume that the owner on the due date, March 1, 2026, paid.
+    We assume that whoever held the deed on the due date, March 1, 2026, paid.
 
     Paid to the county by the buyer's side  $3,650.00
     Less the buyer's side's own share       $2,650.00
@@ -164,7 +164,7 @@ test "a seller who credited too little is told to pay" {
 test "a letter says why the estimate stands" {
   stands = "The estimate stands, and no payment is due."
   expect opening(to_bo(1, :final))
-    == "{stands} Your contract made the tax split at closing final, whatever the real bills say."
+    == "{stands} Your contract made the estimate final, whatever the real bills say."
   expect opening(to_bo(1000))
     == "{stands} At closing there was a credit of $1,000.00 to the buyer. The real bills call for a credit of $1,000.00 to the buyer. There is no difference."
   expect opening(to_bo(1024.99))
@@ -294,8 +294,7 @@ test "a final sale keeps its verdict, and lists a transfer as not counted" {
   expect summary(two_credits(:final, [transfer("Ann", 100)])) == `
     The estimate stands, and no payment is due.
 
-    Your contract made the tax split at closing final, whatever the real bills
-    say.
+    Your contract made the estimate final, whatever the real bills say.
 
     Transfers since closing
     Date        Paid by   Amount  For
@@ -406,7 +405,7 @@ test "a letter gives both dates, and says that the tax is split at possession" {
     Owner  From        Days        Tax  Exemption      Share       Paid
     Ann    2025-01-01    90  $1,800.00      $0.00  $1,800.00      $0.00
     Bo *   2025-04-01   275  $5,500.00      $0.00  $5,500.00  $7,300.00
-    We assume that the owner on the due date, August 1, 2026, paid.
+    We assume that whoever held the deed on the due date, August 1, 2026, paid.
 
     Paid to the county by the buyer's side  $7,300.00
     Less the buyer's side's own share       $5,500.00
@@ -430,6 +429,12 @@ test "a letter says that the deed decides who paid, and that it's the estimate t
   expect unwrapped(records).contains(assumption)
   expect unwrapped(records)
     .contains("Your contract made the estimate final, whatever the real bills say.")
+}
+
+test "the sentence on who paid wraps if its date is long" {
+  var records = stayed_on()
+  records.bills[0].due = date("2025-09-15")
+  expect first_letter(records).contains("deed on the due date, September 15, 2025,\npaid.\n")
 }
 
 test "any kind of letter gives a possession and whose day it is, even on the day of closing" {

@@ -83,7 +83,7 @@ pub data Bill {
   due: Date,
   amount: Amount,  // What the county asks for, after exemptions.
   exemptions: List<Exemption> = [],
-  // If there are none, each lot's owner on the due date pays its part.
+  // If there are none, whoever holds each lot's deed on the due date pays its part.
   payments: List<Payment> = [],
 }
 
