@@ -1,5 +1,6 @@
 #!/usr/bin/env python3
-"""Runs large records through the built program: many parcels, many stays, a wide split, a deep one and many transfers."""
+"""Runs large records through the built program: many parcels, many stays, a wide split, a deep one, many transfers,
+the longest stays and a bill that calls for both cautions."""
 import json
 import os
 import subprocess
@@ -93,3 +94,25 @@ assert letter[5] == "Ann owes Bo $100.00."
 assert sum("not counted" in line for line in letter) == count // 2
 assert run("open", records)[1:] == ["p0/Bo,p0,Ann,Bo,100.00," + " ".join(map(str, range(2026, 3026)))]
 print(f"many_transfers({count}): {time.monotonic() - started:.1f} s")
+
+count = 20_000 * scale
+records = many_parcels(count)
+for sold in records["sales"]:
+    sold.update(closing="2025-01-01", possession="2027-09-28")
+started = time.monotonic()
+assert sum(line.startswith("Tax year ") for line in run("letters", records)) == 4 * count
+assert run("open", records)[1:] == [f"{sold['id']},{sold['lot']},,,0.00,2024 2026 2027" for sold in records["sales"]]
+print(f"longest stays({count}): {time.monotonic() - started:.1f} s")
+
+# The exemptions are more than the bill, and one buyer pays all of it.
+count = 2_000 * scale
+records = wide_split(count)
+billed = records["bills"][0]
+billed.update(amount=1000 * count, payments=[{"by": "Bo 0", "amount": 1000 * count}])
+for exemption in billed["exemptions"]:
+    exemption["amount"] = 2650
+started = time.monotonic()
+letters = run("letters", records)
+assert sum(line.startswith("The exemptions on bill rest0") for line in letters) == count
+assert sum(line.startswith("Its owners paid $1,000.00 less") for line in letters) == count - 1
+print(f"cautions({count}): {time.monotonic() - started:.1f} s")
