@@ -152,10 +152,11 @@ The proofs stop short of these, which are only tested:
 - The rows of a letter's tables of shares. Only each year's total, of what the buyer's side paid beyond its shares, is proved.
 - That one sale's transfers or clause change no other sale's balance, and no share.
 - That giving a sale a possession never stops it from waiting for a year. The proofs leave out a year that it only has because one side paid the other's tax.
-- That records with no `possession` get just the letters and list that they did before that field was added.
+- That records with no `possession` get just the letters and list that they did before that field was added, apart from the sentences of rules 15 to 17 in [NOTES.md](NOTES.md).
+- That a letter asks for a check of exemptions that are more than their bill, and points out a lot that's overpaid or underpaid.
 - The reason that a yearly letter gives for each year.
 - Reading the records, the text of the letters, statements and refusals, the list of open sales, and the command.
 
-The tests are examples, and generated histories that are checked to the cent against a day-by-day model ([src/model.tests](src/model.tests)). A history has up to three parcels, splits of up to four ways, estimates for up to three years of a sale, bills that may be missing, and exemptions and payments that may name a lot. Its sales may be yearly, and have a possession and up to three transfers. The model also gives each balance, verdict and row of the list, and says which bills are refused for a guess, and who's named, and which possessions are refused. Other generated trades check who's credited when the same people own lots again and again ([src/payments.tests](src/payments.tests)). A test follows the sale above from first letter to paid. A script follows the steps above for adding the library to a new project.
+The tests are examples, and generated histories that are checked to the cent against a day-by-day model ([src/model.tests](src/model.tests)). A history has up to three parcels, splits of up to four ways, estimates for up to three years of a sale, bills that may be missing, and exemptions and payments that may name a lot. Its sales may be yearly, and have a possession and up to three transfers. The model also gives each balance, verdict and row of the list, and says which bills are refused for a guess, and who's named, and which possessions are refused. The letters of those histories are read back, for what they say of exemptions, of other lots' tax and of who's taken to have paid. Other generated trades check who's credited when the same people own lots again and again ([src/payments.tests](src/payments.tests)). A test follows the sale above from first letter to paid. A script follows the steps above for adding the library to a new project.
 
 Arithmetic and indexes that aren't proved safe are checked at run time. Records whose amounts, with their transfers, total more than about 46 quadrillion dollars are refused, so that sums fit. Writing letters and shares for 100,000 parcels takes a few seconds. One bill for 10,000 lots, each with its own exemption and payment, takes about 10 seconds, which grows with the square of the lots.
