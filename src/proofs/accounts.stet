@@ -34,6 +34,7 @@ pub proof fn count_everything_once(
     if any lot in division.lots { owing.crosses(lot, sale.id) } {
       prove counts(division.bill.year, sale, divisions)
     } else {
+      // The bill may have no account, but then it adds nothing.
       prove every lot in division.lots { owing.on_lot(lot, sale.id) == 0 }
     }
 
@@ -77,12 +78,7 @@ proof fn has_day_between(accounts: [Account], first: Day, day: Day, last: Day, m
   claim any account in accounts { account.days.has(day) }
 
   year = days.tax_year_of(day, month)
-  prove days.tax_year_of(first, month) <= year
-  prove year <= days.tax_year_of(last, month)
   prove any account in accounts { account.year == year }
-  prove every account in accounts {
-    if account.year == year { account.days.has(day) }
-  }
 }
 
 // No possession is before its closing, so the seller's last day is always among a sale's days.
