@@ -152,7 +152,6 @@ The proofs stop short of these, which are only tested:
 - The rows of a letter's tables of shares. Only each year's total, of what the buyer's side paid beyond its shares, is proved.
 - That one sale's transfers or clause change no other sale's balance, and no share.
 - That giving a sale a possession never stops it from waiting for a year. The proofs leave out a year that it only has because one side paid the other's tax.
-- That records with no `possession` get just the letters and list that they did before that field was added, apart from the sentences of rules 15 to 17 in [NOTES.md](NOTES.md).
 - That a letter asks for a check of exemptions that are more than their bill, and points out a lot that's overpaid or underpaid.
 - The reason that a yearly letter gives for each year.
 - Reading the records, the text of the letters, statements and refusals, the list of open sales, and the command.
