@@ -1,37 +1,24 @@
 // Letters whose amounts are right by the records, but would mislead without a word of caution.
-import ./helpers { date, sale, split, transfer, yearly }
+import ./helpers { bill_on_p, date, p, sale, sold_in_april, split, t25, transfer, yearly }
 import ./letters
 import ./proration { settle }
-import ./records { Amount, Bill, Clause, Estimate, Exemption, Name, Parcel, Payment, Records, Sale }
+import ./records { Amount, Bill, Clause, Estimate, Name, Payment, Records, Sale }
 
 // Returns each sale's letter, on one line.
 fn unwrapped(of: Records) -> List<Text> {
   settle(of).settlements.map(settled => letters.write(settled).replace("\n", " "))
 }
 
-fn t25(amount: Amount, exemptions: [(Name, Amount)] = []) -> Bill {
-  held = exemptions.map(((holder, saved)) => Exemption { holder, amount: saved })
-  Bill { id: "T25", lot: "p", year: 2025, due: date("2026-08-01"), amount, exemptions: held }
-}
-
-fn sold_in_april(bill: Bill) -> Records {
-  Records {
-    parcels: [Parcel { id: "p", owner: "Ann" }],
-    sales: [Sale { ..sale("p", "2025-04-01", "Ann", "Bo"), id: "S1" }],
-    bills: [bill],
-  }
-}
-
 // Ann splits the parcel in 2023, and at the end of that year sells a to Bo and b to Cy.
 fn neighbors(bill: Bill) -> Records {
   Records {
-    parcels: [Parcel { id: "p", owner: "Ann" }],
+    parcels: [p],
     splits: [split("p", "2023-06-01", [("a", 1), ("b", 1)])],
     sales: [
       Sale { ..sale("a", "2024-01-01", "Ann", "Bo"), id: "S1" },
       Sale { ..sale("b", "2024-01-01", "Ann", "Cy"), id: "S2" },
     ],
-    bills: [Bill { id: "T23", lot: "p", year: 2023, due: date("2023-12-01"), amount: 7300 }, bill],
+    bills: [Bill { ..bill_on_p(2023, 7300), due: date("2023-12-01") }, bill],
   }
 }
 
@@ -89,7 +76,7 @@ fn other_lots(difference: Str) -> Text {
 // Cy's sale is final, so Ann can't pass on to him what Bo pays for his lot.
 fn letters_after_paying(payments: [(Name, Amount)]) -> List<Text> {
   listed = payments.map(((by, amount)) => Payment { by, amount })
-  var records = neighbors(Bill { ..t25(7300), payments: listed })
+  var records = neighbors(Bill { ..t25(), payments: listed })
   records.sales[1].clause = :final
   unwrapped(records)
 }

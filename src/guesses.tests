@@ -1,7 +1,7 @@
-import ./helpers { bill, sale, split }
+import ./helpers { bill, p, sale, split }
 import ./letters
 import ./proration
-import ./records { Amount, Bill, Estimate, Exemption, Name, Parcel, Payment, Records, Sale }
+import ./records { Amount, Bill, Estimate, Exemption, Name, Payment, Records, Sale }
 
 fn pays(by: Name, amount: Amount, lot: Name? = none) -> Payment { Payment { by, amount, lot } }
 
@@ -13,7 +13,7 @@ fn both_kept(payments: [Payment]) -> Records {
   }
 
   Records {
-    parcels: [Parcel { id: "p", owner: "Ann" }],
+    parcels: [p],
     splits: [split("p", "2024-06-01", [("a", 1), ("b", 1)])],
     sales: [Sale { ..to_bo, id: "S1", clause: :final }, Sale { ..to_bo, id: "S2", lot: "b" }],
     bills: [Bill { ..bill("p", 2025, payments.sum(paid => paid.amount)), id: "T", payments }],

@@ -3,8 +3,8 @@ import time
 import ./days { Day }
 import ./proration
 import ./records {
-  Adjustment, Amount, Bill, Clause, Date, Estimate, Name, NewLot, Parcel, PositiveAmount, Records,
-  Sale, Split, Transfer, Weight, Year,
+  Adjustment, Amount, Bill, Clause, Date, Estimate, Exemption, Name, NewLot, Parcel, PositiveAmount,
+  Records, Sale, Split, Transfer, Weight, Year,
 }
 
 pub fn date(text: Str) -> Date { time.Date.parse(text) else panic("{text} isn't a date") }
@@ -41,36 +41,56 @@ pub fn transfer(by: Name, amount: PositiveAmount, year: Year? = none) -> Transfe
 pub const together: Clause = :adjust(Adjustment { threshold: 50 })
 pub const yearly: Clause = :adjust(Adjustment { threshold: 50, settle: :yearly })
 
+// The tickets' cases are about parcel p, its sale S1 and its bills T24 and T25.
+pub const p = Parcel { id: "p", owner: "Ann" }
+
+pub fn s1(closing: Str) -> Sale { Sale { ..sale("p", closing, "Ann", "Bo"), id: "S1" } }
+
+// A bill for p that's due on August 1 of the next year. Its id is like "T25".
+pub fn bill_on_p(year: Year, amount: Amount, exemptions: [(Name, Amount)] = []) -> Bill {
+  Bill {
+    id: "T{year % 100}",
+    lot: "p",
+    year,
+    due: date("{year + 1}-08-01"),
+    amount,
+    exemptions: exemptions.map(((holder, saved)) => Exemption { holder, amount: saved }),
+  }
+}
+
+// Unless it's given another amount, it's $20 a day.
+pub fn t25(amount: Amount = 7300, exemptions: [(Name, Amount)] = []) -> Bill {
+  bill_on_p(2025, amount, exemptions)
+}
+
+// Ann sells to Bo in sale S1, with no estimate.
+pub fn sold_in_april(billed: Bill) -> Records {
+  Records { parcels: [p], sales: [s1("2025-04-01")], bills: [billed] }
+}
+
 // Ann sells to Bo in sale S1, with credits for 2024 and 2025. Only the first `billed` of those
 // years have their bills, which leave differences of $1,700 and $180 in Bo's favor.
 pub fn two_credits(clause: Clause, transfers: [Transfer] = [], billed: Size = 2) -> Records {
   sold = Sale {
-    ..sale("p", "2025-02-14", "Ann", "Bo"),
-    id: "S1",
+    ..s1("2025-02-14"),
     clause,
     estimates: [Estimate { year: 2024, credit: 5620 }, Estimate { year: 2025, credit: 700 }],
     transfers,
   }
 
-  bills: List<Bill> = [
-    Bill { id: "T24", lot: "p", year: 2024, due: date("2025-08-01"), amount: 7320 },
-    Bill { id: "T25", lot: "p", year: 2025, due: date("2026-08-01"), amount: 7300 },
-  ]
-
-  Records { parcels: [Parcel { id: "p", owner: "Ann" }], sales: [sold], bills: bills[..billed] }
+  bills: List<Bill> = [bill_on_p(2024, 7320), t25()]
+  Records { parcels: [p], sales: [sold], bills: bills[..billed] }
 }
 
-// Ann sells to Bo in sale S1, and stays on until April 1. The bill is $20 a day.
+// Ann sells to Bo in sale S1, and stays on until April 1.
 pub fn stayed_on() -> Records {
   sold = Sale {
-    ..sale("p", "2025-02-14", "Ann", "Bo"),
-    id: "S1",
+    ..s1("2025-02-14"),
     possession: date("2025-04-01"),
     estimates: [Estimate { year: 2025, credit: 1500 }],
   }
 
-  t25 = Bill { id: "T25", lot: "p", year: 2025, due: date("2026-08-01"), amount: 7300 }
-  Records { parcels: [Parcel { id: "p", owner: "Ann" }], sales: [sold], bills: [t25] }
+  Records { parcels: [p], sales: [sold], bills: [t25()] }
 }
 
 // Returns why the records are refused, or none if they're accepted.

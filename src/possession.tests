@@ -1,5 +1,7 @@
 // Sales whose seller stays on, from the records to the verdict and the list.
-import ./helpers { date, day, refusal, sale, split, stayed_on, together, transfer, yearly }
+import ./helpers {
+  bill_on_p, date, day, refusal, sale, split, stayed_on, together, transfer, yearly,
+}
 import ./letters
 import ./open_sales
 import ./proration { settle }
@@ -97,9 +99,7 @@ fn over_new_year() -> Records {
   records
 }
 
-fn t26() -> Bill {
-  Bill { id: "T26", lot: "p", year: 2026, due: date("2027-08-01"), amount: 7300 }
-}
+fn t26() -> Bill { bill_on_p(2026, 7300) }
 
 test "a stay into the next year waits for its bill, and takes the seller's exemption" {
   var records = over_new_year()
