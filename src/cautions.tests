@@ -1,13 +1,7 @@
 // Letters whose amounts are right by the records, but would mislead without a word of caution.
+import ./answers { all_letters, first_letter, unwrapped }
 import ./helpers { bill_on_p, date, p, sale, sold_in_april, split, t25, transfer, yearly }
-import ./letters
-import ./proration { settle }
 import ./records { Amount, Bill, Clause, Estimate, Name, Payment, Records, Sale }
-
-// Returns each sale's letter, on one line.
-fn unwrapped(of: Records) -> List<Text> {
-  settle(of).settlements.map(settled => letters.write(settled).replace("\n", " "))
-}
 
 // Ann splits the parcel in 2023, and at the end of that year sells a to Bo and b to Cy.
 fn neighbors(bill: Bill) -> Records {
@@ -37,17 +31,18 @@ fn check_exemptions(total: Str, amount: Str) -> Text {
 }
 
 test "an exemption that's more than its bill is kept, and the letter asks for a check" {
-  as_saved = unwrapped(sold_in_april(t25(6800, [("Ann", 500)])))[0]
+  as_saved = unwrapped(first_letter(sold_in_april(t25(6800, [("Ann", 500)]))))
   expect as_saved.contains("Ann owes Bo $1,300.00.") and not as_saved.contains("Check")
 
-  as_assessed = unwrapped(sold_in_april(t25(6800, [("Ann", 25_000)])))[0]
+  as_assessed = unwrapped(first_letter(sold_in_april(t25(6800, [("Ann", 25_000)]))))
   expect as_assessed.contains("Bo owes Ann $17,158.90.")
   expect as_assessed.contains(check_exemptions("$25,000.00", "$6,800.00"))
 }
 
 test "exemptions are added up, and have to pass the bill by a cent" {
-  expect not unwrapped(sold_in_april(t25(6800, [("Ann", 3400), ("Bo", 3400)])))[0].contains("Check")
-  expect unwrapped(sold_in_april(t25(6800, [("Ann", 3400), ("Bo", 3400.01)])))[0]
+  expect not unwrapped(first_letter(sold_in_april(t25(6800, [("Ann", 3400), ("Bo", 3400)]))))
+    .contains("Check")
+  expect unwrapped(first_letter(sold_in_april(t25(6800, [("Ann", 3400), ("Bo", 3400.01)]))))
     .contains(check_exemptions("$6,800.01", "$6,800.00"))
 }
 
@@ -55,16 +50,17 @@ test "the check comes before any table, even that of the transfers" {
   var records = sold_in_april(t25(6800, [("Ann", 25_000)]))
   records.sales[0].clause = each(yearly, Clause.final)
   records.sales[0].transfers = [transfer("Bo", 100)]
-  (before_tables, _) = unwrapped(records)[0].cut_text("Transfers since closing")
+  (before_tables, _) = unwrapped(first_letter(records)).cut_text("Transfers since closing")
   expect before_tables.contains(check_exemptions("$25,000.00", "$6,800.00"))
 }
 
 test "the check is asked for in a neighbor's letter too, and once however many lots it shows" {
   check = check_exemptions("$4,000.00", "$3,300.00")
-  expect unwrapped(neighbors(t25(3300, [("Cy", 4000)]))).map(letter => letter.count(check))
+  expect all_letters(neighbors(t25(3300, [("Cy", 4000)])))
+      .map(letter => unwrapped(letter).count(check))
     == [1, 1]
 
-  whole = unwrapped(sold_whole())[0]
+  whole = unwrapped(first_letter(sold_whole()))
   expect whole.contains("Bill T25, lot a") and whole.contains("Bill T25, lot b")
   expect whole.count(check) == 1
 }
@@ -78,7 +74,7 @@ fn letters_after_paying(payments: [(Name, Amount)]) -> List<Text> {
   listed = payments.map(((by, amount)) => Payment { by, amount })
   var records = neighbors(Bill { ..t25(), payments: listed })
   records.sales[1].clause = :final
-  unwrapped(records)
+  all_letters(records).map(unwrapped)
 }
 
 test "a letter that passes on another lot's tax says so" {
@@ -101,12 +97,13 @@ test "a cent of another lot's tax is pointed out, and a lot that's paid exactly 
 test "a letter says when a neighbor's exemption lowered what its lot's owners paid" {
   (at, verdict, difference) =
     each((0, "Bo owes Ann $350.00.", "$350.00 less"), (1, "Ann owes Cy $350.00.", "$350.00 more"))
-  (earlier, for_2025) = unwrapped(neighbors(t25(3300, [("Cy", 4000)])))[at].cut_text("Bill T25")
+  letter = unwrapped(all_letters(neighbors(t25(3300, [("Cy", 4000)])))[at])
+  (earlier, for_2025) = letter.cut_text("Bill T25")
   expect earlier.contains(verdict) and earlier.contains("Bill T23")
   expect not earlier.contains("Its owners")
   expect for_2025?.contains(other_lots(difference)) == true
 }
 
 test "an exemption that's spread over all of the lots leaves none overpaid" {
-  expect not unwrapped(sold_whole())[0].contains("Its owners")
+  expect not unwrapped(first_letter(sold_whole())).contains("Its owners")
 }

@@ -1,7 +1,6 @@
-// Short ways to write and try records in tests.
+// Short ways to write records in tests.
 import time
 import ./days { Day }
-import ./proration
 import ./records {
   Adjustment, Amount, Bill, Clause, Date, Estimate, Exemption, Name, NewLot, Parcel, PositiveAmount,
   Records, Sale, Split, Transfer, Weight, Year,
@@ -91,10 +90,4 @@ pub fn stayed_on() -> Records {
   }
 
   Records { parcels: [p], sales: [sold], bills: [t25()] }
-}
-
-// Returns why the records are refused, or none if they're accepted.
-pub fn refusal(of: Records) -> Text? {
-  _ = proration.settle(of) catch problem { return "{problem}" }
-  none
 }

@@ -1,7 +1,7 @@
+import ./answers { blocks_of, first_letter, unwrapped }
 import ./helpers {
   bill, date, elm, sale, split, stayed_on, together, transfer, two_credits, yearly,
 }
-import ./proration
 import ./records { Adjustment, Bill, Clause, Estimate, Exemption, Payment, Records, Sale }
 
 fn to_bo(credit: Usd, clause: Clause = :adjust(Adjustment { threshold: 25 })) -> Sale {
@@ -12,12 +12,10 @@ fn to_bo(credit: Usd, clause: Clause = :adjust(Adjustment { threshold: 25 })) ->
   }
 }
 
-fn first_letter(records: Records) -> Text { write(proration.settle(records).settlements[0]) }
-
 // Returns the verdict and the reason, on one line.
 fn opening(of: Sale, bills: [Bill] = [bill("elm", 2025, 3650)]) -> Text {
-  blocks = first_letter(Records { parcels: [elm], sales: [of], bills }).split_text("\n\n").list()
-  "{blocks[2]} {blocks[3]}".replace("\n", " ")
+  blocks = blocks_of(first_letter(Records { parcels: [elm], sales: [of], bills }))
+  "{blocks[2]} {blocks[3]}"
 }
 
 test "a letter shows who owes whom, and every figure behind it" {
@@ -209,21 +207,17 @@ test "a credit for a bill that was paid before the lot existed is given back" {
   expect letter.contains("Bo owes Ann $800.00.") and letter.contains("before the lot was split off")
 }
 
-fn verdict_of(records: Records) -> Text { verdict(proration.settle(records).settlements[0]) }
-
 // Returns what's between the greeting and the general notes.
 fn summary(records: Records) -> Text {
   first_letter(records).cut_text("(buyer),\n\n").1?.cut_text("\n\nEach owner").0 else ""
 }
 
-fn unwrapped(records: Records) -> Text { first_letter(records).replace("\n", " ") }
-
 test "the verdict on a sale with transfers is for its balance" {
-  expect verdict_of(two_credits(together)) == "Ann owes Bo $1,880.00."
-  expect verdict_of(two_credits(together, [transfer("Ann", 1875)])) == "Ann owes Bo $5.00."
-  expect verdict_of(two_credits(together, [transfer("Ann", 1880)])) == "Nothing more is due."
-  expect verdict_of(two_credits(together, [transfer("Ann", 2000)])) == "Bo owes Ann $120.00."
-  expect verdict_of(two_credits(together, [transfer("Ann", 2000), transfer("Bo", 120)]))
+  expect answers.verdict(two_credits(together)) == "Ann owes Bo $1,880.00."
+  expect answers.verdict(two_credits(together, [transfer("Ann", 1875)])) == "Ann owes Bo $5.00."
+  expect answers.verdict(two_credits(together, [transfer("Ann", 1880)])) == "Nothing more is due."
+  expect answers.verdict(two_credits(together, [transfer("Ann", 2000)])) == "Bo owes Ann $120.00."
+  expect answers.verdict(two_credits(together, [transfer("Ann", 2000), transfer("Bo", 120)]))
     == "Nothing more is due."
 }
 
@@ -268,11 +262,12 @@ test "a letter says when a corrected bill has money returned" {
 
   records.bills[0].amount = 5470
   expect summary(records).starts_with("Bo owes Ann $1,880.00.\n\nThis returns money that was paid.")
-  expect unwrapped(records)
+  expect unwrapped(first_letter(records))
     .contains("$30.00 is below your contract's threshold of $50.00. So the estimate stands.")
 
   records.bills[0].amount = 5440
-  expect unwrapped(records).contains("There is no difference. So the estimate stands.")
+  expect unwrapped(first_letter(records))
+    .contains("There is no difference. So the estimate stands.")
 }
 
 test "a letter says how much is a return, if the contract calls for the rest" {
@@ -285,7 +280,7 @@ test "a letter says how much is a return, if the contract calls for the rest" {
 
 test "no transfer is counted while a sale that's settled together waits" {
   records = two_credits(together, [transfer("Ann", 1700), transfer("Ann", 300, 2025)], billed: 1)
-  expect verdict_of(records) == "No payment is due yet."
+  expect answers.verdict(records) == "No payment is due yet."
   expect first_letter(records).count("not counted while a bill is awaited") == 2
   expect not first_letter(records).contains("return")
 }
@@ -309,12 +304,12 @@ test "a final sale keeps its verdict, and lists a transfer as not counted" {
 
 test "a yearly sale is followed from one bill to the next" {
   paid: List<Transfer> = [transfer("Ann", 1700)]
-  expect verdict_of(two_credits(together, billed: 1))
+  expect answers.verdict(two_credits(together, billed: 1))
     == "The estimate stands for now, and no payment is due yet."
-  expect verdict_of(two_credits(yearly, billed: 0)) == "No payment is due yet."
-  expect verdict_of(two_credits(yearly, billed: 1)) == "Ann owes Bo $1,700.00."
-  expect verdict_of(two_credits(yearly, paid, billed: 1)) == "No payment is due yet."
-  expect verdict_of(two_credits(yearly, paid)) == "Ann owes Bo $180.00."
+  expect answers.verdict(two_credits(yearly, billed: 0)) == "No payment is due yet."
+  expect answers.verdict(two_credits(yearly, billed: 1)) == "Ann owes Bo $1,700.00."
+  expect answers.verdict(two_credits(yearly, paid, billed: 1)) == "No payment is due yet."
+  expect answers.verdict(two_credits(yearly, paid)) == "Ann owes Bo $180.00."
 }
 
 test "a transfer that names a year is held until that year is billed" {
@@ -344,12 +339,12 @@ test "a transfer that names a year is held until that year is billed" {
     This letter replaces any earlier one for this sale. If money has changed hands
     since closing that isn't listed here, have it recorded before anyone pays.
     `
-  expect verdict_of(two_credits(yearly, unnamed, billed: 1)) == "Bo owes Ann $300.00."
+  expect answers.verdict(two_credits(yearly, unnamed, billed: 1)) == "Bo owes Ann $300.00."
 
   either = each(named, unnamed)
-  expect verdict_of(two_credits(yearly, either)) == "Bo owes Ann $120.00."
-  expect verdict_of(two_credits(yearly, either, billed: 0)) == "No payment is due yet."
-  expect verdict_of(two_credits(together, either, billed: 1)) == "No payment is due yet."
+  expect answers.verdict(two_credits(yearly, either)) == "Bo owes Ann $120.00."
+  expect answers.verdict(two_credits(yearly, either, billed: 0)) == "No payment is due yet."
+  expect answers.verdict(two_credits(together, either, billed: 1)) == "No payment is due yet."
 }
 
 test "a yearly letter says of each year what it calls for, or why its estimate stands" {
@@ -358,8 +353,8 @@ test "a yearly letter says of each year what it calls for, or why its estimate s
     Estimate { year: 2024, credit: 7280 },
     Estimate { year: 2025, credit: 840 },
   ]
-  expect verdict_of(records) == "Nothing more is due."
-  expect unwrapped(records).count(
+  expect answers.verdict(records) == "Nothing more is due."
+  expect unwrapped(first_letter(records)).count(
     "The difference of $40.00 is below your contract's threshold of $50.00. So the estimate stands."
   ) == 2
 
@@ -367,14 +362,14 @@ test "a yearly letter says of each year what it calls for, or why its estimate s
     Estimate { year: 2024, credit: 7320 },
     Estimate { year: 2025, credit: 930 },
   ]
-  expect unwrapped(records).contains(
+  expect unwrapped(first_letter(records)).contains(
     "The year 2024 calls for nothing. At closing there was a credit of $7,320.00 to the buyer. The real bills call for a credit of $7,320.00 to the buyer. There is no difference. So the estimate stands."
   )
-  expect unwrapped(records).contains("The year 2025 calls for $50.00 from the buyer.")
+  expect unwrapped(first_letter(records)).contains("The year 2025 calls for $50.00 from the buyer.")
 }
 
 test "a yearly letter with no bills says that each year waits for its own" {
-  letter = unwrapped(two_credits(yearly, billed: 0))
+  letter = unwrapped(first_letter(two_credits(yearly, billed: 0)))
   expect letter.contains("Each year will be settled when all of its bills are in.")
   expect letter.contains("The year {each(2024, 2025)} waits until all of its bills are in.")
 }
@@ -419,15 +414,15 @@ test "a letter gives both dates, and says that the tax is split at possession" {
 test "a letter says that the deed decides who paid, and that it's the estimate that's final" {
   var records = stayed_on()
   records.bills[0].due = date("2025-03-15")
-  expect verdict_of(records) == "Ann owes Bo $300.00."
+  expect answers.verdict(records) == "Ann owes Bo $300.00."
 
   assumption = "We assume that whoever held the deed on the due date, March 15, 2025, paid."
   records.sales[0].possession = each(date("2025-04-01"), none)
-  expect unwrapped(records).contains(assumption)
+  expect unwrapped(first_letter(records)).contains(assumption)
 
   records.sales[0].clause = :final
-  expect unwrapped(records).contains(assumption)
-  expect unwrapped(records)
+  expect unwrapped(first_letter(records)).contains(assumption)
+  expect unwrapped(first_letter(records))
     .contains("Your contract made the estimate final, whatever the real bills say.")
 }
 
@@ -444,6 +439,6 @@ test "any kind of letter gives a possession and whose day it is, even on the day
   records.sales[0].closing_day = :seller
   expect first_letter(records).lines()[1]
     == "Lot p, closed February 14, 2025, possession February 14, 2025"
-  expect unwrapped(records)
+  expect unwrapped(first_letter(records))
     .contains("The tax is split at possession, and the day of possession is the seller's.")
 }

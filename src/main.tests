@@ -1,5 +1,6 @@
 // These tests run the real main on a simulated machine.
 import server/scenarios { CommandResult, run_command, start_command }
+import ./answers { verdict_in }
 
 const example: Str = embed "../examples/elm-street.json"
 
@@ -7,19 +8,21 @@ fn with_tool(scene: fn()) {
   scenarios.run(main, autostart: false, files: [("in", example)], scene)
 }
 
-fn verdicts(output: Str) -> List<Str> {
-  output.lines().filter(line => line.contains(" owes ") or line.starts_with("The estimate"))
+const between_letters = "\n{"-".repeat(78)}\n\n"
+
+fn letters_from(command: Str, input: Str = "") -> List<Text> {
+  run_command(command, input: input).stdout.split_text(between_letters).map(letter => "{letter}")
 }
 
 test "there's a letter for each sale, or for the one that's asked for" with scenarios {
   with_tool(() => {
-    expect verdicts(run_command("letters in").stdout) == [
+    expect letters_from("letters in").map(verdict_in) == [
       "Bo Diaz owes Ann Lee $200.00.",
       "The estimate stands, and no payment is due.",
       "The estimate stands, and no payment is due.",
       "The estimate stands for now, and no payment is due yet.",
     ]
-    expect verdicts(run_command("letters - --sale S-1", input: example).stdout)
+    expect letters_from("letters - --sale S-1", example).map(verdict_in)
       == ["Bo Diaz owes Ann Lee $200.00."]
   })
 }
@@ -114,7 +117,7 @@ test "README.md's sale goes from first letter to paid as its table says" with sc
         source = with_entry(source, list, entry)
       }
 
-      expect run_command("letters -", input: source).stdout.lines()[5] == verdict
+      expect letters_from("letters -", source).map(verdict_in) == [verdict]
       expect run_command("open -", input: source).stdout.lines()[1..].join("")
         == row.replace("`", "")
     }

@@ -1,7 +1,8 @@
 // Generated histories of a few parcels, checked against a slow model that goes a day at a time. The
 // model is written from the spec, and calls none of the library's code.
 import time
-import ./helpers { date, refusal }
+import ./answers { all_letters, bad_guess, blocks_of, refusal, unwrapped, verdict_in }
+import ./helpers { date }
 import ./letters
 import ./open_sales
 import ./proration { Report }
@@ -646,9 +647,7 @@ test "a bill is refused just when a guessed payment leaves a lot overpaid or und
   world = drawn_world(story)
   for bill in world.records.bills {
     expect refusal(Records { ..world.records, bills: [bill] })
-      == world.misplaced_payer(bill).map(payer => {
-        "bill {bill.id}: {payer} made a payment that could be for several lots, and guessing leaves one overpaid or underpaid, so name the lot of each of their payments"
-      })
+      == world.misplaced_payer(bill).map(payer => bad_guess(bill.id, payer))
   }
 }
 
@@ -870,7 +869,7 @@ test "each sale's balance, waiting years, letter and row are the model's" (
     }
 
     letter = letters.write(settled)
-    expect letter.lines()[5] == expected.verdict(sale)
+    expect verdict_in(letter) == expected.verdict(sale)
     expect letter.count("not counted") == expected.uncounted.size
     list.add(expected.row(sale))
   }
@@ -879,11 +878,6 @@ test "each sale's balance, waiting years, letter and row are the model's" (
 }
 
 fn dollars(cents: Int) -> Text { "${Usd.units(cents).text().with_commas()}" }
-
-// Returns a letter's paragraphs and tables, each on one line.
-fn blocks_of(letter: Str) -> List<Text> {
-  letter.trim_end().split_text("\n\n").map(block => block.replace("\n", " "))
-}
 
 test "before any table, a letter questions just those of its bills that exemptions outweigh" (
   story: Story,
@@ -912,9 +906,7 @@ fn tables_of(blocks: [Text], bill: Bill, lot: Name) -> List<Text> {
   blocks.filter(block => block.starts_with("Bill {bill.id}, lot {lot} Owner"))
 }
 
-fn all_blocks(of: Records) -> List<Text> {
-  proration.settle(of).settlements.flat_map(settled => blocks_of(letters.write(settled)))
-}
+fn all_blocks(of: Records) -> List<Text> { all_letters(of).flat_map(blocks_of) }
 
 test "each table of a lot that's overpaid or underpaid says by how much, and no other does" (
   story: Story,
@@ -956,7 +948,7 @@ test "no letter says that the tax is split on any date but the one that it's spl
   sequels: Sequels,
 ) {
   for settled in proration.settle(with_sequels(world_of(story).records, sequels)).settlements {
-    letter = letters.write(settled).replace("\n", " ")
+    letter = unwrapped(letters.write(settled))
     wrong = if settled.sale.possession is none { "possession" } else { "closing" }
     expect not letter.contains("split at {wrong}")
   }

@@ -1,18 +1,9 @@
 // Sales whose seller stays on, from the records to the verdict and the list.
-import ./helpers {
-  bill_on_p, date, day, refusal, sale, split, stayed_on, together, transfer, yearly,
-}
-import ./letters
-import ./open_sales
+import ./answers { first_letter, refusal, rows, verdict }
+import ./helpers { bill_on_p, date, day, sale, split, stayed_on, together, transfer, yearly }
 import ./proration { settle }
 import ./records {
   Adjustment, Bill, Clause, Estimate, Exemption, Party, Payment, Records, Sale, Settling, Transfer,
-}
-
-fn verdict(of: Records) -> Text { letters.write(settle(of).settlements[0]).lines()[5] }
-
-fn rows(of: Records) -> List<Text> {
-  open_sales.write(settle(of).settlements).lines()[1..].map(row => "{row}")
 }
 
 // Returns each owner's days and share, on the last bill.
@@ -140,7 +131,7 @@ test "a final sale shows each year of a stay, and waits for none" {
   var records = Records { ..credited_for_2026(), bills: [t26()] }
   records.sales[0].clause = :final
   expect rows(records) == []
-  expect letters.write(settle(records).settlements[0]).contains("Tax year {each(2025, 2026)}:")
+  expect first_letter(records).contains("Tax year {each(2025, 2026)}:")
 }
 
 test "a sale waits for every year from the seller's last without the stay to their last with it" {

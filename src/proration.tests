@@ -1,5 +1,6 @@
+import ./answers { refusal }
 import ./clauses { Outcome }
-import ./helpers { bill, date, elm, refusal, sale, split }
+import ./helpers { bill, date, elm, sale, split }
 import ./letters
 import ./records {
   Adjustment, Amount, Bill, Estimate, Exemption, Parcel, Party, Payment, Sale, Usd,

@@ -10,7 +10,8 @@ const sample = `
   }
   `
 
-fn refusal(good: Str, bad: Str) -> Text {
+// Returns why the sample can't be read once `bad` takes the place of `good`.
+fn reading_error(good: Str, bad: Str) -> Text {
   _ = read(sample.replace(good, bad)) catch e { return "{e}" }
   "accepted"
 }
@@ -25,25 +26,25 @@ test "records are read exactly, with their defaults" {
 }
 
 test "a bad value is refused, with its place" {
-  expect refusal("3650", "-1") == `"bills[0].amount": can't be negative`
-  expect refusal("900.10", "900.101")
+  expect reading_error("3650", "-1") == `"bills[0].amount": can't be negative`
+  expect reading_error("900.10", "900.101")
     == `"sales[0].estimates[0].credit": must have at most 2 digits after the point`
-  expect refusal("2025-04-11", "2025-02-29")
+  expect reading_error("2025-04-11", "2025-02-29")
     == `"sales[0].closing": must be a date, such as 2026-01-02`
-  expect refusal("2025-04-11", "9999-12-31")
+  expect reading_error("2025-04-11", "9999-12-31")
     == `"sales[0].closing": must be in the years 1000 to 9998`
-  expect refusal(`"year": 2025`, `"year": 25`)
+  expect reading_error(`"year": 2025`, `"year": 25`)
     == `"sales[0].estimates[0].year": must be 1000 to 9998`
-  expect refusal("threshold", "treshold")
+  expect reading_error("threshold", "treshold")
     == `"sales[0].clause": line 5: treshold isn't allowed here. Did you mean threshold?`
-  expect refusal(`"clause": {"type": "adjust", "threshold": 25},`, "")
+  expect reading_error(`"clause": {"type": "adjust", "threshold": 25},`, "")
     == `"sales[0].clause": is needed`
 }
 
 test "a name can't be blank or forge a line of a letter" {
-  expect refusal("Bo", each("", " ", `Bo\nAnn owes`, `Bo\r`, `\u001b[2J`, `\u202eBo`))
+  expect reading_error("Bo", each("", " ", `Bo\nAnn owes`, `Bo\r`, `\u001b[2J`, `\u202eBo`))
     == `"sales[0].buyer": must be one line of text that isn't blank`
-  expect refusal("Bo", "Zoë O'Neil & 李明") == "accepted"
+  expect reading_error("Bo", "Zoë O'Neil & 李明") == "accepted"
 }
 
 fn with_transfer(amount: Str) -> Text {
@@ -55,7 +56,7 @@ test "a transfer needs no year, and has to be of more than 0" {
   expect read(sample).sales[0].transfers == []
   expect read(sample.replace(`"estimates"`, with_transfer("0.01"))).sales[0].transfers
     == [Transfer { by: "Ann", date, amount: 0.01, year: none }]
-  expect refusal(`"estimates"`, with_transfer(each("0", "-0.01")))
+  expect reading_error(`"estimates"`, with_transfer(each("0", "-0.01")))
     == `"sales[0].transfers[0].amount": must be more than 0`
 }
 
@@ -63,9 +64,9 @@ test "an adjusting clause settles its years together, unless it says yearly" {
   expect read(sample.replace("25}", `25, "settle": "together"}`)) == read(sample)
   expect read(sample.replace("25}", `25, "settle": "yearly"}`)).sales[0].clause
     == :adjust(Adjustment { threshold: 25, settle: :yearly })
-  expect refusal("25}", `25, "settle": "monthly"}`)
+  expect reading_error("25}", `25, "settle": "monthly"}`)
     == `"sales[0].clause.settle": must be together or yearly`
-  expect refusal(`"adjust", "threshold": 25`, `"final", "settle": "yearly"`)
+  expect reading_error(`"adjust", "threshold": 25`, `"final", "settle": "yearly"`)
     == `"sales[0].clause": line 5: the name at column 33 isn't allowed here`
 }
 
@@ -74,6 +75,6 @@ test "a sale may have a possession, which is a date like any other" {
   expect read(
     sample.replace(`"seller"`, `"possession": "2025-05-01", "seller"`)
   ).sales[0].possession == time.Date { year: 2025, month: 5, day: 1 }
-  expect refusal(`"seller"`, `"possession": "9999-01-01", "seller"`)
+  expect reading_error(`"seller"`, `"possession": "9999-01-01", "seller"`)
     == `"sales[0].possession": must be in the years 1000 to 9998`
 }

@@ -1,28 +1,29 @@
-import ./helpers { date, refusal, together, transfer, two_credits }
+import ./answers { refusal }
+import ./helpers { date, together, transfer, two_credits }
 import ./proration
 import ./records { Clause, Transfer }
 
 // The transfer follows a good one, on a sale that may be final or have no bills yet.
-fn refusal_of(entered: Transfer) -> Text? {
+fn refusal_with(entered: Transfer) -> Text? {
   refusal(two_credits(each(Clause.final, together), [transfer("Ann", 1), entered], each(0, 2)))
 }
 
 test "a transfer has to be by the seller or the buyer" {
-  expect refusal_of(transfer("Cy", 100))
+  expect refusal_with(transfer("Cy", 100))
     == "sale S1: it has a transfer by Cy, who is neither its seller nor its buyer"
-  expect refusal_of(transfer("Bo", 100)) is none
+  expect refusal_with(transfer("Bo", 100)) is none
 }
 
 test "a transfer may be dated from the day of closing" {
-  expect refusal_of(Transfer { ..transfer("Ann", 100), date: date("2025-02-13") })
+  expect refusal_with(Transfer { ..transfer("Ann", 100), date: date("2025-02-13") })
     == "sale S1: it has a transfer on 2025-02-13, which is before its closing"
-  expect refusal_of(Transfer { ..transfer("Ann", 100), date: date("2025-02-14") }) is none
+  expect refusal_with(Transfer { ..transfer("Ann", 100), date: date("2025-02-14") }) is none
 }
 
 test "a transfer may only name a year that has an estimate" {
-  expect refusal_of(transfer("Ann", 100, 2026))
+  expect refusal_with(transfer("Ann", 100, 2026))
     == "sale S1: it has a transfer for 2026, but no estimate for that year"
-  expect refusal_of(transfer("Ann", 100, each(2024, 2025))) is none
+  expect refusal_with(transfer("Ann", 100, each(2024, 2025))) is none
 }
 
 test "a year that the sale waits for can't be named without an estimate" {
