@@ -1,6 +1,5 @@
 #!/usr/bin/env python3
-"""Runs large records through the built program: many parcels, many stays, a wide split, a deep one, many transfers,
-the longest stays and a bill that calls for both cautions."""
+"""Runs large records through the built program. SHAPES, at the end, lists each one's size and check."""
 import json
 import os
 import subprocess
@@ -21,7 +20,7 @@ def split(lot, weights):
     return {"lot": lot, "date": "2025-01-01", "into": into}
 
 
-# In each shape, every lot's tax is $10 a day, and Ann credited $900 for her 100 days.
+# Unless a shape says otherwise, every lot's tax is $10 a day, and Ann credited $900 for her 100 days.
 def many_parcels(count):
     lots = [f"p{n}" for n in range(count)]
     return {"parcels": [{"id": lot, "owner": "Ann"} for lot in lots],
@@ -70,49 +69,75 @@ def many_transfers(count):
     return records
 
 
+def longest_stays(count):
+    """Ann stays on for 1,000 days, so each sale has four tax years."""
+    records = many_parcels(count)
+    for sold in records["sales"]:
+        sold.update(closing="2025-01-01", possession="2027-09-28")
+    return records
+
+
+def both_cautions(count):
+    """The exemptions are more than the bill, and one buyer pays all of it."""
+    records = wide_split(count)
+    billed = records["bills"][0]
+    billed.update(amount=1000 * count, payments=[{"by": "Bo 0", "amount": 1000 * count}])
+    for exemption in billed["exemptions"]:
+        exemption["amount"] = 2650
+    return records
+
+
 def run(command, records):
     return subprocess.run([os.environ["PROGRAM"], command, "-"], input=json.dumps(records),
                           capture_output=True, text=True, check=True).stdout.splitlines()
 
 
-scale = int(os.environ.get("SCALE", 1))
-for shape, count in [(many_parcels, 20_000 * scale), (many_stays, 20_000 * scale),
-                     (wide_split, 2_000 * scale), (deep_split, 2_000 * scale)]:
-    records = shape(count)
-    started = time.monotonic()
+def check_each_buyer_is_owed(records, count):
     verdicts = [line for line in run("letters", records) if " owes " in line]
     assert verdicts == [f"Ann owes {sold['buyer']} $100.00." for sold in records["sales"]]
     assert sum(line.startswith("Lot ") for line in run("shares", records)) == count
     assert run("open", records)[1:] == [f"{sold['id']},{sold['lot']},Ann,{sold['buyer']},100.00," for sold in records["sales"]]
-    print(f"{shape.__name__}({count}): {time.monotonic() - started:.1f} s")
 
-count = 20_000 * scale
-records = many_transfers(count)
-started = time.monotonic()
-letter = run("letters", records)
-assert letter[5] == "Ann owes Bo $100.00."
-assert sum("not counted" in line for line in letter) == count // 2
-assert run("open", records)[1:] == ["p0/Bo,p0,Ann,Bo,100.00," + " ".join(map(str, range(2026, 3026)))]
-print(f"many_transfers({count}): {time.monotonic() - started:.1f} s")
 
-count = 20_000 * scale
-records = many_parcels(count)
-for sold in records["sales"]:
-    sold.update(closing="2025-01-01", possession="2027-09-28")
-started = time.monotonic()
-assert sum(line.startswith("Tax year ") for line in run("letters", records)) == 4 * count
-assert run("open", records)[1:] == [f"{sold['id']},{sold['lot']},,,0.00,2024 2026 2027" for sold in records["sales"]]
-print(f"longest stays({count}): {time.monotonic() - started:.1f} s")
+def check_half_are_held(records, count):
+    letter = run("letters", records)
+    assert letter[5] == "Ann owes Bo $100.00."
+    assert sum("not counted" in line for line in letter) == count // 2
+    assert run("open", records)[1:] == ["p0/Bo,p0,Ann,Bo,100.00," + " ".join(map(str, range(2026, 3026)))]
 
-# The exemptions are more than the bill, and one buyer pays all of it.
-count = 2_000 * scale
-records = wide_split(count)
-billed = records["bills"][0]
-billed.update(amount=1000 * count, payments=[{"by": "Bo 0", "amount": 1000 * count}])
-for exemption in billed["exemptions"]:
-    exemption["amount"] = 2650
-started = time.monotonic()
-letters = run("letters", records)
-assert sum(line.startswith("The exemptions on bill rest0") for line in letters) == count
-assert sum(line.startswith("Its owners paid $1,000.00 less") for line in letters) == count - 1
-print(f"cautions({count}): {time.monotonic() - started:.1f} s")
+
+def check_each_has_four_years(records, count):
+    assert sum(line.startswith("Tax year ") for line in run("letters", records)) == 4 * count
+    assert run("open", records)[1:] == [f"{sold['id']},{sold['lot']},,,0.00,2024 2026 2027" for sold in records["sales"]]
+
+
+def check_letters_caution(records, count):
+    letters = run("letters", records)
+    assert sum(line.startswith("The exemptions on bill rest0") for line in letters) == count
+    assert sum(line.startswith("Its owners paid $1,000.00 less") for line in letters) == count - 1
+
+
+SHAPES = [
+    (many_parcels, 20_000, check_each_buyer_is_owed),
+    (many_stays, 20_000, check_each_buyer_is_owed),
+    (wide_split, 2_000, check_each_buyer_is_owed),
+    (deep_split, 2_000, check_each_buyer_is_owed),
+    (many_transfers, 20_000, check_half_are_held),
+    (longest_stays, 20_000, check_each_has_four_years),
+    (both_cautions, 2_000, check_letters_caution),
+]
+
+
+def main():
+    # SCALE=5 gives the sizes in README.md's limits.
+    scale = int(os.environ.get("SCALE", 1))
+    for shape, size, check in SHAPES:
+        count = size * scale
+        records = shape(count)
+        started = time.monotonic()
+        check(records, count)
+        print(f"{shape.__name__}({count}): {time.monotonic() - started:.1f} s")
+
+
+if __name__ == "__main__":
+    main()
