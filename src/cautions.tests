@@ -1,6 +1,7 @@
 // Letters whose amounts are right by the records, but would mislead without a word of caution.
-import ./answers { all_letters, first_letter, unwrapped }
+import ./answers { all_letters, blocks_of, first_letter, unwrapped, verdict }
 import ./helpers { bill_on_p, date, p, sale, sold_in_april, split, t25, transfer, yearly }
+import ./proration { settle }
 import ./records { Amount, Bill, Clause, Estimate, Name, Payment, Records, Sale }
 
 // Ann splits the parcel in 2023, and at the end of that year sells a to Bo and b to Cy.
@@ -65,6 +66,18 @@ test "the check is asked for in a neighbor's letter too, and once however many l
   expect whole.count(check) == 1
 }
 
+test "the checks are asked for by year, though the bills' shares stay in the records' order" {
+  var records = sold_in_april(t25(100, [("Ann", 200)]))
+  records.sales[0].estimates = [Estimate { year: 2024, credit: 0 }]
+  records.bills.push(bill_on_p(2024, 100, [("Ann", 200)]))
+  expect verdict(records) == "Bo owes Ann $26.03."
+
+  check = check_exemptions("$200.00", "$100.00")
+  expect blocks_of(first_letter(records)).filter(block => block.starts_with("The exemptions"))
+    == [check.replace("T25", "T24"), check]
+  expect settle(records).divisions.map(division => division.bill.id) == ["T25", "T24"]
+}
+
 fn other_lots(difference: Str) -> Text {
   "Its owners paid {difference} than this lot's part of the bill. The difference belongs to the bill's other lots."
 }
@@ -95,11 +108,11 @@ test "a cent of another lot's tax is pointed out, and a lot that's paid exactly 
 }
 
 test "a letter says when a neighbor's exemption lowered what its lot's owners paid" {
-  (at, verdict, difference) =
+  (at, owed, difference) =
     each((0, "Bo owes Ann $350.00.", "$350.00 less"), (1, "Ann owes Cy $350.00.", "$350.00 more"))
   letter = unwrapped(all_letters(neighbors(t25(3300, [("Cy", 4000)])))[at])
   (earlier, for_2025) = letter.cut_text("Bill T25")
-  expect earlier.contains(verdict) and earlier.contains("Bill T23")
+  expect earlier.contains(owed) and earlier.contains("Bill T23")
   expect not earlier.contains("Its owners")
   expect for_2025?.contains(other_lots(difference)) == true
 }

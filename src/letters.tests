@@ -1,6 +1,7 @@
 import ./answers { blocks_of, first_letter, unwrapped }
 import ./helpers {
-  bill, date, elm, sale, split, stayed_on, together, transfer, two_credits, yearly,
+  bill, date, elm, sale, sold_in_april, split, stayed_on, t25, together, transfer, two_credits,
+  yearly,
 }
 import ./records { Adjustment, Bill, Clause, Estimate, Exemption, Payment, Records, Sale }
 
@@ -441,4 +442,48 @@ test "any kind of letter gives a possession and whose day it is, even on the day
     == "Lot p, closed February 14, 2025, possession February 14, 2025"
   expect unwrapped(first_letter(records))
     .contains("The tax is split at possession, and the day of possession is the seller's.")
+}
+
+test "a letter's parts come in one order" {
+  var records = stayed_on()
+  records.sales[0].clause = :adjust(Adjustment { settle: :yearly })
+  records.sales[0].estimates.push(Estimate { year: 2026, credit: 0 })
+  records.sales[0].transfers = [transfer("Ann", 200)]
+  records.bills = [t25(1000, [("Ann", 6300)])]
+  beginnings = [
+    "Bo owes Ann $6,200.00.",
+    "Of this, $200.00 returns money",
+    "Your contract settles each tax year by itself",
+    "The year 2025 calls for $6,000.00 from the buyer.",
+    "The year 2026 waits",
+    "The exemptions on bill T25",
+    "Transfers since closing",
+    "Called for by the contract",
+    "This letter replaces",
+    "Each owner bears",
+    "A share is negative",
+    "Tax year 2025",
+    "Bill T25, lot p",
+    "Paid to the county",
+    "Tax year 2026",
+    "No bill has come yet for: p.",
+  ]
+
+  blocks = blocks_of(first_letter(records))
+  after_greeting = blocks[2..]
+  expect after_greeting.size == beginnings.size
+  for at, beginning in beginnings { expect after_greeting[at].starts_with(beginning) }
+}
+
+test "a letter with no bills says so under each year, and has no key to the shares" {
+  var records = Records { ..sold_in_april(t25()), bills: [] }
+  records.sales[0].estimates = [2024, 2026].map(year => Estimate { year, credit: 0 })
+  expect first_letter(records).contains("The real tax for 2024 and 2025 and 2026 isn't known yet.")
+
+  if each(false, true) { records.sales[0].clause = :final }
+  letter = unwrapped(first_letter(records))
+  expect letter.contains(
+    "December 31, {each(2024, 2025, 2026)}  No bill has come yet for: p. At closing there was no credit for this year."
+  )
+  expect not letter.contains("Each owner bears")
 }

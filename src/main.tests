@@ -1,6 +1,6 @@
 // These tests run the real main on a simulated machine.
 import server/scenarios { CommandResult, run_command, start_command }
-import ./answers { verdict_in }
+import ./answers { all_letters, verdict_in }
 
 const example: Str = embed "../examples/elm-street.json"
 
@@ -24,6 +24,40 @@ test "there's a letter for each sale, or for the one that's asked for" with scen
     ]
     expect letters_from("letters - --sale S-1", example).map(verdict_in)
       == ["Bo Diaz owes Ann Lee $200.00."]
+  })
+}
+
+const bought_back = `
+  {"parcels": [{"id": "p", "owner": "Ann"}],
+   "sales": [
+     {"id": "S1", "lot": "p", "closing": "2025-04-01", "seller": "Ann", "buyer": "Bo", "clause": {"type": "final"}},
+     {"id": "S2", "lot": "p", "closing": "2025-07-01", "seller": "Bo", "buyer": "Cy", "clause": {"type": "adjust"}},
+     {"id": "S3", "lot": "p", "closing": "2025-10-01", "seller": "Cy", "buyer": "Ann", "clause": {"type": "adjust"}}]}
+  `
+
+test "a line of hyphens goes just between letters, and the last --sale counts" with scenarios {
+  [s1, s2, s3] = all_letters(records.read(bought_back)) else panic("there are three sales")
+  hyphens = "-".repeat(78)
+  with_tool(() => {
+    expect run_command("letters -", input: bought_back)
+      == CommandResult { stdout: "{s1}\n{hyphens}\n\n{s2}\n{hyphens}\n\n{s3}" }
+    expect run_command("letters - --sale S1 --sale S2", input: bought_back)
+      == CommandResult { stdout: s2 }
+    expect run_command("letters -", input: `{"parcels": [{"id": "p", "owner": "Ann"}]}`)
+      == CommandResult {}
+  })
+}
+
+test "the bills' shares are printed in the records' order" with scenarios {
+  newest_first = `
+    {"parcels": [{"id": "p", "owner": "Ann"}],
+     "bills": [{"id": "T25", "lot": "p", "year": 2025, "due": "2026-08-01", "amount": 100},
+               {"id": "T24", "lot": "p", "year": 2024, "due": "2025-08-01", "amount": 100}]}
+    `
+  with_tool(() => {
+    output = run_command("shares -", input: newest_first).stdout
+    expect output.lines().filter(line => line.starts_with("Bill "))
+      == ["Bill T25 for p, tax year 2025: $100.00", "Bill T24 for p, tax year 2024: $100.00"]
   })
 }
 

@@ -1,6 +1,6 @@
 import ./answers { refusal }
 import ./clauses { Outcome }
-import ./helpers { bill, date, elm, sale, split }
+import ./helpers { bill, date, elm, sale, sold_in_april, split, t25 }
 import ./letters
 import ./records {
   Adjustment, Amount, Bill, Estimate, Exemption, Parcel, Party, Payment, Sale, Usd,
@@ -231,4 +231,26 @@ test "a bill may be due from the first day of its land's previous tax year" {
 
   records.bills[0].due = date(first_day)
   expect refusal(records) is none
+}
+
+test "a bill with several faults is refused for the first: its date, exemptions, total, payers" {
+  var records = sold_in_april(Bill {
+    ..t25(7300, [("Di", 1)]),
+    due: date("2016-08-01"),
+    payments: [Payment { by: "Di", amount: 1 }],
+  })
+
+  expect settle(records) fails :due_too_early("T25", _, 2025)
+
+  records.bills[0].due = t25().due
+  expect settle(records) fails :holder_is_not_owner("T25", "Di")
+
+  records.bills[0].exemptions = []
+  expect refusal(records) == "bill T25: its payments add up to 1.00, and not to 7300.00"
+
+  records.bills[0].payments[0].amount = 7300
+  expect settle(records) fails :payer_is_not_owner("T25", "Di")
+
+  records.bills[0].payments = [Payment { by: "Bo", amount: 7300, lot: "z" }]
+  expect settle(records) fails :unknown_lot("z")
 }
