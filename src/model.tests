@@ -76,7 +76,7 @@ fn has_closed(sale: Sale, day: Date) -> Bool {
   if sale.closing_day is :buyer { sale.closing <= day } else { sale.closing < day }
 }
 
-fn World.owner_on(self, plot: Plot, day: Date) -> Name {
+fn World.deed_holder_on(self, plot: Plot, day: Date) -> Name {
   @chain(plot).last_where(sale => has_closed(sale, day))?.buyer else plot.parcel.owner
 }
 
@@ -133,11 +133,11 @@ fn World.pick_lot(self, pick: Pick) -> Plot {
 
 fn World.sell(edit self, deal: Deal, closing: Date) {
   plot = @pick_lot(deal.lot)
-  seller = @owner_on(plot, later(closing, 1))
+  seller = @deed_holder_on(plot, later(closing, 1))
   if seller == deal.buyer.name { return }
 
   // A day that one sale gave to its seller can't go to another sale's buyer.
-  is_day_taken = seller != @owner_on(plot, closing)
+  is_day_taken = seller != @deed_holder_on(plot, closing)
     or @records.sales.any(sale => sale.closing == closing and sale.closing_day is :seller)
   clause: Clause = if deal.threshold is some(cents) {
     :adjust(Adjustment { threshold: Usd.units(cents) })
@@ -210,7 +210,7 @@ fn World.bill_for(self, billed: Plot, year: Int, levy: Levy, cents: Int) -> Bill
   var payments = List<Payment>(), left = cents
   for at, entry in levy.payments {
     (plot, lot) = @plot_and_named(entry, plots)
-    payer = @owner_on(plot, later(days[0], (entry.owner - 2) * 100))
+    payer = @deed_holder_on(plot, later(days[0], (entry.owner - 2) * 100))
     pays_rest = at == levy.payments.size - 1 and levy.rest is :with_last_payment
     part = if pays_rest { left } else { min(entry.cents, left / 2) }
     payments.push(Payment { by: payer, amount: Usd.units(part), lot })
@@ -234,7 +234,7 @@ fn World.paid_up(self, bill: Bill, slip: Slip) -> Bill {
     left = bill.amount.units - payments.sum(paid => paid.amount.units)
     wanted = unpaid(lot) + if at == 0 { slip } else { 0 }
     cents = if at == lots.size - 1 { left } else { wanted.clamp(0, left) }
-    by = @owner_on(@plot(lot[0].lot), bill.due)
+    by = @deed_holder_on(@plot(lot[0].lot), bill.due)
     payments.push(Payment { by, amount: Usd.units(cents), lot: lot[0].lot })
   }
 
@@ -247,7 +247,8 @@ fn World.plot_and_named(self, entry: Entry, plots: [Plot]) -> (Plot, Name?) {
   (plot, entry.named.map(pick => related[pick % related.size].name))
 }
 
-fn drawn_world(story: Story) -> World {
+// Returns a history as it was drawn. Its bills may be refused for a guessed payment.
+fn possibly_refused_world(story: Story) -> World {
   var today = date("{first_year + 1}-01-01")
   var world = World { records: Records { parcels: [] }, plots: [] }
   for at, (owner, tax_year_starts) in story.parcels {
@@ -278,8 +279,8 @@ fn drawn_world(story: Story) -> World {
 
 // Returns a history that's accepted. Where a drawn bill would be refused, it does as the refusal
 // says, and names the lot of each of that person's payments.
-fn world_of(story: Story) -> World {
-  drawn = drawn_world(story)
+fn accepted_world(story: Story) -> World {
+  drawn = possibly_refused_world(story)
   var world = copy drawn
   for edit bill in world.records.bills {
     while drawn.misplaced_payer(bill) is some(payer) {
@@ -359,15 +360,15 @@ fn World.exempt(self, edit lots: List<List<Stint>>, exemption: Exemption) {
   }
 }
 
-fn World.turn_on(self, lot: Name, day: Date) -> Int {
+fn World.deed_turn_on(self, lot: Name, day: Date) -> Int {
   @chain(@plot(lot)).count(sale => has_closed(sale, day))
 }
 
 // Says whether an owner had the lot in a bill's tax year, or between that year and its due date.
 fn World.is_around(self, bill: Bill, stint: Stint) -> Bool {
   days = @plot(stint.lot).days_of(bill.year)
-  @turn_on(stint.lot, min(days[0], bill.due)) <= stint.turn
-    and stint.turn <= @turn_on(stint.lot, max(days[days.size - 1], bill.due))
+  @deed_turn_on(stint.lot, min(days[0], bill.due)) <= stint.turn
+    and stint.turn <= @deed_turn_on(stint.lot, max(days[days.size - 1], bill.due))
 }
 
 // Returns the lots that a payment could be for, each with the payer's turn.
@@ -381,7 +382,7 @@ fn World.could_be_for(self, lots: [List<Stint>], payment: Payment, bill: Bill) -
 
   var owned = List<(Int, Int)>()
   for at, own in all_own {
-    begun = own.filter(stint => stint.turn <= @turn_on(stint.lot, bill.due))
+    begun = own.filter(stint => stint.turn <= @deed_turn_on(stint.lot, bill.due))
     if (begun.last() else own.first()) is some(stint) { owned.push((at, stint.turn)) }
   }
 
@@ -391,7 +392,7 @@ fn World.could_be_for(self, lots: [List<Stint>], payment: Payment, bill: Bill) -
 // Returns those of them that it goes toward.
 fn World.paid_for(self, lots: [List<Stint>], payment: Payment, bill: Bill) -> List<(Int, Int)> {
   owned = @could_be_for(lots, payment, bill)
-  when_due = owned.filter(((at, turn)) => turn == @turn_on(lots[at][0].lot, bill.due))
+  when_due = owned.filter(((at, turn)) => turn == @deed_turn_on(lots[at][0].lot, bill.due))
   if when_due.is_empty() { owned } else { when_due }
 }
 
@@ -419,7 +420,7 @@ fn World.stints_by_lot(self, bill: Bill) -> List<List<Stint>> {
     pay(
       edit lots,
       bill.amount,
-      List.filled_by(lots.size, at => (at, @turn_on(plots[at].name, bill.due))),
+      List.filled_by(lots.size, at => (at, @deed_turn_on(plots[at].name, bill.due))),
     )
   }
 
@@ -501,9 +502,9 @@ fn reopened_in_full(original: Records) -> Records {
 }
 
 // What a sale goes on to record. `year` picks one of its estimates.
-data Sequel { settle: Settling, handovers: Handovers }
-data Handover { by: Party, gap: Gap, cents: Cents, year: Pick? }
-type Handovers = List<Handover> where it.size <= 3
+data Sequel { settle: Settling, transfers: DrawnTransfers }
+data DrawnTransfer { by: Party, gap: Gap, cents: Cents, year: Pick? }
+type DrawnTransfers = List<DrawnTransfer> where it.size <= 3
 type Sequels = [Sequel; 3]
 
 fn with_sequels(original: Records, sequels: Sequels) -> Records {
@@ -514,11 +515,11 @@ fn with_sequels(original: Records, sequels: Sequels) -> Records {
       sale.clause = :adjust(Adjustment { ..terms, settle: sequel.settle })
     }
 
-    sale.transfers = sequel.handovers.map(handover => Transfer {
-      by: if handover.by is :seller { sale.seller } else { sale.buyer },
-      date: later(sale.closing, handover.gap),
-      amount: Usd.units(handover.cents + 1),
-      year: if handover.year is some(pick) { sale.estimates.get(pick % 3)?.year } else { none },
+    sale.transfers = sequel.transfers.map(drawn => Transfer {
+      by: if drawn.by is :seller { sale.seller } else { sale.buyer },
+      date: later(sale.closing, drawn.gap),
+      amount: Usd.units(drawn.cents + 1),
+      year: if drawn.year is some(pick) { sale.estimates.get(pick % 3)?.year } else { none },
     })
   }
 
@@ -529,6 +530,25 @@ fn without_late_bills(original: Records, is_late: [Bool; 7]) -> Records {
   all = original.bills
   bills = List.filled_by(all.size, at => at).filter(at => not is_late[at % 7]).map(at => all[at])
   Records { ..original, bills }
+}
+
+// A history that's caught partway: some bills are still to come, and its sales have their sequels.
+data StoryInProgress { story: Story, sequels: Sequels, is_late: [Bool; 7] }
+
+// Returns a history that's accepted.
+fn world_in_progress(drawn: StoryInProgress) -> World {
+  var world = accepted_world(drawn.story)
+  world.records = with_sequels(without_late_bills(world.records, drawn.is_late), drawn.sequels)
+  world
+}
+
+// Returns what a clause calls for on a difference, in cents.
+fn called_for(clause: Clause, difference: Int) -> Int {
+  if clause is :adjust(terms) and difference.abs() >= terms.threshold.units {
+    difference
+  } else {
+    0
+  }
 }
 
 // Where a sale stands. The balance is in cents.
@@ -544,7 +564,7 @@ fn standing(sale: Sale, years: [Reckoning]) -> Standing {
   var differences =
     years.filter(year => year.unbilled.size == 0).map(year => year.true_credit - year.estimate)
   if terms.settle is :together { differences = [differences.sum()] }
-  balance = differences.filter(cents => cents.abs() >= terms.threshold.units).sum()
+  balance = differences.sum(cents => called_for(sale.clause, cents))
   var found = Standing { balance, waiting }
   for transfer in sale.transfers {
     if waiting.any(year => transfer.year == year) {
@@ -588,14 +608,14 @@ fn Standing.row(self, sale: Sale) -> Text {
   "{sale.id},{sale.lot},{payer},{payee},{amount},{@waiting.map(year => "{year}").join(" ")}\n"
 }
 
-fn payments(report: Report) -> Map<Name, Usd> {
+fn payments_called_for(report: Report) -> Map<Name, Usd> {
   Map.of(report.settlements, settled => (settled.sale.id, settled.outcome.payment()))
 }
 
 test "each day on each lot is its owner's, at the lot's daily rate before exemptions" (
   story: Story,
 ) {
-  world = world_of(story)
+  world = accepted_world(story)
   for division in proration.settle(world.records).divisions {
     bill = division.bill
     days = world.plot(bill.lot).days_of(bill.year)
@@ -622,7 +642,7 @@ test "each day on each lot is its owner's, at the lot's daily rate before exempt
 }
 
 test "each owner's tax, exemption and payment are the model's, to the cent" (story: Story) {
-  world = world_of(story)
+  world = accepted_world(story)
   for division in proration.settle(world.records).divisions {
     found = division.lots.flat_map(lot => List.filled_by(lot.shares.size, turn => {
       share = lot.shares[turn]
@@ -644,7 +664,7 @@ test "each owner's tax, exemption and payment are the model's, to the cent" (sto
 test "a bill is refused just when a guessed payment leaves a lot overpaid or underpaid" (
   story: Story,
 ) {
-  world = drawn_world(story)
+  world = possibly_refused_world(story)
   for bill in world.records.bills {
     expect refusal(Records { ..world.records, bills: [bill] })
       == world.misplaced_payer(bill).map(payer => bad_guess(bill.id, payer))
@@ -655,7 +675,7 @@ test "entering a payment or an exemption in two parts changes nobody's figures" 
   story: Story,
   cents: Cents,
 ) {
-  original = world_of(story).records
+  original = accepted_world(story).records
   first_part = Usd.units(cents)
   in_parts = original.bills.map(bill => Bill {
     ..bill,
@@ -678,7 +698,7 @@ test "once every sale is reopened in full, each owner has paid just their own sh
   story: Story,
   sequels: Sequels,
 ) {
-  world = world_of(story)
+  world = accepted_world(story)
   reopened = reopened_in_full(world.records)
   report = proration.settle(each(reopened, with_sequels(reopened, sequels)))
   var spent = Map<Name, Usd>()
@@ -717,7 +737,7 @@ test "with any bills still to come, each sale's figures and payment are the mode
   story: Story,
   is_late: [Bool; 7],
 ) {
-  var world = world_of(story)
+  var world = accepted_world(story)
   world.records = without_late_bills(world.records, is_late)
   stints = world.records.bills.map(bill => world.stints(bill))
   for settled in proration.settle(world.records).settlements {
@@ -729,11 +749,8 @@ test "with any bills still to come, each sale's figures and payment are the mode
       unbilled: world.ground(account.unbilled),
     })
 
-    difference = expected.sum(year => year.true_credit - year.estimate)
-    is_due = expected.all(year => year.unbilled.is_empty())
-      and settled.sale.clause is :adjust(terms)
-      and difference.abs() >= terms.threshold.units
-    expect settled.outcome.payment().units == if is_due { difference } else { 0 }
+    // These sales have no transfers, so the balance is all that the contract calls for.
+    expect settled.outcome.payment().units == standing(settled.sale, expected).balance
   }
 }
 
@@ -742,7 +759,7 @@ fn row(bill: Name, lot: Name, side: Party, owner: Name, figures: [Int]) -> Text 
 }
 
 test "an account lists each owner of the land that was sold, on the right side" (story: Story) {
-  world = world_of(story)
+  world = accepted_world(story)
   stints = world.records.bills.map(bill => world.stints(bill))
   for settled in proration.settle(world.records).settlements {
     for account in settled.accounts {
@@ -770,7 +787,7 @@ test "taking away a person's exemptions changes nobody else's share" (
   story: Story,
   holder: Person,
 ) {
-  original = world_of(story).records
+  original = accepted_world(story).records
   without = original.bills.map(bill => Bill {
     ..bill,
     amount: bill.amount
@@ -793,32 +810,19 @@ fn others_shares(of: Records, holder: Person) -> List<List<Usd>> {
 test "a clause holds back its own sale's payment and no other, and the letter agrees" (
   story: Story,
 ) {
-  world = world_of(story)
-  in_full = payments(proration.settle(reopened_in_full(world.records)))
+  world = accepted_world(story)
+  in_full = payments_called_for(proration.settle(reopened_in_full(world.records)))
   for settled in proration.settle(world.records).settlements {
     sale = settled.sale
     difference = in_full.get(sale.id) else panic("every sale is settled")
-    is_due = sale.clause is :adjust(terms) and difference.abs() >= terms.threshold
-    expect settled.outcome.payment() == if is_due { difference } else { 0 }
-
-    demands =
-      letters.write(settled).lines().filter(line => line.contains(" owes ")).map(line => "{line}")
-    (debtor, creditor) = if difference > 0 {
-      (sale.seller, sale.buyer)
-    } else {
-      (sale.buyer, sale.seller)
-    }
-
-    if is_due and difference != 0 {
-      expect demands == ["{debtor} owes {creditor} ${difference.abs().text().with_commas()}."]
-    } else {
-      expect demands == []
-    }
+    expected = Standing { balance: called_for(sale.clause, difference.units) }
+    expect settled.outcome.payment().units == expected.balance
+    expect verdict_in(letters.write(settled)) == expected.verdict(sale)
   }
 }
 
 test "listing the records newest first changes no payment" (story: Story) {
-  original = reopened_in_full(world_of(story).records)
+  original = reopened_in_full(accepted_world(story).records)
   newest_first = Records {
     ..original,
     splits: original.splits.reversed(),
@@ -826,14 +830,15 @@ test "listing the records newest first changes no payment" (story: Story) {
     bills: original.bills.reversed(),
   }
 
-  expect payments(proration.settle(newest_first)) == payments(proration.settle(original))
+  expect payments_called_for(proration.settle(newest_first))
+    == payments_called_for(proration.settle(original))
 }
 
 test "a missing bill stops a payment, unless nothing said to expect it" (
   story: Story,
   missing: u8,
 ) {
-  complete = reopened_in_full(world_of(story).records)
+  complete = reopened_in_full(accepted_world(story).records)
   var partial = copy complete
   absent = partial.bills.remove(missing % partial.bills.size)
   in_full = proration.settle(complete).settlements
@@ -849,13 +854,8 @@ test "a missing bill stops a payment, unless nothing said to expect it" (
   }
 }
 
-test "each sale's balance, waiting years, letter and row are the model's" (
-  story: Story,
-  sequels: Sequels,
-  is_late: [Bool; 7],
-) {
-  var world = world_of(story)
-  world.records = with_sequels(without_late_bills(world.records, is_late), sequels)
+test "each sale's balance, waiting years, letter and row are the model's" (drawn: StoryInProgress) {
+  world = world_in_progress(drawn)
   stints = world.records.bills.map(bill => world.stints(bill))
   report = proration.settle(world.records)
   var list = "sale,lot,payer,payee,amount,waiting_for\n"
@@ -880,14 +880,11 @@ test "each sale's balance, waiting years, letter and row are the model's" (
 fn dollars(cents: Int) -> Text { "${Usd.units(cents).text().with_commas()}" }
 
 test "before any table, a letter questions just those of its bills that exemptions outweigh" (
-  story: Story,
-  sequels: Sequels,
-  is_late: [Bool; 7],
+  drawn: StoryInProgress,
 ) {
-  drawn = with_sequels(without_late_bills(world_of(story).records, is_late), sequels)
-  for settled in proration.settle(drawn).settlements {
-    letter = letters.write(settled)
-    expected = drawn.bills.filter_map(bill => {
+  entered = world_in_progress(drawn).records
+  for letter in all_letters(entered) {
+    expected = entered.bills.filter_map(bill => {
       saved = bill.exemptions.sum(exemption => exemption.amount.units)
       if saved <= bill.amount.units or not letter.contains("Bill {bill.id}, lot ") { return none }
       "The exemptions on bill {bill.id}, {dollars(saved)}, are more than the bill, {dollars(bill.amount.units)}. Check that they're the tax saved, and not the assessed value."
@@ -911,7 +908,7 @@ fn all_blocks(of: Records) -> List<Text> { all_letters(of).flat_map(blocks_of) }
 test "each table of a lot that's overpaid or underpaid says by how much, and no other does" (
   story: Story,
 ) {
-  world = world_of(story)
+  world = accepted_world(story)
   blocks = all_blocks(world.records)
   for bill in world.records.bills {
     for lot in world.stints_by_lot(bill) {
@@ -928,7 +925,7 @@ test "each table of a lot that's overpaid or underpaid says by how much, and no 
 test "a table says that the deed decided who paid, just when its bill lists no payments" (
   story: Story,
 ) {
-  world = world_of(story)
+  world = accepted_world(story)
   blocks = all_blocks(world.records)
   for bill in world.records.bills {
     due = "{time.month_names[bill.due.month - 1]} {bill.due.day}, {bill.due.year}"
@@ -947,7 +944,9 @@ test "no letter says that the tax is split on any date but the one that it's spl
   story: Story,
   sequels: Sequels,
 ) {
-  for settled in proration.settle(with_sequels(world_of(story).records, sequels)).settlements {
+  for settled in proration.settle(
+    with_sequels(accepted_world(story).records, sequels)
+  ).settlements {
     letter = unwrapped(letters.write(settled))
     wrong = if settled.sale.possession is none { "possession" } else { "closing" }
     expect not letter.contains("split at {wrong}")
@@ -955,11 +954,9 @@ test "no letter says that the tax is split on any date but the one that it's spl
 }
 
 test "entering a sale's balance as a transfer makes it 0, and changes no other balance or share" (
-  story: Story,
-  sequels: Sequels,
-  is_late: [Bool; 7],
+  drawn: StoryInProgress,
 ) {
-  var followed = with_sequels(without_late_bills(world_of(story).records, is_late), sequels)
+  var followed = world_in_progress(drawn).records
   first = proration.settle(followed)
   var balances = first.settlements.map(settled => settled.balance)
   for at, settled in first.settlements {
@@ -980,14 +977,13 @@ test "entering a sale's balance as a transfer makes it 0, and changes no other b
 }
 
 test "a sale's balance is the same whatever the other sales' clauses and transfers are" (
-  story: Story,
-  sequels: Sequels,
-  is_late: [Bool; 7],
+  drawn: StoryInProgress,
 ) {
-  original = without_late_bills(world_of(story).records, is_late)
-  followed = proration.settle(with_sequels(original, sequels))
+  entered = world_in_progress(drawn).records
+  followed = proration.settle(entered)
   for at, settled in followed.settlements {
-    var alone = reopened_in_full(original)
+    var alone = reopened_in_full(entered)
+    for edit other in alone.sales { other.transfers = [] }
     alone.sales[at] = settled.sale
     report = proration.settle(alone)
     expect report.settlements[at].balance == settled.balance
@@ -996,7 +992,7 @@ test "a sale's balance is the same whatever the other sales' clauses and transfe
 }
 
 test "possessions change nobody's payments to the county, and no refusal of one" (story: Story) {
-  drawn = drawn_world(story).records
+  drawn = possibly_refused_world(story).records
   sales = drawn.sales.map(sale => Sale { ..sale, possession: none })
   for bill in drawn.bills {
     // Exemptions follow the days of tax, and so can change each lot's part.
@@ -1018,7 +1014,7 @@ test "giving a sale a possession never stops it from waiting for a year" (
   is_late: [Bool; 7],
   stay: LongStay,
 ) {
-  drawn = reopened_in_full(without_late_bills(world_of(story).records, is_late))
+  drawn = reopened_in_full(without_late_bills(accepted_world(story).records, is_late))
   for at, sale in drawn.sales {
     // Changing a possession can clash with another sale or an exemption.
     without = waiting_years(drawn, at, none) else continue
@@ -1045,7 +1041,7 @@ test "a possession is refused just when it's too early or late, or gives one day
   pick: Pick,
   stay: EnteredStay?,
 ) {
-  var world = drawn_world(story)
+  var world = possibly_refused_world(story)
   world.records.bills = []
   if world.records.sales.is_empty() { return }
 
