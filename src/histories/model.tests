@@ -1,58 +1,21 @@
 // Generated histories of a few parcels, checked against a slow model that goes a day at a time. The
 // model is written from the spec, and calls none of the library's code.
 import time
-import ./answers { all_letters, bad_guess, blocks_of, refusal, unwrapped, verdict_in }
-import ./helpers { date }
-import ./letters
-import ./open_sales
-import ./proration { Report }
-import ./records {
-  Adjustment, Bill, Clause, Date, Estimate, Exemption, Name, NewLot, Parcel, Party, Payment,
-  Records, Sale, Settling, Split, Transfer, Usd,
+import ../answers { all_letters, bad_guess, blocks_of, refusal, unwrapped, verdict_in }
+import ../helpers { date }
+import ../letters
+import ../open_sales
+import ../proration { Report }
+import ../records {
+  Bill, Clause, Date, Exemption, Name, Parcel, Party, Payment, Records, Sale, Transfer, Usd,
 }
-
-type Person = ann | bo | cy | di
-type Pick = Int where 0 <= it <= 11
-type Cents = Int where 0 <= it <= 1_000_000
-type Gap = Int where 0 <= it <= 150
-type Stay = Int where 0 <= it <= 400
-type Weights = List<Pick> where 1 <= it.size <= 4
-type Event = sell(Deal) | subdivide(lot: Pick, gap: Gap, weights: Weights)
-
-data Deal {
-  lot: Pick,
-  gap: Gap,
-  stay: Stay?,  // The days from closing to possession.
-  buyer: Person,
-  closing_day: Party,
-  credits: [Cents?; 3],  // The estimates for the year after closing, its own and the one before.
-  threshold: Cents?,
+import ./drawing {
+  Cents, Person, Pick, Sequels, Story, StoryInProgress, accepted_world, possibly_refused_world,
+  reopened_in_full, with_sequels, without_late_bills, world_in_progress,
 }
-
-// One year's bills, which are for the lots that `depth` splits make, or else for the last ones.
-data Levy {
-  depth: Pick,
-  amount: Cents,
-  due: Pick,
-  exemptions: Entries,
-  payments: Entries,
-  rest: Rest,
-}
-
-// How the rest of a bill is paid. Lot by lot, the first lot gets a few cents too many or too few.
-type Rest = with_last_payment | lot_by_lot(Slip)
-type Slip = Int where -3 <= it <= 3
-
-// An exemption or a payment. `named` picks a lot that shares ground with the owner's.
-data Entry { owner: Pick, cents: Cents, named: Pick? }
-type Entries = List<Entry> where it.size <= 3
-
-data Story { parcels: Beginnings, events: Events, levies: [Levy; 3] }
-type Beginnings = List<(Person, time.Month)> where 1 <= it.size <= 3
-type Events = List<Event> where it.size <= 10
 
 // What the model knows of a lot: the lots that it came from, and its fraction of the parcel.
-data Plot {
+pub data Plot {
   name: Name,
   parcel: Parcel,
   lineage: List<Name>,
@@ -61,14 +24,14 @@ data Plot {
   ended: Date? = none,
 }
 
-data World { records: Records, plots: List<Plot> }
+pub data World { records: Records, plots: List<Plot> }
 
-const first_year = 2023
+pub const first_year = 2023
 
-fn later(from: Date, days: Int) -> Date { from.plus_days(days) else panic("stories are short") }
+pub fn later(from: Date, days: Int) -> Date { from.plus_days(days) else panic("stories are short") }
 
 // Returns the sales of a lot and of the land that it came from, oldest first.
-fn World.chain(self, plot: Plot) -> List<Sale> {
+pub fn World.chain(self, plot: Plot) -> List<Sale> {
   @records.sales.filter(sale => plot.lineage.has(sale.lot))
 }
 
@@ -76,7 +39,7 @@ fn has_closed(sale: Sale, day: Date) -> Bool {
   if sale.closing_day is :buyer { sale.closing <= day } else { sale.closing < day }
 }
 
-fn World.deed_holder_on(self, plot: Plot, day: Date) -> Name {
+pub fn World.deed_holder_on(self, plot: Plot, day: Date) -> Name {
   @chain(plot).last_where(sale => has_closed(sale, day))?.buyer else plot.parcel.owner
 }
 
@@ -86,38 +49,38 @@ fn has_handed_over(sale: Sale, day: Date) -> Bool {
   if sale.closing_day is :buyer { possession <= day } else { possession < day }
 }
 
-fn World.bearer_on(self, plot: Plot, day: Date) -> Name {
+pub fn World.bearer_on(self, plot: Plot, day: Date) -> Name {
   @chain(plot).last_where(sale => has_handed_over(sale, day))?.buyer else plot.parcel.owner
 }
 
-fn first_day_of_tax(sale: Sale) -> Date {
+pub fn first_day_of_tax(sale: Sale) -> Date {
   var day = sale.closing
   while not has_handed_over(sale, day) { day = later(day, 1) }
   day
 }
 
 // Says whether a sale gives its buyer a day that one of the earlier ones leaves with its seller.
-fn cuts_a_stay_short(sale: Sale, earlier: [Sale]) -> Bool {
+pub fn cuts_a_stay_short(sale: Sale, earlier: [Sale]) -> Bool {
   first = first_day_of_tax(sale)
   earlier.any(other => not has_handed_over(other, first))
 }
 
-fn Plot.days_of(self, year: Int) -> List<Date> {
+pub fn Plot.days_of(self, year: Int) -> List<Date> {
   month = @parcel.tax_year_starts
   first = date("{year}-{month.zero_pad(2)}-01")
   first.through(later(date("{year + 1}-{month.zero_pad(2)}-01"), -1)).map(day => day)
 }
 
-fn Plot.shares_ground(self, other: Plot) -> Bool {
+pub fn Plot.shares_ground(self, other: Plot) -> Bool {
   @lineage.has(other.name) or other.lineage.has(@name)
 }
 
-fn World.plot(self, name: Name) -> Plot {
+pub fn World.plot(self, name: Name) -> Plot {
   @plots.first_where(plot => plot.name == name) else panic("no plot is named {name}")
 }
 
 // Returns the lots that a bill is divided among.
-fn World.plots_of(self, lot: Name, year: Int, due: Date) -> List<Plot> {
+pub fn World.plots_of(self, lot: Name, year: Int, due: Date) -> List<Plot> {
   as_of = max(due, @plot(lot).days_of(year).last() else panic("a year has days"))
   @plots.filter(plot => {
     has_begun = plot.name == lot or plot.made <= as_of
@@ -126,179 +89,10 @@ fn World.plots_of(self, lot: Name, year: Int, due: Date) -> List<Plot> {
   })
 }
 
-fn World.pick_lot(self, pick: Pick) -> Plot {
-  current = @plots.filter(plot => plot.ended is none)
-  current[pick % current.size]
-}
-
-fn World.sell(edit self, deal: Deal, closing: Date) {
-  plot = @pick_lot(deal.lot)
-  seller = @deed_holder_on(plot, later(closing, 1))
-  if seller == deal.buyer.name { return }
-
-  // A day that one sale gave to its seller can't go to another sale's buyer.
-  is_day_taken = seller != @deed_holder_on(plot, closing)
-    or @records.sales.any(sale => sale.closing == closing and sale.closing_day is :seller)
-  clause: Clause = if deal.threshold is some(cents) {
-    :adjust(Adjustment { threshold: Usd.units(cents) })
-  } else {
-    :final
-  }
-
-  var estimates = List<Estimate>()
-  for at, credit in deal.credits {
-    cents = credit else continue
-    estimates.push(Estimate { year: closing.year + 1 - at, credit: Usd.units(cents - 1000) })
-  }
-
-  var sold = Sale {
-    id: "sale {@records.sales.size}",
-    lot: plot.name,
-    closing,
-    possession: deal.stay.map(days => later(closing, days)),
-    seller,
-    buyer: deal.buyer.name,
-    closing_day: if is_day_taken { :seller } else { deal.closing_day },
-    clause,
-    estimates,
-  }
-
-  // Nobody takes over while an earlier seller stays on.
-  earlier = @chain(plot)
-  if cuts_a_stay_short(sold, earlier) { sold.possession = earlier.map(first_day_of_tax).max() }
-  @records.sales.push(sold)
-}
-
-fn World.subdivide(edit self, pick: Pick, on: Date, weights: [Int]) {
-  parent = @pick_lot(pick)
-  var into = List<NewLot>()
-  for at, weight in weights {
-    name: Name = "{parent.name}.{at}"
-    fraction = parent.fraction * F64(weight) / F64(weights.sum())
-    @plots.push(Plot { ..parent, name, lineage: parent.lineage + [name], fraction, made: on })
-    into.push(NewLot { id: name, weight: records.Measure(weight) })
-  }
-
-  for edit plot in @plots {
-    if plot.name == parent.name { plot.ended = on }
-  }
-
-  @records.splits.push(Split { lot: parent.name, date: on, into })
-}
-
-fn World.levy(edit self, year: Int, levy: Levy) {
-  depth = levy.depth % 4
-  for at, plot in @plots {
-    splits = plot.lineage.size - 1
-    if splits == depth or (splits < depth and plot.ended is none) {
-      @records.bills.push(@bill_for(plot, year, levy, levy.amount * (at % 3 + 1)))
-    }
-  }
-}
-
-fn World.bill_for(self, billed: Plot, year: Int, levy: Levy, cents: Int) -> Bill {
-  days = billed.days_of(year)
-  due = later(days[0], levy.due * 70)
-  plots = @plots_of(billed.name, year, due)
-  exemptions = levy.exemptions.map(entry => {
-    (plot, lot) = @plot_and_named(entry, plots)
-    holder = @bearer_on(plot, days[entry.owner * 33])
-    Exemption { holder, amount: Usd.units(entry.cents), lot }
-  })
-
-  // A payer may have sold before the year began, or bought after the bill was due.
-  var payments = List<Payment>(), left = cents
-  for at, entry in levy.payments {
-    (plot, lot) = @plot_and_named(entry, plots)
-    payer = @deed_holder_on(plot, later(days[0], (entry.owner - 2) * 100))
-    pays_rest = at == levy.payments.size - 1 and levy.rest is :with_last_payment
-    part = if pays_rest { left } else { min(entry.cents, left / 2) }
-    payments.push(Payment { by: payer, amount: Usd.units(part), lot })
-    left -= part
-  }
-
-  id: Name = "{billed.name} {year}"
-  bill = Bill { id, lot: billed.name, year, due, amount: Usd.units(cents), exemptions, payments }
-  if levy.rest is :lot_by_lot(slip) and not payments.is_empty() {
-    @paid_up(bill, slip)
-  } else {
-    bill
-  }
-}
-
-// Adds a payment for what's left of each lot's part, as far as the bill's amount allows.
-fn World.paid_up(self, bill: Bill, slip: Slip) -> Bill {
-  var payments = copy bill.payments
-  lots = @stints_by_lot(bill)
-  for at, lot in lots {
-    left = bill.amount.units - payments.sum(paid => paid.amount.units)
-    wanted = unpaid(lot) + if at == 0 { slip } else { 0 }
-    cents = if at == lots.size - 1 { left } else { wanted.clamp(0, left) }
-    by = @deed_holder_on(@plot(lot[0].lot), bill.due)
-    payments.push(Payment { by, amount: Usd.units(cents), lot: lot[0].lot })
-  }
-
-  Bill { ..bill, payments }
-}
-
-fn World.plot_and_named(self, entry: Entry, plots: [Plot]) -> (Plot, Name?) {
-  plot = plots[entry.owner % plots.size]
-  related = @plots.filter(other => other.shares_ground(plot)).reversed()
-  (plot, entry.named.map(pick => related[pick % related.size].name))
-}
-
-// Returns a history as it was drawn. Its bills may be refused for a guessed payment.
-fn possibly_refused_world(story: Story) -> World {
-  var today = date("{first_year + 1}-01-01")
-  var world = World { records: Records { parcels: [] }, plots: [] }
-  for at, (owner, tax_year_starts) in story.parcels {
-    name: Name = ["elm", "oak", "yew"][at]
-    parcel = Parcel { id: name, owner: owner.name, tax_year_starts }
-    world.records.parcels.push(parcel)
-    world.plots.push(Plot { name, parcel, lineage: [name], fraction: 1.0, made: today })
-  }
-
-  for event in story.events {
-    match event {
-      :sell(deal) => {
-        today = later(today, deal.gap)
-        world.sell(deal, today)
-      }
-      :subdivide(lot, gap, weights) => {
-        today = later(today, gap)
-        world.subdivide(lot, today, weights.map(weight => weight + 1))
-      }
-    }
-  }
-
-  // Every year that a sale could wait for is billed.
-  for sale in world.records.sales { today = max(today, sale.possession else today) }
-  for year in first_year..=today.year + 1 { world.levy(year, story.levies[year % 3]) }
-  world
-}
-
-// Returns a history that's accepted. Where a drawn bill would be refused, it does as the refusal
-// says, and names the lot of each of that person's payments.
-fn accepted_world(story: Story) -> World {
-  drawn = possibly_refused_world(story)
-  var world = copy drawn
-  for edit bill in world.records.bills {
-    while drawn.misplaced_payer(bill) is some(payer) {
-      lots = drawn.stints_by_lot(bill)
-      bill.payments = bill.payments.map(paid => {
-        (at, _) = drawn.paid_for(lots, paid, bill)[0]
-        if paid.by == payer { Payment { ..paid, lot: lots[at][0].lot } } else { paid }
-      })
-    }
-  }
-
-  world
-}
-
 // One owner's turn on one lot of a bill, in cents. The first owner's turn is 0.
-data Stint { lot: Name, turn: Int, owner: Name, days: Int, tax: Int, exemption: Int, paid: Int }
+pub data Stint { lot: Name, turn: Int, owner: Name, days: Int, tax: Int, exemption: Int, paid: Int }
 
-fn unpaid(stints: [Stint]) -> Int {
+pub fn unpaid(stints: [Stint]) -> Int {
   stints.sum(stint => stint.tax - stint.exemption - stint.paid)
 }
 
@@ -390,7 +184,7 @@ fn World.could_be_for(self, lots: [List<Stint>], payment: Payment, bill: Bill) -
 }
 
 // Returns those of them that it goes toward.
-fn World.paid_for(self, lots: [List<Stint>], payment: Payment, bill: Bill) -> List<(Int, Int)> {
+pub fn World.paid_for(self, lots: [List<Stint>], payment: Payment, bill: Bill) -> List<(Int, Int)> {
   owned = @could_be_for(lots, payment, bill)
   when_due = owned.filter(((at, turn)) => turn == @deed_turn_on(lots[at][0].lot, bill.due))
   if when_due.is_empty() { owned } else { when_due }
@@ -405,7 +199,7 @@ fn pay(edit lots: List<List<Stint>>, amount: Usd, payers: [(Int, Int)]) {
 }
 
 // Returns each owner's figures for a bill. Sorting the lots by name puts them in the order listed.
-fn World.stints_by_lot(self, bill: Bill) -> List<List<Stint>> {
+pub fn World.stints_by_lot(self, bill: Bill) -> List<List<Stint>> {
   plots = @plots_of(bill.lot, bill.year, bill.due).sorted_by(plot => plot.name)
   var lots = plots.map(plot => @stints_on(plot, bill))
   for _, own in bill.exemptions.group_by(held => (held.holder, held.lot)) {
@@ -430,7 +224,7 @@ fn World.stints_by_lot(self, bill: Bill) -> List<List<Stint>> {
 fn World.stints(self, bill: Bill) -> List<Stint> { @stints_by_lot(bill).flat_map(lot => lot) }
 
 // Returns the payer of the first guessed payment that could be for a lot that's out.
-fn World.misplaced_payer(self, bill: Bill) -> Name? {
+pub fn World.misplaced_payer(self, bill: Bill) -> Name? {
   lots = @stints_by_lot(bill)
   var guesses = List<(Name, List<Int>)>()
   for _, own in bill.payments.group_by(paid => (paid.by, paid.lot)) {
@@ -492,54 +286,6 @@ fn World.reckonings(self, sale: Sale, stints: [List<Stint>]) -> List<Reckoning> 
   }
 
   reckonings
-}
-
-fn reopened_in_full(original: Records) -> Records {
-  Records {
-    ..original,
-    sales: original.sales.map(sale => Sale { ..sale, clause: :adjust(Adjustment {}) }),
-  }
-}
-
-// What a sale goes on to record. `year` picks one of its estimates.
-data Sequel { settle: Settling, transfers: DrawnTransfers }
-data DrawnTransfer { by: Party, gap: Gap, cents: Cents, year: Pick? }
-type DrawnTransfers = List<DrawnTransfer> where it.size <= 3
-type Sequels = [Sequel; 3]
-
-fn with_sequels(original: Records, sequels: Sequels) -> Records {
-  var followed = copy original
-  for at, edit sale in followed.sales {
-    sequel = sequels[at % 3]
-    if sale.clause is :adjust(terms) {
-      sale.clause = :adjust(Adjustment { ..terms, settle: sequel.settle })
-    }
-
-    sale.transfers = sequel.transfers.map(drawn => Transfer {
-      by: if drawn.by is :seller { sale.seller } else { sale.buyer },
-      date: later(sale.closing, drawn.gap),
-      amount: Usd.units(drawn.cents + 1),
-      year: if drawn.year is some(pick) { sale.estimates.get(pick % 3)?.year } else { none },
-    })
-  }
-
-  followed
-}
-
-fn without_late_bills(original: Records, is_late: [Bool; 7]) -> Records {
-  all = original.bills
-  bills = List.filled_by(all.size, at => at).filter(at => not is_late[at % 7]).map(at => all[at])
-  Records { ..original, bills }
-}
-
-// A history that's caught partway: some bills are still to come, and its sales have their sequels.
-data StoryInProgress { story: Story, sequels: Sequels, is_late: [Bool; 7] }
-
-// Returns a history that's accepted.
-fn world_in_progress(drawn: StoryInProgress) -> World {
-  var world = accepted_world(drawn.story)
-  world.records = with_sequels(without_late_bills(world.records, drawn.is_late), drawn.sequels)
-  world
 }
 
 // Returns what a clause calls for on a difference, in cents.
