@@ -1,7 +1,7 @@
 // Generated histories of a few parcels, checked against a slow model that goes a day at a time. The
 // model is written from the spec, and calls none of the library's code.
 import time
-import ../answers { all_letters, bad_guess, blocks_of, refusal, unwrapped, verdict_in }
+import ../answers { all_letters, blocks_of, unwrapped, verdict_in }
 import ../helpers { date }
 import ../letters
 import ../open_sales
@@ -10,8 +10,8 @@ import ../records {
   Bill, Clause, Date, Exemption, Name, Parcel, Party, Payment, Records, Sale, Transfer, Usd,
 }
 import ./drawing {
-  Cents, Person, Pick, Sequels, Story, StoryInProgress, accepted_world, possibly_refused_world,
-  reopened_in_full, with_sequels, without_late_bills, world_in_progress,
+  Sequels, Story, StoryInProgress, accepted_world, reopened_in_full, with_sequels,
+  without_late_bills, world_in_progress,
 }
 
 // What the model knows of a lot: the lots that it came from, and its fraction of the parcel.
@@ -221,7 +221,7 @@ pub fn World.stints_by_lot(self, bill: Bill) -> List<List<Stint>> {
   lots
 }
 
-fn World.stints(self, bill: Bill) -> List<Stint> { @stints_by_lot(bill).flat_map(lot => lot) }
+pub fn World.stints(self, bill: Bill) -> List<Stint> { @stints_by_lot(bill).flat_map(lot => lot) }
 
 // Returns the payer of the first guessed payment that could be for a lot that's out.
 pub fn World.misplaced_payer(self, bill: Bill) -> Name? {
@@ -358,87 +358,6 @@ fn payments_called_for(report: Report) -> Map<Name, Usd> {
   Map.of(report.settlements, settled => (settled.sale.id, settled.outcome.payment()))
 }
 
-test "each day on each lot is its owner's, at the lot's daily rate before exemptions" (
-  story: Story,
-) {
-  world = accepted_world(story)
-  for division in proration.settle(world.records).divisions {
-    bill = division.bill
-    days = world.plot(bill.lot).days_of(bill.year)
-    plots = world.plots_of(bill.lot, bill.year, bill.due)
-    expect division.lots.map(lot => lot.lot).sorted() == plots.map(plot => plot.name).sorted()
-
-    full_cents = F64((bill.amount + bill.exemptions.sum(exemption => exemption.amount)).units)
-    for lot in division.lots {
-      plot = world.plot(lot.lot)
-      expect lot.shares.sum(share => share.days.end - share.days.start) == days.size
-      for day in days {
-        covering = lot.shares.filter(share => share.days.start <= day.day_number() < share.days.end)
-        expect covering.map(share => share.owner) == [world.bearer_on(plot, day)]
-      }
-
-      // Each split, and the division by days, may be off by less than a cent.
-      daily = full_cents * plot.fraction / world.plot(bill.lot).fraction / F64(days.size)
-      for share in lot.shares {
-        exact = daily * F64(share.days.end - share.days.start)
-        expect (F64(share.tax.units) - exact).abs() < F64(plot.lineage.size)
-      }
-    }
-  }
-}
-
-test "each owner's tax, exemption and payment are the model's, to the cent" (story: Story) {
-  world = accepted_world(story)
-  for division in proration.settle(world.records).divisions {
-    found = division.lots.flat_map(lot => List.filled_by(lot.shares.size, turn => {
-      share = lot.shares[turn]
-      Stint {
-        lot: lot.lot,
-        turn,
-        owner: share.owner,
-        days: share.days.end - share.days.start,
-        tax: share.tax.units,
-        exemption: share.exemption.units,
-        paid: share.paid.units,
-      }
-    }))
-
-    expect found == world.stints(division.bill)
-  }
-}
-
-test "a bill is refused just when a guessed payment leaves a lot overpaid or underpaid" (
-  story: Story,
-) {
-  world = possibly_refused_world(story)
-  for bill in world.records.bills {
-    expect refusal(Records { ..world.records, bills: [bill] })
-      == world.misplaced_payer(bill).map(payer => bad_guess(bill.id, payer))
-  }
-}
-
-test "entering a payment or an exemption in two parts changes nobody's figures" (
-  story: Story,
-  cents: Cents,
-) {
-  original = accepted_world(story).records
-  first_part = Usd.units(cents)
-  in_parts = original.bills.map(bill => Bill {
-    ..bill,
-    exemptions: bill.exemptions.map(held => Exemption {
-      ..held,
-      amount: min(held.amount, first_part),
-    })
-      + bill.exemptions.map(held => Exemption { ..held, amount: max(held.amount - first_part, 0) }),
-    payments: bill.payments.map(paid => Payment { ..paid, amount: min(paid.amount, first_part) })
-      + bill.payments.map(paid => Payment { ..paid, amount: max(paid.amount - first_part, 0) }),
-  })
-
-  expect proration.settle(Records { ..original, bills: in_parts }).divisions
-      .map(division => division.lots)
-    == proration.settle(original).divisions.map(division => division.lots)
-}
-
 // Only the payments between owners come from the library.
 test "once every sale is reopened in full, each owner has paid just their own share" (
   story: Story,
@@ -527,30 +446,6 @@ test "an account lists each owner of the land that was sold, on the right side" 
       })
     }
   }
-}
-
-test "taking away a person's exemptions changes nobody else's share" (
-  story: Story,
-  holder: Person,
-) {
-  original = accepted_world(story).records
-  without = original.bills.map(bill => Bill {
-    ..bill,
-    amount: bill.amount
-      + bill.exemptions.filter(held => held.holder == holder.name).sum(held => held.amount),
-    exemptions: bill.exemptions.filter(held => held.holder != holder.name),
-    payments: [],
-  })
-
-  expect others_shares(Records { ..original, bills: without }, holder)
-    == others_shares(original, holder)
-}
-
-fn others_shares(of: Records, holder: Person) -> List<List<Usd>> {
-  lots = proration.settle(of).divisions.flat_map(division => division.lots)
-  lots.map(
-    lot => lot.shares.filter(share => share.owner != holder.name).map(share => share.amount())
-  )
 }
 
 test "a clause holds back its own sale's payment and no other, and the letter agrees" (
@@ -734,88 +629,5 @@ test "a sale's balance is the same whatever the other sales' clauses and transfe
     report = proration.settle(alone)
     expect report.settlements[at].balance == settled.balance
     expect report.divisions == followed.divisions
-  }
-}
-
-test "possessions change nobody's payments to the county, and no refusal of one" (story: Story) {
-  drawn = possibly_refused_world(story).records
-  sales = drawn.sales.map(sale => Sale { ..sale, possession: none })
-  for bill in drawn.bills {
-    // Exemptions follow the days of tax, and so can change each lot's part.
-    stayed = Records { ..drawn, bills: [Bill { ..bill, exemptions: [] }] }
-    left = Records { ..stayed, sales }
-    expect refusal(stayed) == refusal(left)
-    if refusal(left) is none { expect county_payments(stayed) == county_payments(left) }
-  }
-}
-
-fn county_payments(of: Records) -> List<List<Usd>> {
-  proration.settle(of).divisions[0].lots.map(lot => lot.shares.map(share => share.paid))
-}
-
-type LongStay = Int where 0 <= it <= 1000
-
-test "giving a sale a possession never stops it from waiting for a year" (
-  story: Story,
-  is_late: [Bool; 7],
-  stay: LongStay,
-) {
-  drawn = reopened_in_full(without_late_bills(accepted_world(story).records, is_late))
-  for at, sale in drawn.sales {
-    // Changing a possession can clash with another sale or an exemption.
-    without = waiting_years(drawn, at, none) else continue
-    for possession in [sale.possession, later(sale.closing, stay)] {
-      years = waiting_years(drawn, at, possession) else continue
-      expect without.all(year => years.has(year))
-    }
-  }
-}
-
-// Returns the years that one sale waits for with this possession, or none if that's refused.
-fn waiting_years(of: Records, at: Int, possession: Date?) -> List<Int>? {
-  var changed = copy of
-  changed.sales[at].possession = possession
-  report = proration.settle(changed) catch _ { return none }
-  report.settlements[at].waiting_years
-}
-
-// The days from closing to possession, which may be a few too few or too many.
-type EnteredStay = Int where -2 <= it <= 1002
-
-test "a possession is refused just when it's too early or late, or gives one day to two owners" (
-  story: Story,
-  pick: Pick,
-  stay: EnteredStay?,
-) {
-  var world = possibly_refused_world(story)
-  world.records.bills = []
-  if world.records.sales.is_empty() { return }
-
-  at = pick % world.records.sales.size
-  closing = world.records.sales[at].closing
-  world.records.sales[at].possession = stay.map(days => later(closing, days))
-  sales = world.records.sales
-  if stay is some(days) and days < 0 {
-    expect proration.settle(world.records) fails :possession_before_closing(id, _)
-      and id == sales[at].id
-    return
-  }
-
-  if stay is some(days) and days > 1000 {
-    expect refusal(world.records)
-      == "sale {sales[at].id}: its possession is on {later(closing, days)}, which is more than 1,000 days after its closing on {closing}"
-    return
-  }
-
-  clashing = sales.filter(sale => {
-    chain = world.chain(world.plot(sale.lot))
-    cuts_a_stay_short(sale, chain[..chain.find(sale) else panic("it's in its own chain")])
-  })
-
-  if clashing.is_empty() {
-    expect refusal(world.records) is none
-  } else {
-    expect proration.settle(world.records) fails :sold_during_stay(id, _)
-      and clashing.any(sale => sale.id == id)
   }
 }
