@@ -20,11 +20,15 @@ import ./title
 pub data Account {
   year: Int,
   days: Span,
-  estimate: Usd,         // What the seller credited the buyer at closing.
-  lines: List<Line>,     // The shares of the land that was sold, from the bills so far.
+  estimate: Usd,  // What the seller credited the buyer at closing.
+  // The shares of the land that was sold, from the bills so far. They go bill by bill, within a
+  // bill lot by lot, and within a lot from its first owner to its last.
+  lines: List<Line>,
   unbilled: List<Name>,  // The lots whose bills are still to come.
 }
 
+// One owner's share of one lot. It repeats what's known of its bill and its lot, which
+// `Account.bills` and `Account.lots` give just once.
 pub data Line {
   bill: Name,
   // The whole bill's amount, and the total of its exemptions, on all of its lots.
@@ -34,6 +38,28 @@ pub data Line {
   side: Party,
   share: Share,
   assumed_paid_on: Date?,  // The due date, if the bill doesn't say who paid it.
+}
+
+// A whole bill's amount, and the total of its exemptions.
+internal data BillTotals { id: Str, amount: Usd, exempted: Usd }
+
+// One lot's part of a bill.
+internal data BilledLot { bill: Str, lot: Str, assumed_paid_on: Date?, lines: [Line] }
+
+// Returns each bill once. This relies on the order of `lines`.
+internal fn Account.bills(self) -> List<BillTotals> {
+  @lines.chunks_by(line => line.bill[..]).map(lines => {
+    first = lines[0]
+    BillTotals { id: first.bill, amount: first.bill_amount, exempted: first.bill_exempted }
+  })
+}
+
+// Returns each lot once. This relies on the order of `lines`, and on land having one bill a year.
+internal fn Account.lots(self) -> List<BilledLot> {
+  @lines.chunks_by(line => line.lot[..]).map(lines => {
+    first = lines[0]
+    BilledLot { bill: first.bill, lot: first.lot, assumed_paid_on: first.assumed_paid_on, lines }
+  })
 }
 
 pub fn Account.buyers_paid(self) -> Usd {

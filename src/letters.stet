@@ -2,7 +2,7 @@
 import time
 import unicode
 import unicode/wrapping
-import ./accounts { Account, Line }
+import ./accounts { Account, BillTotals, BilledLot, Line }
 import ./clauses { Outcome }
 import ./records { Sale, Transfer, Usd }
 import ./settlements { Settlement }
@@ -25,8 +25,10 @@ pub fn write(settlement: Settlement) -> Text {
   }
 
   lines = settlement.accounts.flat_map(account => account.lines)
-  for on_bill in lines.chunks_by(line => line.bill) {
-    if exemptions_caution(on_bill[0]) is some(caution) { blocks.push(paragraph(caution)) }
+  for account in settlement.accounts {
+    for bill in account.bills() {
+      if exemptions_caution(bill) is some(caution) { blocks.push(paragraph(caution)) }
+    }
   }
 
   if not sale.transfers.is_empty() { blocks.push(transfer_table(settlement)) }
@@ -146,9 +148,9 @@ fn credit(to_buyer: Usd) -> Text {
 }
 
 // Exemptions can really be more than their bill, but a slip in entering one is likelier.
-fn exemptions_caution(line: Line) -> Text? {
-  if line.bill_exempted <= line.bill_amount { return none }
-  "The exemptions on bill {line.bill}, {dollars(line.bill_exempted)}, are more than the bill, {dollars(line.bill_amount)}. Check that they're the tax saved, and not the assessed value."
+fn exemptions_caution(bill: BillTotals) -> Text? {
+  if bill.exempted <= bill.amount { return none }
+  "The exemptions on bill {bill.id}, {dollars(bill.exempted)}, are more than the bill, {dollars(bill.amount)}. Check that they're the tax saved, and not the assessed value."
 }
 
 fn transfer_table(settlement: Settlement) -> Text {
@@ -184,7 +186,7 @@ fn year_blocks(account: Account) -> List<Text> {
   first = time.Date.from_day_number(account.days.start)
   last = time.Date.from_day_number(account.days.end - 1)
   var blocks: List<Text> = ["Tax year {account.year}: {long_date(first)} to {long_date(last)}"]
-  for lines in account.lines.chunks_by(line => line.lot) { blocks.push(lot_block(lines)) }
+  for billed in account.lots() { blocks.push(lot_block(billed)) }
 
   if not account.unbilled.is_empty() {
     blocks.push(
@@ -219,21 +221,20 @@ fn year_blocks(account: Account) -> List<Text> {
 }
 
 // Shows one lot's part of a bill.
-fn lot_block(lines: [Line]) -> Text {
-  rows = lines.map(line => {
+fn lot_block(billed: BilledLot) -> Text {
+  rows = billed.lines.map(line => {
     owner = if line.side is :buyer { "{line.share.owner} *" } else { line.share.owner }
     wording.share_cells(owner, line.share)
   })
 
-  first = lines[0]
-  var parts: List<Text> = ["Bill {first.bill}, lot {first.lot}", wording.share_table(rows)]
-  if first.assumed_paid_on is some(due) {
+  var parts: List<Text> = ["Bill {billed.bill}, lot {billed.lot}", wording.share_table(rows)]
+  if billed.assumed_paid_on is some(due) {
     parts.push(
       paragraph("We assume that whoever held the deed on the due date, {long_date(due)}, paid.")
     )
   }
 
-  if other_lots_caution(lines) is some(caution) { parts.push(paragraph(caution)) }
+  if other_lots_caution(billed.lines) is some(caution) { parts.push(paragraph(caution)) }
   parts.join("\n")
 }
 

@@ -100,6 +100,21 @@ test "an account lists each owner of the land that was sold, on the right side" 
   }
 }
 
+test "an account gives each of its bills and lots once, with just that lot's lines" (story: Story) {
+  for settled in proration.settle(accepted_world(story).records).settlements {
+    for account in settled.accounts {
+      expect account.bills().map(bill => "{bill.id}")
+        == Set.of(account.lines.map(line => line.bill)).keys()
+      expect account.lots().map(billed => "{billed.lot}")
+        == Set.of(account.lines.map(line => line.lot)).keys()
+      for billed in account.lots() {
+        expect billed.lines == account.lines.filter(line => line.lot == billed.lot)
+        expect billed.lines.all(line => line.bill == billed.bill)
+      }
+    }
+  }
+}
+
 fn payments_called_for(report: Report) -> Map<Name, Usd> {
   Map.of(report.settlements, settled => (settled.sale.id, settled.outcome.payment()))
 }
