@@ -3,12 +3,19 @@ import time
 import unicode
 import unicode/wrapping
 import ./accounts { Account, BillTotals, BilledLot, Line }
-import ./clauses { Outcome }
 import ./records { Sale, Transfer, Usd }
 import ./settlements { Settlement }
 import ./wording { dollars }
 
 const page_width = 78.0
+
+// A letter is about the balance if its sale is yearly or has transfers. It then shows how that's
+// reached, and words its verdict, its reason and its notice on replacing earlier letters to suit.
+type Subject = estimate | balance
+
+fn subject_of(sale: Sale) -> Subject {
+  if sale.clause.is_yearly() or not sale.transfers.is_empty() { :balance } else { :estimate }
+}
 
 pub fn write(settlement: Settlement) -> Text {
   sale = settlement.sale
@@ -19,7 +26,7 @@ pub fn write(settlement: Settlement) -> Text {
   ]
 
   if settlement.returned() > 0 { blocks.push(paragraph(return_notice(settlement))) }
-  blocks.push(paragraph(reason(sale, settlement.outcome, settlement.accounts)))
+  blocks.push(paragraph(sale_reason(settlement)))
   if sale.clause.is_yearly() {
     for account in settlement.accounts { blocks.push(paragraph(year_reason(sale, account))) }
   }
@@ -32,14 +39,14 @@ pub fn write(settlement: Settlement) -> Text {
   }
 
   if not sale.transfers.is_empty() { blocks.push(transfer_table(settlement)) }
-  if shows_balance(sale) { blocks.push(balance_table(settlement)) }
+  if subject_of(sale) is :balance { blocks.push(balance_table(settlement)) }
 
   // A corrected or unexpected bill changes the letter, and nobody should then pay twice.
   if settlement.outcome is not :final {
-    caution = if shows_balance(sale) {
-      "If money has changed hands since closing that isn't listed here, have it recorded before anyone pays."
-    } else {
-      "It doesn't count money that has changed hands since closing, so allow for any that has."
+    caution = match subject_of(sale) {
+      :estimate =>
+        "It doesn't count money that has changed hands since closing, so allow for any that has."
+      :balance => "If money has changed hands since closing that isn't listed here, have it recorded before anyone pays."
     }
 
     blocks.push(paragraph("This letter replaces any earlier one for this sale. {caution}"))
@@ -78,8 +85,6 @@ fn whose_days(sale: Sale) -> Text {
   "{rule}. The tax is split at possession, and the day of possession is the {party}'s."
 }
 
-fn shows_balance(sale: Sale) -> Bool { sale.clause.is_yearly() or not sale.transfers.is_empty() }
-
 fn verdict(settlement: Settlement) -> Text {
   sale = settlement.sale
   balance = settlement.balance
@@ -88,14 +93,16 @@ fn verdict(settlement: Settlement) -> Text {
     return "{sale.buyer} owes {sale.seller} {dollars(-balance)}."
   }
 
-  is_waiting = not settlement.waiting_years.is_empty()
-  if sale.clause is :adjust(_) and shows_balance(sale) {
-    if is_waiting { "No payment is due yet." } else { "Nothing more is due." }
-  } else if is_waiting {
-    "The estimate stands for now, and no payment is due yet."
-  } else {
-    "The estimate stands, and no payment is due."
-  }
+  // A final sale's estimate stands, whatever has been transferred.
+  subject: Subject = if sale.clause is :final { :estimate } else { subject_of(sale) }
+  nothing_owed(subject, not settlement.waiting_years.is_empty())
+}
+
+table nothing_owed(subject: Subject, is_waiting: Bool) -> Str {
+  :estimate | true  => "The estimate stands for now, and no payment is due yet."
+  :estimate | false => "The estimate stands, and no payment is due."
+  :balance  | true  => "No payment is due yet."
+  :balance  | false => "Nothing more is due."
 }
 
 fn return_notice(settlement: Settlement) -> Text {
@@ -104,36 +111,50 @@ fn return_notice(settlement: Settlement) -> Text {
   "Of this, {dollars(returned)} returns money that was paid. The rest is what your contract calls for."
 }
 
-fn year_reason(sale: Sale, account: Account) -> Text {
-  outcome = settlements.decide_year(sale.clause, account)
-  if outcome is :awaiting_bills {
-    return "The year {account.year} waits until all of its bills are in."
+const no_difference = "There is no difference."
+const difference_is_due = "Your contract calls for the difference to be paid."
+const estimate_stands = "So the estimate stands."
+
+fn sale_reason(settlement: Settlement) -> Text {
+  accounts = settlement.accounts
+  stands = match subject_of(settlement.sale) {
+    :estimate => ""  // The verdict has said so.
+    :balance => " {estimate_stands}"
   }
 
-  payment = outcome.payment()
-  payer = if payment > 0 { "seller" } else { "buyer" }
-  called_for = if payment == 0 { "nothing" } else { "{dollars(payment.abs())} from the {payer}" }
-  "The year {account.year} calls for {called_for}. {reason(sale, outcome, [account])}"
-}
-
-// Explains the outcome of these years, which are all of a sale's or one of a yearly sale's.
-fn reason(sale: Sale, outcome: Outcome, accounts: [Account]) -> Text {
-  // A verdict on the balance doesn't say this itself.
-  stands = if shows_balance(sale) { " So the estimate stands." } else { "" }
-  match outcome {
+  match settlement.outcome {
     :final => "Your contract made the estimate final, whatever the real bills say."
-    :awaiting_bills => {
-      waiting = accounts.filter(account => not account.unbilled.is_empty())
-      years = waiting.map(account => "{account.year}").join(" and ")
-      subject = if sale.clause.is_yearly() { "Each year" } else { "This sale" }
-      "The real tax for {years} isn't known yet. {subject} will be settled when all of its bills are in."
-    }
-    :exact => "{comparison(accounts)} There is no difference.{stands}"
-    :below_threshold(difference, threshold) => "{comparison(accounts)} The difference of {dollars(difference.abs())} is below your contract's threshold of {dollars(threshold)}.{stands}"
-    :seller_pays(_) | :buyer_pays(_) =>
-      "{comparison(accounts)} Your contract calls for the difference to be paid."
+    :awaiting_bills => waiting_reason(settlement)
+    :exact => "{comparison(accounts)} {no_difference}{stands}"
+    :below_threshold(difference, threshold) =>
+      "{comparison(accounts)} {too_small(difference, threshold)}{stands}"
+    :seller_pays(_) | :buyer_pays(_) => "{comparison(accounts)} {difference_is_due}"
     :by_year(_) => "Your contract settles each tax year by itself, and calls for their total."
   }
+}
+
+fn waiting_reason(settlement: Settlement) -> Text {
+  years = settlement.waiting_years.map(year => "{year}").join(" and ")
+  settled = if settlement.sale.clause.is_yearly() { "Each year" } else { "This sale" }
+  "The real tax for {years} isn't known yet. {settled} will be settled when all of its bills are in."
+}
+
+fn year_reason(sale: Sale, account: Account) -> Text {
+  (called_for, why) = match settlements.decide_year(sale.clause, account) {
+    :awaiting_bills => return "The year {account.year} waits until all of its bills are in."
+    :exact => ("nothing", "{no_difference} {estimate_stands}")
+    :below_threshold(difference, threshold) =>
+      ("nothing", "{too_small(difference, threshold)} {estimate_stands}")
+    :seller_pays(amount) => ("{dollars(amount)} from the seller", difference_is_due)
+    :buyer_pays(amount) => ("{dollars(amount)} from the buyer", difference_is_due)
+    :final | :by_year(_) => panic("only a whole sale has these outcomes")
+  }
+
+  "The year {account.year} calls for {called_for}. {comparison([account])} {why}"
+}
+
+fn too_small(difference: Usd, threshold: Usd) -> Text {
+  "The difference of {dollars(difference.abs())} is below your contract's threshold of {dollars(threshold)}."
 }
 
 fn comparison(accounts: [Account]) -> Text {
