@@ -7,7 +7,37 @@ import ./records { Sale, Transfer, Usd }
 import ./settlements { Settlement }
 import ./wording { dollars }
 
-const page_width = 78.0
+// Lists a letter's parts, in order. Each is none where it doesn't apply.
+pub fn write(settlement: Settlement) -> Text {
+  sale = settlement.sale
+  var page = Page {}
+  page.add(heading(sale))
+  page.add(greeting(sale))
+  page.add(verdict(settlement))
+  page.add_wrapped(return_notice(settlement))
+  page.add_wrapped(sale_reason(settlement))
+  for account in settlement.accounts { page.add_wrapped(year_reason(sale, account)) }
+
+  for account in settlement.accounts {
+    for bill in account.bills() { page.add_wrapped(exemptions_caution(bill)) }
+  }
+
+  page.add(transfer_table(settlement))
+  page.add(balance_table(settlement))
+  page.add_wrapped(replacement_notice(sale))
+  page.add_wrapped(key_to_shares(settlement))
+  page.add_wrapped(negative_share_note(settlement))
+
+  for account in settlement.accounts {
+    page.add(year_heading(account))
+    for billed in account.lots() { page.add(lot_table(billed)) }
+    page.add_wrapped(unbilled_notice(account))
+    page.add_wrapped(before_split_note(account))
+    page.add(difference_table(account))
+  }
+
+  page.text()
+}
 
 // A letter is about the balance if its sale is yearly or has transfers. It then shows how that's
 // reached, and words its verdict, its reason and its notice on replacing earlier letters to suit.
@@ -17,73 +47,14 @@ fn subject_of(sale: Sale) -> Subject {
   if sale.clause.is_yearly() or not sale.transfers.is_empty() { :balance } else { :estimate }
 }
 
-pub fn write(settlement: Settlement) -> Text {
-  sale = settlement.sale
-  var blocks: List<Text> = [
-    "Property tax after closing: sale {sale.id}\nLot {sale.lot}, {dates(sale)}",
-    "Dear {sale.seller} (seller) and {sale.buyer} (buyer),",
-    verdict(settlement),
-  ]
-
-  if settlement.returned() > 0 { blocks.push(paragraph(return_notice(settlement))) }
-  blocks.push(paragraph(sale_reason(settlement)))
-  if sale.clause.is_yearly() {
-    for account in settlement.accounts { blocks.push(paragraph(year_reason(sale, account))) }
-  }
-
-  lines = settlement.accounts.flat_map(account => account.lines)
-  for account in settlement.accounts {
-    for bill in account.bills() {
-      if exemptions_caution(bill) is some(caution) { blocks.push(paragraph(caution)) }
-    }
-  }
-
-  if not sale.transfers.is_empty() { blocks.push(transfer_table(settlement)) }
-  if subject_of(sale) is :balance { blocks.push(balance_table(settlement)) }
-
-  // A corrected or unexpected bill changes the letter, and nobody should then pay twice.
-  if settlement.outcome is not :final {
-    caution = match subject_of(sale) {
-      :estimate =>
-        "It doesn't count money that has changed hands since closing, so allow for any that has."
-      :balance => "If money has changed hands since closing that isn't listed here, have it recorded before anyone pays."
-    }
-
-    blocks.push(paragraph("This letter replaces any earlier one for this sale. {caution}"))
-  }
-
-  if not lines.is_empty() {
-    blocks.push(
-      paragraph(
-        "{whose_days(sale)} The buyer's side, marked *, is the buyer and any later owners. Other owners settle under their own contracts."
-      )
-    )
-  }
-
-  if lines.any(line => line.share.amount() < 0) {
-    blocks.push(
-      paragraph(
-        "A share is negative where an exemption is more than its holder's tax, since nobody else may benefit from it."
-      )
-    )
-  }
-
-  for account in settlement.accounts { blocks.append(year_blocks(account)) }
-  blocks.join("\n\n") + "\n"
-}
-
-fn dates(sale: Sale) -> Text {
-  closed = "closed {long_date(sale.closing)}"
+fn heading(sale: Sale) -> Text {
+  closed =
+    "Property tax after closing: sale {sale.id}\nLot {sale.lot}, closed {long_date(sale.closing)}"
   possession = sale.possession else return closed
   "{closed}, possession {long_date(possession)}"
 }
 
-fn whose_days(sale: Sale) -> Text {
-  rule = "Each owner bears the tax for their own days"
-  party = sale.closing_day.name
-  if sale.possession is none { return "{rule}, and the day of closing is the {party}'s." }
-  "{rule}. The tax is split at possession, and the day of possession is the {party}'s."
-}
+fn greeting(sale: Sale) -> Text { "Dear {sale.seller} (seller) and {sale.buyer} (buyer)," }
 
 fn verdict(settlement: Settlement) -> Text {
   sale = settlement.sale
@@ -105,8 +76,9 @@ table nothing_owed(subject: Subject, is_waiting: Bool) -> Str {
   :balance  | false => "Nothing more is due."
 }
 
-fn return_notice(settlement: Settlement) -> Text {
+fn return_notice(settlement: Settlement) -> Text? {
   returned = settlement.returned()
+  if returned == 0 { return none }
   if returned == settlement.balance.abs() { return "This returns money that was paid." }
   "Of this, {dollars(returned)} returns money that was paid. The rest is what your contract calls for."
 }
@@ -139,7 +111,9 @@ fn waiting_reason(settlement: Settlement) -> Text {
   "The real tax for {years} isn't known yet. {settled} will be settled when all of its bills are in."
 }
 
-fn year_reason(sale: Sale, account: Account) -> Text {
+fn year_reason(sale: Sale, account: Account) -> Text? {
+  if not sale.clause.is_yearly() { return none }
+
   (called_for, why) = match settlements.decide_year(sale.clause, account) {
     :awaiting_bills => return "The year {account.year} waits until all of its bills are in."
     :exact => ("nothing", "{no_difference} {estimate_stands}")
@@ -174,7 +148,9 @@ fn exemptions_caution(bill: BillTotals) -> Text? {
   "The exemptions on bill {bill.id}, {dollars(bill.exempted)}, are more than the bill, {dollars(bill.amount)}. Check that they're the tax saved, and not the assessed value."
 }
 
-fn transfer_table(settlement: Settlement) -> Text {
+fn transfer_table(settlement: Settlement) -> Text? {
+  if settlement.sale.transfers.is_empty() { return none }
+
   var rows: List<List<Text>> = [["Date", "Paid by", "Amount", "For"]]
   for transfer in settlement.sale.transfers.sorted_by(transfer => transfer.date) {
     year = if transfer.year is some(named) { "{named}" } else { "" }
@@ -191,7 +167,9 @@ fn uncounted_mark(settlement: Settlement, transfer: Transfer) -> Text {
   "not counted while a bill is awaited"
 }
 
-fn balance_table(settlement: Settlement) -> Text {
+fn balance_table(settlement: Settlement) -> Text? {
+  if subject_of(settlement.sale) is :estimate { return none }
+
   wording.columns(
     [
       ["Called for by the contract, in the buyer's favor", dollars(settlement.outcome.payment())],
@@ -203,46 +181,45 @@ fn balance_table(settlement: Settlement) -> Text {
   )
 }
 
-fn year_blocks(account: Account) -> List<Text> {
+// A corrected or unexpected bill changes the letter, and nobody should then pay twice.
+fn replacement_notice(sale: Sale) -> Text? {
+  if sale.clause is :final { return none }
+
+  caution = match subject_of(sale) {
+    :estimate =>
+      "It doesn't count money that has changed hands since closing, so allow for any that has."
+    :balance => "If money has changed hands since closing that isn't listed here, have it recorded before anyone pays."
+  }
+
+  "This letter replaces any earlier one for this sale. {caution}"
+}
+
+fn key_to_shares(settlement: Settlement) -> Text? {
+  if settlement.accounts.all(account => account.lines.is_empty()) { return none }
+  "{whose_days(settlement.sale)} The buyer's side, marked *, is the buyer and any later owners. Other owners settle under their own contracts."
+}
+
+fn whose_days(sale: Sale) -> Text {
+  rule = "Each owner bears the tax for their own days"
+  party = sale.closing_day.name
+  if sale.possession is none { return "{rule}, and the day of closing is the {party}'s." }
+  "{rule}. The tax is split at possession, and the day of possession is the {party}'s."
+}
+
+fn negative_share_note(settlement: Settlement) -> Text? {
+  is_needed = settlement.accounts.any(account => account.lines.any(line => line.share.amount() < 0))
+  if not is_needed { return none }
+  "A share is negative where an exemption is more than its holder's tax, since nobody else may benefit from it."
+}
+
+fn year_heading(account: Account) -> Text {
   first = time.Date.from_day_number(account.days.start)
   last = time.Date.from_day_number(account.days.end - 1)
-  var blocks: List<Text> = ["Tax year {account.year}: {long_date(first)} to {long_date(last)}"]
-  for billed in account.lots() { blocks.push(lot_block(billed)) }
-
-  if not account.unbilled.is_empty() {
-    blocks.push(
-      paragraph(
-        "No bill has come yet for: {account.unbilled.join(", ")}. At closing there was {credit(account.estimate)} for this year."
-      )
-    )
-    return blocks
-  }
-
-  if account.lines.is_empty() {
-    blocks.push(
-      paragraph(
-        "This year was over, and its bill was due, before the lot was split off. So it was the seller's side that paid."
-      )
-    )
-  }
-
-  blocks.push(
-    wording.columns(
-      [
-        ["Paid to the county by the buyer's side", dollars(account.buyers_paid())],
-        ["Less the buyer's side's own share", dollars(account.buyers_share())],
-        ["Credit that the buyer should have had", dollars(account.true_credit())],
-        ["Less the credit at closing", dollars(account.estimate)],
-        ["Difference in the buyer's favor", dollars(account.difference())],
-      ],
-      [:left, :right],
-    )
-  )
-  blocks
+  "Tax year {account.year}: {long_date(first)} to {long_date(last)}"
 }
 
 // Shows one lot's part of a bill.
-fn lot_block(billed: BilledLot) -> Text {
+fn lot_table(billed: BilledLot) -> Text {
   rows = billed.lines.map(line => {
     owner = if line.side is :buyer { "{line.share.owner} *" } else { line.share.owner }
     wording.share_cells(owner, line.share)
@@ -267,10 +244,51 @@ fn other_lots_caution(lines: [Line]) -> Text? {
   "Its owners paid {dollars(overpaid.abs())} {direction} than this lot's part of the bill. The difference belongs to the bill's other lots."
 }
 
-fn paragraph(text: Str) -> Text {
-  wrapping.at_spaces(text, page_width, words => F64(unicode.display_width(words))).join("\n")
+fn unbilled_notice(account: Account) -> Text? {
+  if account.unbilled.is_empty() { return none }
+  "No bill has come yet for: {account.unbilled.join(", ")}. At closing there was {credit(account.estimate)} for this year."
+}
+
+// Explains a year that's billed in full, yet has no shares to show.
+fn before_split_note(account: Account) -> Text? {
+  if not (account.unbilled.is_empty() and account.lines.is_empty()) { return none }
+  "This year was over, and its bill was due, before the lot was split off. So it was the seller's side that paid."
+}
+
+fn difference_table(account: Account) -> Text? {
+  if not account.unbilled.is_empty() { return none }
+
+  wording.columns(
+    [
+      ["Paid to the county by the buyer's side", dollars(account.buyers_paid())],
+      ["Less the buyer's side's own share", dollars(account.buyers_share())],
+      ["Credit that the buyer should have had", dollars(account.true_credit())],
+      ["Less the credit at closing", dollars(account.estimate)],
+      ["Difference in the buyer's favor", dollars(account.difference())],
+    ],
+    [:left, :right],
+  )
 }
 
 fn long_date(date: time.Date) -> Text {
   "{time.month_names[date.month - 1]} {date.day}, {date.year}"
+}
+
+// Blocks of text, with a blank line between them.
+type Page { blocks: List<Text> = [] }
+
+fn Page.add(edit self, take block: Text?) {
+  if take block is some(text) { @blocks.push(text) }
+}
+
+fn Page.add_wrapped(edit self, sentences: Str?) {
+  if sentences is some(text) { @blocks.push(paragraph(text)) }
+}
+
+fn Page.text(self) -> Text { @blocks.join("\n\n") + "\n" }
+
+const page_width = 78.0
+
+fn paragraph(text: Str) -> Text {
+  wrapping.at_spaces(text, page_width, words => F64(unicode.display_width(words))).join("\n")
 }
