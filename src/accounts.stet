@@ -107,11 +107,11 @@ pub spec fn are_accounts_of(
       every at in 0..later { accounts[at].year < account.year }
     })
     and (every account in accounts {
-      has_a_last_day(account.days, sale) or counts(account.year, sale, divisions)
+      has_last_deed_day_or_stay(account.days, sale) or counts(account.year, sale, divisions)
     })
     // No year is left out, and so nor is any day that the seller stays on for.
     and (every day: Int {
-      if title.sellers_last_day_with_deed(sale) <= day <= title.sellers_last_day(sale) {
+      if title.sellers_last_day_with_deed(sale) <= day <= title.sellers_last_day_of_tax(sale) {
         any account in accounts { account.days.has(day) }
       }
     })
@@ -123,8 +123,9 @@ pub spec fn are_accounts_of(
 }
 
 // Says whether a year has the seller's last day with the deed, or a day that they stay on for.
-spec fn has_a_last_day(year: Span, sale: Sale) -> Bool {
-  title.sellers_last_day_with_deed(sale) < year.end and year.start <= title.sellers_last_day(sale)
+spec fn has_last_deed_day_or_stay(year: Span, sale: Sale) -> Bool {
+  title.sellers_last_day_with_deed(sale) < year.end
+    and year.start <= title.sellers_last_day_of_tax(sale)
 }
 
 spec fn estimated(sale: Sale, year: Int) -> Int {
@@ -189,7 +190,7 @@ pub fn Books.accounts(self, land: Land, sale: Sale) -> List<Account> {
   estimates = estimates_by_year(sale)
   by_year = @by_year(sale.id)
   last_with_deed = title.buyers_first_day_with_deed(sale) - 1
-  last_taxed = title.buyers_first_day(sale) - 1
+  last_taxed = title.buyers_first_day_of_tax(sale) - 1
   first_year = days.tax_year_of(last_with_deed, first_month)
   last_year = days.tax_year_of(last_taxed, first_month)
   years = years_to_settle(first_year, last_year, estimates, by_year)

@@ -59,11 +59,11 @@ internal spec fn Division.goes_by_weight(self, land: Land) -> Bool {
   }
 }
 
-// Says whether only each lot's owner on the due date is credited with paying anything.
+// Says whether only whoever holds each lot's deed on the due date is credited with paying anything.
 internal spec fn Division.is_paid_when_due(self, land: Land) -> Bool {
   every lot in @lots {
     every at, share in lot.shares {
-      share.paid == 0 or payments.is_held_when_due(land, @bill, lot.lot, at)
+      share.paid == 0 or payments.has_deed_when_due(land, @bill, lot.lot, at)
     }
   }
 }

@@ -6,6 +6,8 @@ pub type Day = time.DayNumber
 // The days from `start` up to, but not including, `end`. It may be empty.
 pub data Span { start: Day, end: Day } where start <= end
 
+// From the first date that a Day can be, January 1 of the year 0, to the last, December 31, 9999.
+// Every date in the records is well inside it.
 pub const all_time = Span { start: -719_528, end: 2_932_896 }
 
 pub fn Span.size(self) -> Int { @end - @start }
@@ -44,4 +46,9 @@ test "a tax year counts its leap day" {
   expect tax_year(2024, 1).size() == 366 and tax_year(2025, 1).size() == 365
   expect tax_year(2023, 7).size() == 366 and tax_year(2024, 7).size() == 365
   expect tax_year(2100, 1).size() == 365
+}
+
+test "all time runs from the first date to the last" {
+  expect all_time.start == time.Date { year: 0, month: 1, day: 1 }.day_number()
+  expect all_time.end == time.Date { year: 9999, month: 12, day: 31 }.day_number()
 }

@@ -50,7 +50,7 @@ pub spec fn is_out(unpaid_cents: Int, guesses: Int) -> Bool {
   guesses > 0 and not (-guesses <= unpaid_cents <= guesses)
 }
 
-// Says whether the payer owns the lot in the tax year, on the due date, or between the two.
+// Says whether the payer has the lot's deed in the tax year, on the due date, or between the two.
 pub spec fn is_payers_then(payment: Entry, lot: LotTax, land: Land, due: Date) -> Bool {
   day = due.day_number()
   is_payers(payment, lot.lot, land, min(lot.year.start, day), max(lot.year.end, day + 1))
@@ -65,7 +65,7 @@ spec fn is_payers(payment: Entry, lot: Name, land: Land, start: Int, end: Int) -
   at = land.position(lot)
   0 <= at < land.lots.size
     and land.is_meant(payment.lot, at)
-    and land.lots[at].title.is_owned_by(payment.person, start, end)
+    and land.lots[at].title.is_deeded_to(payment.person, start, end)
 }
 
 // A guessed payment, with the positions of the bill's lots that it could be for.

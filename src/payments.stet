@@ -32,10 +32,10 @@ pub spec fn cents_toward(outlays: [Outlay], lot: Int) -> Int {
   outlays.sum(outlay => if outlay.lot == lot { outlay.amount.units } else { 0 })
 }
 
-// Says whether the tenure at this position in a lot's title has the bill's due date.
-pub spec fn is_held_when_due(land: Land, bill: Bill, lot: Name, tenure: Int) -> Bool {
+// Says whether the owner at this position in a lot's title holds the deed on the bill's due date.
+pub spec fn has_deed_when_due(land: Land, bill: Bill, lot: Name, tenure: Int) -> Bool {
   land.position(lot) >= 0
-    and land.lots[land.position(lot)].title.holds(tenure, bill.due.day_number())
+    and land.lots[land.position(lot)].title.holds_deed(tenure, bill.due.day_number())
 }
 
 // Says whether each lot has a share for each owner in its title.
@@ -62,7 +62,7 @@ pub fn outlays(land: Land, bill: Bill, lots: [LotTax]) -> List<Outlay> {
 
   claim if bill.payments.size == 0 {
     succeeds and every outlay in result {
-      outlay.lot < lots.size and is_held_when_due(land, bill, lots[outlay.lot].lot, outlay.tenure)
+      outlay.lot < lots.size and has_deed_when_due(land, bill, lots[outlay.lot].lot, outlay.tenure)
     }
   }
 
@@ -88,7 +88,7 @@ pub fn outlays(land: Land, bill: Bill, lots: [LotTax]) -> List<Outlay> {
   }
 
   if bill.payments.is_empty() {
-    holders = lots.map(lot => some(land.title(lot.lot).holder_on(bill.due.day_number())))
+    holders = lots.map(lot => some(land.title(lot.lot).deed_holder_on(bill.due.day_number())))
     return spread(bill.amount, lots, holders)
   }
 
@@ -230,7 +230,7 @@ fn likeliest(tenures: [Size?], land: Land, lots: [LotTax], due: Day) -> List<Siz
 
   when_due: List<Size?> = List.filled_by(lots.size, at => {
     tenure = try tenures[at]
-    if tenure == land.title(lots[at].lot).holder_on(due) { tenure } else { none }
+    if tenure == land.title(lots[at].lot).deed_holder_on(due) { tenure } else { none }
   })
 
   if when_due.any(tenure => tenure is not none) { when_due } else { tenures }

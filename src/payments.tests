@@ -21,7 +21,7 @@ fn who_paid(of: Bill) -> List<Text> {
 
 fn paid(payments: [Payment]) -> Bill { Bill { ..bill("elm", 2025, 400), payments } }
 
-test "each lot's part is paid by its owner on the due date, unless the bill says otherwise" {
+test "each lot's part is paid by its deed's holder on the due date, unless the bill says otherwise" {
   expect who_paid(paid([])) == ["a Ann 100.00", "b Bo 100.00", "c Cy 200.00"]
   expect who_paid(Bill { ..paid([]), due: date("2026-02-28") })
     == ["a Ann 100.00", "b Bo 100.00", "c Bo 200.00"]
@@ -153,9 +153,9 @@ fn traded(trades: Trades) -> Records {
   Records { parcels: [elm], splits, sales }
 }
 
-// Says whether the owner at this position in a lot's title had it at some time from `first` to
-// `last`.
-fn Records.is_held(self, lot: Name, at: Int, first: Date, last: Date) -> Bool {
+// Says whether the owner at this position in a lot's title had its deed at some time from `first`
+// to `last`.
+fn Records.has_deed(self, lot: Name, at: Int, first: Date, last: Date) -> Bool {
   sales = @sales.filter(sold => sold.lot == lot)
   sales.count(sold => sold.closing <= first) <= at
     and at <= sales.count(sold => sold.closing <= last)
@@ -165,7 +165,7 @@ fn Records.owned_by(self, person: Name, lots: [LotTax], first: Date, last: Date)
   lots.filter(lot => {
     List
       .filled_by(lot.shares.size, at => at)
-      .any(at => lot.shares[at].owner == person and @is_held(lot.lot, at, first, last))
+      .any(at => lot.shares[at].owner == person and @has_deed(lot.lot, at, first, last))
   })
 }
 
@@ -214,7 +214,7 @@ test "an owner's payment is never credited to a time that has nothing to do with
 
       for lot in accepted.flat_map(of => bills.divide(land, of).lots) {
         for at, share in lot.shares {
-          expect share.paid == 0 or records.is_held(lot.lot, at, first, last)
+          expect share.paid == 0 or records.has_deed(lot.lot, at, first, last)
         }
       }
     }

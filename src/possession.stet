@@ -82,7 +82,7 @@ proof fn lot_is_fair(lot: LotTax, bill: Bill, sale: Sale, records: Records, land
   require 0 <= land.position(lot.lot) < land.lots.size
   require lot.follows(land.lots[land.position(lot.lot)].title)
   require bill.payments.size > 0 or every at, share in lot.shares {
-    share.paid == 0 or payments.is_held_when_due(land, bill, lot.lot, at)
+    share.paid == 0 or payments.has_deed_when_due(land, bill, lot.lot, at)
   }
 
   claim is_fair_to(sale, bill, lot)

@@ -50,7 +50,7 @@ pub fn settle(records: Records) -> Report fails Problem {
       and every division in result.divisions { division.goes_by_weight(land) }
   }
 
-  // Unless a bill lists its payments, it's paid by its lots' owners on the due date.
+  // Unless a bill lists its payments, it's paid by whoever holds its lots' deeds on the due date.
   claim if succeeds {
     Land.new(records) returns land and every division in result.divisions {
       division.bill.payments.size > 0 or division.is_paid_when_due(land)

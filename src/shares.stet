@@ -7,8 +7,8 @@ import ./title { Title }
 pub data Share {
   owner: Name,
   sale: Name?,  // The sale that made them the owner.
-  days: Span,
-  tax: Usd,  // The tax for those days, before exemptions.
+  days: Span,   // The days whose tax they bear, which start at possession if their sale has one.
+  tax: Usd,     // The tax for those days, before exemptions.
   exemption: Usd = 0,
   paid: Usd = 0,  // What they paid the county toward this lot.
 }
@@ -50,7 +50,7 @@ internal spec fn LotTax.follows(self, title: Title) -> Bool {
     share.owner == title.tenures[at].owner
       and share.sale == title.tenures[at].sale
       and every day: Int {
-        share.days.has(day) == (@year.has(day) and title.bears(at, day))
+        share.days.has(day) == (@year.has(day) and title.bears_tax(at, day))
       }
   }
 }
@@ -113,16 +113,16 @@ internal fn LotTax.divide(lot: Name, title: Title, year: Span, tax: Usd) -> LotT
   spec var reached = year.start
   for at, tenure in title.tenures {
     invariant reached
-      == if at < title.tenures.size { title.days_borne(at, year).start } else { year.end }
+      == if at < title.tenures.size { title.days_of_tax(at, year).start } else { year.end }
     invariant shares.sum(share => share.tax) == accrued(tax, year, reached)
     invariant every day: Int {
       shares.count(share => share.days.has(day)) == if year.start <= day < reached { 1 } else { 0 }
     }
 
-    held = title.days_borne(at, year)
-    for_days = accrued(tax, year, held.end) - accrued(tax, year, held.start)
-    shares.push(Share { owner: tenure.owner, sale: tenure.sale, days: held, tax: for_days })
-    spec reached = held.end
+    taxed_days = title.days_of_tax(at, year)
+    for_days = accrued(tax, year, taxed_days.end) - accrued(tax, year, taxed_days.start)
+    shares.push(Share { owner: tenure.owner, sale: tenure.sale, days: taxed_days, tax: for_days })
+    spec reached = taxed_days.end
   }
 
   LotTax { lot, year, tax, shares }
@@ -137,7 +137,7 @@ pub fn LotTax.amount(self) -> Usd {
 
 // Returns the tax for a person's days, or none if they have no day in the year.
 pub fn LotTax.tax_of(self, person: Name) -> Usd? {
-  own = @shares.filter(share => share.is_held_by(person))
+  own = @shares.filter(share => share.has_days_of_tax_for(person))
   if own.is_empty() { none } else { own.sum(share => share.tax) }
 }
 
@@ -160,7 +160,8 @@ internal fn LotTax.exempt(edit self, holder: Name, amount: Usd) {
       }
   }
 
-  stakes: List<Usd?> = @shares.map(share => if share.is_held_by(holder) { share.tax } else { none })
+  stakes: List<Usd?> =
+    @shares.map(share => if share.has_days_of_tax_for(holder) { share.tax } else { none })
   parts = money.spread(amount, stakes)
   for at, part in parts {
     invariant every person: Name {
@@ -190,7 +191,7 @@ internal fn LotTax.pay(edit self, tenure: Size, amount: Usd) {
   @shares[tenure].paid += amount
 }
 
-fn Share.is_held_by(self, person: Name) -> Bool { @owner == person and @days.size() > 0 }
+fn Share.has_days_of_tax_for(self, person: Name) -> Bool { @owner == person and @days.size() > 0 }
 
 // Returns the tax for the days before `day`. Rounding this running total, and not each share, gives
 // the figure that a closing agent gets by hand, whatever other sales the year has.
@@ -200,7 +201,7 @@ fn accrued(tax: Usd, year: Span, day: Day) -> Usd {
   tax.mul_div(day - year.start, year.size(), :half_up) else never
 }
 
-spec fn is_within_a_cent(part: Usd, held: Span, tax: Usd, year: Span) -> Bool {
+spec fn is_within_a_cent(part: Usd, taxed_days: Span, tax: Usd, year: Span) -> Bool {
   length = year.end - year.start
-  -length < part.units * length - tax.units * (held.end - held.start) < length
+  -length < part.units * length - tax.units * (taxed_days.end - taxed_days.start) < length
 }

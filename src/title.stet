@@ -7,21 +7,22 @@ import ./records { Date, Name, Party, Sale, max_stay }
 pub data Tenure {
   owner: Name,
   sale: Name?,      // The sale that it began with. The first owner has none.
-  start: Day,       // Their first day with the deed.
+  deed_from: Day,   // Their first day with the deed.
   taxed_from: Day,  // Their first day of tax, which is later if the seller stayed on.
 }
 
 pub type Title { pub readonly tenures: List<Tenure> }
-  claim @tenures.size > 0 and @tenures[0].start == before_any_bill
+  claim @tenures.size > 0 and @tenures[0].deed_from == before_any_bill
   claim @tenures[0].taxed_from == before_any_bill
   claim every i in 0..@tenures.size {
     every j in i..@tenures.size {
-      @tenures[i].start <= @tenures[j].start and @tenures[i].taxed_from <= @tenures[j].taxed_from
+      @tenures[i].deed_from <= @tenures[j].deed_from
+        and @tenures[i].taxed_from <= @tenures[j].taxed_from
     }
   }
 
   // Nobody bears tax before they have the deed, and no seller stays on beyond the limit.
-  claim every tenure in @tenures { 0 <= tenure.taxed_from - tenure.start <= max_stay }
+  claim every tenure in @tenures { 0 <= tenure.taxed_from - tenure.deed_from <= max_stay }
 
 const before_any_bill: Day = days.all_time.start
 
@@ -31,31 +32,33 @@ pub fn Title.new(owner: Name) -> Title {
     and result.tenures[0].sale is none
 
   Title {
-    tenures: [Tenure { owner, sale: none, start: before_any_bill, taxed_from: before_any_bill }],
+    tenures: [
+      Tenure { owner, sale: none, deed_from: before_any_bill, taxed_from: before_any_bill },
+    ],
   }
 }
 
 // Says whether the owner at this position holds the deed on `day`.
-pub spec fn Title.holds(self, at: Int, day: Int) -> Bool {
+pub spec fn Title.holds_deed(self, at: Int, day: Int) -> Bool {
   0 <= at < @tenures.size
-    and @tenures[at].start <= day
-    and (at + 1 == @tenures.size or day < @tenures[at + 1].start)
+    and @tenures[at].deed_from <= day
+    and (at + 1 == @tenures.size or day < @tenures[at + 1].deed_from)
 }
 
 // Says whether the owner at this position bears the tax for `day`.
-pub spec fn Title.bears(self, at: Int, day: Int) -> Bool {
+pub spec fn Title.bears_tax(self, at: Int, day: Int) -> Bool {
   0 <= at < @tenures.size
     and @tenures[at].taxed_from <= day
     and (at + 1 == @tenures.size or day < @tenures[at + 1].taxed_from)
 }
 
-// Says whether a person's tenure, even one with no days, begins before `end` and lasts past
+// Says whether a person has the deed, even for less than a day, from before `end` until after
 // `start`.
-pub spec fn Title.is_owned_by(self, person: Name, start: Int, end: Int) -> Bool {
+pub spec fn Title.is_deeded_to(self, person: Name, start: Int, end: Int) -> Bool {
   any at, tenure in @tenures {
     tenure.owner == person
-      and tenure.start < end
-      and (at + 1 == @tenures.size or start < @tenures[at + 1].start)
+      and tenure.deed_from < end
+      and (at + 1 == @tenures.size or start < @tenures[at + 1].deed_from)
   }
 }
 
@@ -65,8 +68,8 @@ pub spec fn Title.passes_by(self, at: Int, sale: Sale) -> Bool {
     and @tenures[at - 1].owner == sale.seller
     and @tenures[at].owner == sale.buyer
     and @tenures[at].sale == sale.id
-    and @tenures[at].start == sellers_last_day_with_deed(sale) + 1
-    and @tenures[at].taxed_from == sellers_last_day(sale) + 1
+    and @tenures[at].deed_from == sellers_last_day_with_deed(sale) + 1
+    and @tenures[at].taxed_from == sellers_last_day_of_tax(sale) + 1
 }
 
 // Says whether the tenures from position `first` on are just those of these sales, in some order.
@@ -87,24 +90,24 @@ pub spec fn Title.starts_with(self, earlier: Title) -> Bool {
 }
 
 // Returns the position of the owner who holds the deed on `day`.
-pub fn Title.holder_on(self, day: Day) -> Size {
-  claim @holds(result, day)
+pub fn Title.deed_holder_on(self, day: Day) -> Size {
+  claim @holds_deed(result, day)
 
-  @tenures.find_last_where(tenure => tenure.start <= day)
-    else panic("the first tenure starts before any day")
+  @tenures.find_last_where(tenure => tenure.deed_from <= day)
+    else panic("the first owner has the deed from before any day")
 }
 
-// Of a person's tenures during `period`, returns the position of the latest that has begun by
-// `day`, or else of the first.
+// Of the times that a person has the deed during `period`, returns the position of the latest that
+// has begun by `day`, or else of the first.
 pub fn Title.tenure_of(self, person: Name, period: Span, day: Day) -> Size? {
   require period.start < period.end
   claim if result is some(at) { at < @tenures.size and @tenures[at].owner == person }
-  claim (result is not none) == @is_owned_by(person, period.start, period.end)
+  claim (result is not none) == @is_deeded_to(person, period.start, period.end)
 
   var found: Size? = none
-  for at in @holder_on(period.start)..@holder_on(period.end - 1) + 1 {
+  for at in @deed_holder_on(period.start)..@deed_holder_on(period.end - 1) + 1 {
     tenure = @tenures[at]
-    if tenure.owner == person and (found is none or tenure.start <= day) { found = at }
+    if tenure.owner == person and (found is none or tenure.deed_from <= day) { found = at }
   }
 
   found
@@ -113,17 +116,19 @@ pub fn Title.tenure_of(self, person: Name, period: Span, day: Day) -> Size? {
 // Says whether a person holds the deed on some day of `year`.
 pub fn Title.has_deed_in(self, person: Name, year: Span) -> Bool {
   for at, tenure in @tenures {
-    end = @tenures.get(at + 1)?.start else year.end
-    if tenure.owner == person and max(tenure.start, year.start) < min(end, year.end) { return true }
+    end = @tenures.get(at + 1)?.deed_from else year.end
+    if tenure.owner == person and max(tenure.deed_from, year.start) < min(end, year.end) {
+      return true
+    }
   }
 
   false
 }
 
 // Returns the days of `year` whose tax the owner at this position bears.
-pub fn Title.days_borne(self, at: Size, year: Span) -> Span {
+pub fn Title.days_of_tax(self, at: Size, year: Span) -> Span {
   require at < @tenures.size
-  claim every day: Int { result.has(day) == (year.has(day) and @bears(at, day)) }
+  claim every day: Int { result.has(day) == (year.has(day) and @bears_tax(at, day)) }
 
   end = if @tenures.get(at + 1) is some(next) { next.taxed_from } else { year.end }
   Span {
@@ -186,32 +191,32 @@ fn Title.record_sale(edit self, sale: Sale) {
     }
   }
 
-  start = buyers_first_day_with_deed(sale)
-  if start < @latest().start { fail Problem.closing_day_claimed_twice(sale.id) }
+  deed_from = buyers_first_day_with_deed(sale)
+  if deed_from < @latest().deed_from { fail Problem.closing_day_claimed_twice(sale.id) }
 
-  taxed_from = buyers_first_day(sale)
+  taxed_from = buyers_first_day_of_tax(sale)
   if taxed_from < @latest().taxed_from {
     earlier = @latest().sale else panic("the first owner is taxed from before any day")
     fail Problem.sold_during_stay(sale.id, earlier)
   }
 
-  @tenures.push(Tenure { owner: sale.buyer, sale: sale.id, start, taxed_from })
+  @tenures.push(Tenure { owner: sale.buyer, sale: sale.id, deed_from, taxed_from })
 }
 
 fn Title.latest(self) -> read Tenure { @tenures[@tenures.size - 1] }
 
 // Returns the last day whose tax the seller bears.
-pub spec fn sellers_last_day(sale: Sale) -> Int {
+pub spec fn sellers_last_day_of_tax(sale: Sale) -> Int {
   (sale.possession else sale.closing).day_number() - if sale.closing_day is :seller { 0 } else { 1 }
 }
 
-// Returns what that day would be with no possession.
+// Returns the last day that the seller holds the deed, which no possession changes.
 pub spec fn sellers_last_day_with_deed(sale: Sale) -> Int {
-  sellers_last_day(Sale { ..sale, possession: none })
+  sellers_last_day_of_tax(Sale { ..sale, possession: none })
 }
 
-pub fn buyers_first_day(sale: Sale) -> Day {
-  claim result == sellers_last_day(sale) + 1
+pub fn buyers_first_day_of_tax(sale: Sale) -> Day {
+  claim result == sellers_last_day_of_tax(sale) + 1
 
   first_day_from(sale.possession else sale.closing, sale.closing_day)
 }

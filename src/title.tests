@@ -7,15 +7,15 @@ fn anns_lot_after(sales: [Sale]) -> Title {
   title
 }
 
-fn Title.owner_on(self, date: Str) -> Text { @tenures[@holder_on(day(date))].owner }
+fn Title.deed_holder(self, date: Str) -> Text { @tenures[@deed_holder_on(day(date))].owner }
 
 test "the day of closing is the buyer's, unless the sale says otherwise" {
   to_bo = sale("elm", "2025-04-11", "Ann", "Bo")
   usual = anns_lot_after([to_bo])
-  expect usual.owner_on("2025-04-10") == "Ann" and usual.owner_on("2025-04-11") == "Bo"
+  expect usual.deed_holder("2025-04-10") == "Ann" and usual.deed_holder("2025-04-11") == "Bo"
 
   agreed = anns_lot_after([Sale { ..to_bo, closing_day: :seller }])
-  expect agreed.owner_on("2025-04-11") == "Ann" and agreed.owner_on("2025-04-12") == "Bo"
+  expect agreed.deed_holder("2025-04-11") == "Ann" and agreed.deed_holder("2025-04-12") == "Bo"
 }
 
 test "sales may be listed in any order, even on one day" {
@@ -30,7 +30,7 @@ test "sales may be listed in any order, even on one day" {
   expect title.tenures.map(tenure => tenure.owner) == ["Ann", "Bo", "Cy", "Ann"]
 
   year = days.tax_year(2025, 1)
-  expect [0, 1, 2, 3].map(at => title.days_borne(at, year).size()) == [100, 0, 143, 122]
+  expect [0, 1, 2, 3].map(at => title.days_of_tax(at, year).size()) == [100, 0, 143, 122]
 }
 
 test "only the owner can sell, and only to someone else" {

@@ -91,8 +91,8 @@ pub proof fn has_a_year(
 ) {
   require land.is_from(records) and records.sales.has(sale)
   require are_accounts_of(accounts, sale, land, records.bills, divisions)
-  claim any account in accounts { account.days.has(title.sellers_last_day(sale)) }
+  claim any account in accounts { account.days.has(title.sellers_last_day_of_tax(sale)) }
 
   is_in_title(land, records, sale)
-  prove title.sellers_last_day_with_deed(sale) <= title.sellers_last_day(sale)
+  prove title.sellers_last_day_with_deed(sale) <= title.sellers_last_day_of_tax(sale)
 }
