@@ -87,13 +87,57 @@ pub fn outlays(land: Land, bill: Bill, lots: [LotTax]) -> List<Outlay> {
     }
   }
 
-  if bill.payments.is_empty() {
-    holders = lots.map(lot => some(land.title(lot.lot).deed_holder_on(bill.due.day_number())))
-    return spread(bill.amount, lots, holders)
-  }
+  if bill.payments.is_empty() { return assumed_outlays(land, bill, lots) }
 
+  check_total(bill)
+  placed = place_payments(land, bill, lots)
+  check_guesses(bill, lots, placed)
+  placed.outlays
+}
+
+// Takes each lot's part to be paid by whoever holds its deed on the due date.
+fn assumed_outlays(land: Land, bill: Bill, lots: [LotTax]) -> List<Outlay> {
+  holders = lots.map(lot => some(land.title(lot.lot).deed_holder_on(bill.due.day_number())))
+  spread(bill.amount, lots, holders)
+}
+
+fn check_total(bill: Bill) {
   paid = bill.payments.sum(payment => payment.amount)
   if paid != bill.amount { fail Problem.payments_differ(bill.id, paid, bill.amount) }
+}
+
+// Where a bill's listed payments went, and which of them were guessed.
+data Placed { outlays: List<Outlay>, guesses: List<Guess> }
+
+fn place_payments(land: Land, bill: Bill, lots: [LotTax]) -> Placed {
+  proved require land.is_forest() and have_owners(lots, land)
+  claim never (fails Problem.payment_cannot_be_placed(_, _))
+  claim if succeeds {
+    result.outlays.sum(outlay => outlay.amount.units)
+      == bill.payments.sum(payment => payment.amount.units)
+  }
+
+  claim if succeeds {
+    every person: Name {
+      cents_from(result.outlays, person, lots) == listed(bill.payments, person)
+    }
+  }
+
+  claim if succeeds {
+    every at, lot in lots {
+      result.guesses.count(guess => guess.lots.has(at))
+        == guesses_for(lot, pooled_payments(bill.payments), land, bill.due, lots)
+    }
+  }
+
+  // Only guessed payments are kept, so only their payers can be blamed.
+  claim if succeeds {
+    every guess in result.guesses {
+      any sum in pooled_payments(bill.payments) {
+        sum.person == guess.payer and is_guessed(sum, land, bill.due, lots)
+      }
+    }
+  }
 
   payments = pooled_payments(bill.payments)
   var all = List<Outlay>(), guesses = List<Guess>()
@@ -107,7 +151,6 @@ pub fn outlays(land: Land, bill: Bill, lots: [LotTax]) -> List<Outlay> {
         == guesses_for(lot, payments[..at], land, bill.due, lots)
     }
 
-    // Only guessed payments are kept, so only their payers can be blamed.
     invariant every guess in guesses {
       any sum in payments {
         sum.person == guess.payer and is_guessed(sum, land, bill.due, lots)
@@ -128,11 +171,13 @@ pub fn outlays(land: Land, bill: Bill, lots: [LotTax]) -> List<Outlay> {
     all.append(parts)
   }
 
-  if first_wrong(guesses, unpaid(lots, all)) is some(guess) {
+  Placed { outlays: all, guesses }
+}
+
+fn check_guesses(bill: Bill, lots: [LotTax], placed: Placed) {
+  if first_wrong(placed.guesses, unpaid(lots, placed.outlays)) is some(guess) {
     fail Problem.payment_cannot_be_placed(bill.id, guess.payer)
   }
-
-  all
 }
 
 // Returns what's left of each lot's part of the bill.
