@@ -9,6 +9,7 @@ import ./money
 import ./problems { Problem }
 import ./records { Bill, Name, Payment, Usd }
 import ./shares { LotTax }
+import ./title { Title }
 
 // Money that went toward one lot, from the owner at position `tenure` in its title.
 pub data Outlay { lot: Size, tenure: Size, amount: Usd }
@@ -140,6 +141,7 @@ fn place_payments(land: Land, bill: Bill, lots: [LotTax]) -> Placed {
   }
 
   payments = pooled_payments(bill.payments)
+  deeds = Deeds { lots, titles: lots.map(lot => land.title(lot.lot)), due: bill.due.day_number() }
   var all = List<Outlay>(), guesses = List<Guess>()
   for at, payment in payments {
     invariant every person: Name {
@@ -157,15 +159,12 @@ fn place_payments(land: Land, bill: Bill, lots: [LotTax]) -> Placed {
       }
     }
 
-    var tenures = possible_tenures(land, bill, lots, payment)
-    possible = positions_of(tenures)
-    prove (possible.size > 1) == is_guessed(payment, land, bill.due, lots)
+    Target { possible, toward } = take target_of(land, bill, deeds, payment)
     if possible.size > 1 {
       guesses.push(Guess { payer: payment.person, lots: possible })
-      tenures = likeliest(tenures, land, lots, bill.due.day_number())
     }
 
-    parts = spread(payment.amount, lots, tenures)
+    parts = spread(payment.amount, lots, toward)
     prove every part in parts { part.is_from(payment.person, lots) }
 
     all.append(parts)
@@ -207,78 +206,83 @@ pub fn pooled_payments(payments: [Payment]) -> List<Entry> {
   pooled(payments.map(paid => Entry { person: paid.by, amount: paid.amount, lot: paid.lot }))
 }
 
-// When a payer owned a lot, with the likeliest reason for a payment first. `around_the_year` is the
-// tax year, the due date, and the time between the two.
-type Timing = around_the_year | ever
+// The positions of the lots that a payment could be for, and the payer's tenure in each of those
+// that it goes toward.
+data Target { possible: Set<Size>, toward: List<Size?> }
+
+// A payment could be for the lots whose deeds its payer holds around the year, or else ever. Of
+// several, it goes toward those whose deeds they hold on the due date, or else toward them all.
+fn target_of(land: Land, bill: Bill, deeds: Deeds, payment: Entry) -> Target {
+  proved require land.is_forest() and have_owners(deeds.lots, land) and deeds.are_of(land, bill)
+  claim never (fails Problem.payment_cannot_be_placed(_, _))
+  claim if succeeds {
+    result.toward.size == deeds.lots.size
+      and are_tenures_of(result.toward, payment.person, deeds.lots)
+  }
+
+  claim if succeeds {
+    every at, lot in deeds.lots {
+      result.possible.has(at) == could_be_for(payment, lot, land, bill.due, deeds.lots)
+    }
+  }
+
+  claim if succeeds {
+    (result.possible.size > 1) == is_guessed(payment, land, bill.due, deeds.lots)
+  }
+
+  // No money goes toward a lot that it couldn't be for.
+  claim if succeeds {
+    every at, tenure in result.toward { tenure is none or result.possible.has(at) }
+  }
+
+  payer = payment.person
+  scope = land.scope(payment.lot)
+  tenures = deeds.held_by(payer, :around_the_year, at => scope.has(deeds.lots[at].lot))
+    else deeds.held_by(payer, :ever, at => scope.has(deeds.lots[at].lot))
+    else fail Problem.payer_is_not_owner(bill.id, payer)
+
+  possible = positions_of(tenures)
+  if possible.size == 1 { return Target { possible, toward: tenures } }
+
+  toward = deeds.held_by(payer, :on_the_due_date, at => tenures[at] is not none) else tenures
+  Target { possible, toward }
+}
+
+// When a payer holds a lot's deed. `around_the_year` is the tax year, the due date, and the time
+// between the two.
+type Timing = on_the_due_date | around_the_year | ever
 
 fn Timing.period(self, year: Span, due: Day) -> Span {
   match self {
+    :on_the_due_date => Span { start: due, end: due + 1 }
     :around_the_year => Span { start: min(year.start, due), end: max(year.end, due + 1) }
     :ever => days.all_time
   }
 }
 
-// Returns the payer's tenure in each lot that a payment could be for. Those are the lots that they
-// own at the first Timing that has any.
-fn possible_tenures(land: Land, bill: Bill, lots: [LotTax], payment: Entry) -> List<Size?> {
-  proved require land.is_forest() and have_owners(lots, land)
-  claim never (fails Problem.payment_cannot_be_placed(_, _))
-  claim if succeeds {
-    result.size == lots.size and are_tenures_of(result, payment.person, lots)
+// A bill's lots with their titles, which are looked up once for all of its payments.
+data Deeds { lots: [LotTax], titles: List<read Title>, due: Day }
+
+spec fn Deeds.are_of(self, land: Land, bill: Bill) -> Bool {
+  @due == bill.due.day_number() and @titles.size == @lots.size and every at, lot in @lots {
+    land.lots.get(land.position(lot.lot)) is some(own) and @titles[at] == own.title
   }
-
-  claim if succeeds {
-    every at, lot in lots {
-      (result[at] is not none) == could_be_for(payment, lot, land, bill.due, lots)
-    }
-  }
-
-  due = bill.due.day_number()
-  scope = land.scope(payment.lot)
-  for nth, timing in Timing.all {
-    invariant nth == 0 or not lots.any(lot => is_payers_then(payment, lot, land, bill.due))
-
-    var tenures = List<Size?>()
-    for at, lot in lots {
-      invariant tenures.size == at and are_tenures_of(tenures, payment.person, lots)
-      invariant every done, found in tenures {
-        (found is not none)
-          == if timing is :ever {
-            is_ever_payers(payment, lots[done], land)
-          } else {
-            is_payers_then(payment, lots[done], land, bill.due)
-          }
-      }
-
-      tenures.push(
-        if scope.has(lot.lot) {
-          land.title(lot.lot).tenure_of(payment.person, timing.period(lot.year, due), due)
-        } else {
-          none
-        }
-      )
-    }
-
-    if tenures.any(tenure => tenure is not none) { return tenures }
-  }
-
-  fail Problem.payer_is_not_owner(bill.id, payment.person)
 }
 
-// Keeps just the tenures that have the due date, if any do.
-fn likeliest(tenures: [Size?], land: Land, lots: [LotTax], due: Day) -> List<Size?> {
-  require tenures.size == lots.size
-  claim never (fails Problem.payment_cannot_be_placed(_, _))
-  claim if succeeds {
-    result.size == lots.size and every at, kept in result { kept is none or kept == tenures[at] }
-  }
-
-  when_due: List<Size?> = List.filled_by(lots.size, at => {
-    tenure = try tenures[at]
-    if tenure == land.title(lots[at].lot).deed_holder_on(due) { tenure } else { none }
+// Returns the payer's tenure in each wanted lot whose deed they hold then, or none if no lot has
+// one.
+fn Deeds.held_by(
+  self,
+  payer: Name,
+  timing: Timing,
+  is_wanted: pure fn(Size) -> Bool,
+) -> List<Size?>? {
+  found: List<Size?> = List.filled_by(@lots.size, at => {
+    if not is_wanted(at) { return none }
+    @titles[at].tenure_of(payer, timing.period(@lots[at].year, @due), @due)
   })
 
-  if when_due.any(tenure => tenure is not none) { when_due } else { tenures }
+  if found.any(tenure => tenure is not none) { found } else { none }
 }
 
 fn positions_of(tenures: [Size?]) -> Set<Size> {
