@@ -133,7 +133,7 @@ The *buyer's side* is the buyer and any later owners, and the *seller's side* is
 
 - No possession is before its closing, or more than 1,000 days after it.
 - In the shares, the days before possession are the seller's side's, and the days after it are the buyer's side's. The day itself goes as `closing_day` says, and a sale with no possession is split at closing. A final clause or a threshold can still leave one side out of pocket for the other's days.
-- Unless a bill lists its payments, neither side is taken to have paid one that's due when the other has the deed ([src/possession.stet](src/possession.stet)).
+- Unless a bill lists its payments, neither side is taken to have paid one that's due when the other has the deed ([src/proofs/possession.stet](src/proofs/possession.stet)).
 - A sale is settled over just these tax years: each from the one with the seller's last day with the deed through the one with their last day of tax, each with an estimate, and each whose bills show that one side paid the other's tax.
 - For each of those years, it has the right estimate, the right total for what the buyer's side paid beyond its shares, and just the land that's still unbilled. Its difference counts every bill and each of its estimates just once.
 - A final sale's contract calls for no payment. Nor does a `together` sale's, if its difference is below the threshold or it has land still unbilled in one of those years. Otherwise it calls for exactly the difference, from the party who's behind. The reason that its letter is written from is the true one.
@@ -141,7 +141,7 @@ The *buyer's side* is the buyer and any later owners, and the *seller's side* is
 - Each transfer is by its sale's seller or buyer, is dated no earlier than the closing, and names no year or one with an estimate.
 - The balance, and which transfers count in it, follow the rules above ([src/settlements.stet](src/settlements.stet)). Nobody is asked to return more than they've received and kept, or to pay more beyond that than the contract calls for from them.
 - Entering the balance as a transfer that names no year makes it 0, so long as each year's figures stay the same. That a transfer doesn't change them is only tested.
-- If no sale in the records is final, waiting for a bill, or held back by its threshold in any year, each owner ends up having paid just their own share. That counts what they paid the county, the credits at closing, transfers and balances ([src/balances.stet](src/balances.stet)). The proof says nothing about records that have even one such sale, on any parcel.
+- If no sale in the records is final, waiting for a bill, or held back by its threshold in any year, each owner ends up having paid just their own share. That counts what they paid the county, the credits at closing, transfers and balances ([src/proofs/balances.stet](src/proofs/balances.stet)). The proof says nothing about records that have even one such sale, on any parcel.
 
 The proofs stop short of these, which are only tested:
 - That good records are accepted, and that other contradictions, such as the sale of a lot that was already split, are refused. The proofs don't say that there will be a report.

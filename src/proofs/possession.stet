@@ -1,17 +1,22 @@
 // The proof that a seller who stays on keeps the tax, and not the deed. It goes straight from a
 // sale's dates to the report, and uses none of the title's terms. Nothing here is built.
-import ./bills { Division }
-import ./land { Land, is_chain_of_sales, is_in_title }
-import ./owing { is_buyer }
-import ./payments
-import ./proration { has_distinct_ids, settle }
-import ./records { Bill, Date, Records, Sale }
-import ./shares { LotTax }
+import ../bills { Division }
+import ../land { Land, is_chain_of_sales, is_in_title }
+import ../owing { is_buyer }
+import ../payments
+import ../proration { has_distinct_ids, settle }
+import ../records { Bill, Date, Records, Sale }
+import ../shares { LotTax }
+
+// The days that README.md allows. It's written apart from the code's `records.max_stay`, so that a
+// slip in that fails this proof, and doesn't change what's claimed.
+const longest_stay = 1000
 
 pub proof fn each_side_keeps_its_own(records: Records, sale: Sale) {
   require records.sales.has(sale)
   claim if settle(records) returns _ and sale.possession is some(possession) {
-    possession >= sale.closing and possession.day_number() - sale.closing.day_number() <= 1000
+    possession >= sale.closing
+      and possession.day_number() - sale.closing.day_number() <= longest_stay
   }
 
   claim if settle(records) returns report {
@@ -60,7 +65,8 @@ spec fn is_buyers(day: Int, from: Date, sale: Sale) -> Bool {
 proof fn is_in_time(sale: Sale, records: Records, land: Land) {
   require land.is_from(records) and records.sales.has(sale)
   claim if sale.possession is some(possession) {
-    possession >= sale.closing and possession.day_number() - sale.closing.day_number() <= 1000
+    possession >= sale.closing
+      and possession.day_number() - sale.closing.day_number() <= longest_stay
   }
 
   is_in_title(land, records, sale)
