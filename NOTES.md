@@ -30,20 +30,24 @@
 - An exemption is refused if its holder has no day of that year's tax on that land, even if the county really left it on from last year's owner.
 
 **Payments.** Here, to own a lot is to hold its deed.
+- A person's payments on a bill count as one if they name the same lot or none.
 - A payment that names no lot goes toward the lots that the payer owns on the due date, in proportion to those lots' parts of the bill. If there are none, it goes toward those that they own in the tax year or between it and the due date. Only if there are none of those does another time as owner count.
 - If that leaves two times that a payer owned one lot, the payment counts for the last time that they took it by the due date, or if they hadn't yet, for the first time.
 - A payment is refused if its payer never owns any of the bill's lots. That includes the buyer of a lot that was split off after both the tax year and the due date.
 - A lot whose exemptions are more than its tax counts as 0 when a payment is spread, so the other lots' owners pay the county less than their parts. The rest is settled through their sales.
+- A guess is checked against each lot's part of the bill after exemptions, counting everyone's payments. A refusal names the payer of the first guessed payment that could be for a lot that's out.
 - A payment of 0 can be guessed like any other. A guess that could be for a lot whose part is below zero, beyond the odd cents, is always refused.
 - A payment could be for a lot that its payer bought and resold on one day, if that's in the tax year, on the due date or between the two, but not on the first day of that time.
 
 **Sales**
 - If a bill shows that one side paid the other's tax in a year that the sale has no estimate for, that year is added to the sale, even one that had looked settled. A year with no estimate counts as a credit of 0.
 - A final sale, or a difference below the threshold, moves no money even if that keeps an exemption from reaching its holder. Nor does a final sale move any where a neighbor's exemption lowered what its buyer paid the county.
+- A transfer may be dated from the day of closing, whatever the possession.
 - A final sale has no waiting years, even if its bills haven't come.
 
 **Letters**
 - A letter gives the whole amount since closing, less the transfers that count. Unless the sale is final, it says that it replaces earlier ones.
-- A letter gives a sale's possession even if it's on the day of closing.
+- A letter gives a sale's possession, even if it's on the day of closing. Above the shares, it says that the tax is split then, and whose that day is.
+- If a sale is yearly or has transfers, its letter lists any transfers, marks those that aren't counted, and shows how the balance is reached.
 - A letter marks every transfer as not counted on a sale that's final, or that has nothing settled yet.
 - A letter calls the balance a return as far as its payer has received more in counted transfers than they've sent. If it's more than that, the letter says how much of it is a return.

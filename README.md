@@ -1,14 +1,66 @@
 # Property Tax After Closing
 
-At a home sale, the seller credits the buyer for tax that hasn't been billed yet. This library reopens those estimates when the real bills come. It divides each bill among lots and successive owners, and writes a letter for each sale that says who owes whom, or why the estimate stands. It then follows each sale until it's paid. A small command, `reprorate`, drives it.
+At a home sale, the seller credits the buyer for tax that hasn't been billed yet. This library reopens that estimate when the real bill comes. It divides the bill among lots and successive owners, and writes a letter for each sale that says who owes whom, or why the estimate stands. A small command drives it.
 
-    stet build                                            # writes the command to tmp/main
-    tmp/main letters examples/elm-street.json             # a letter for each sale
-    tmp/main letters examples/elm-street.json --sale S-1  # "Bo Diaz owes Ann Lee $200.00."
-    tmp/main shares examples/elm-street.json              # each bill, by lot and owner
-    tmp/main open examples/elm-street.json                # the sales that aren't finished, as CSV
+## A first letter
+Ann sold her house to Bo on April 1, and credited him $1,500 for her part of the year's tax. The bill has now come. A brokerage enters this record, which is in [examples/first-sale.json](examples/first-sale.json).
 
-A file of `-` is standard input. The command exits with 1 if the records are refused, 2 for a bad argument or an unreadable file, and 3 if output was lost.
+```json
+{
+  "parcels": [{"id": "12-maple", "owner": "Ann"}],
+  "sales": [
+    {
+      "id": "S1", "lot": "12-maple", "closing": "2025-04-01", "seller": "Ann", "buyer": "Bo",
+      "clause": {"type": "adjust", "threshold": 50},
+      "estimates": [{"year": 2025, "credit": 1500.00}]
+    }
+  ],
+  "bills": [
+    {"id": "T25", "lot": "12-maple", "year": 2025, "due": "2026-08-01", "amount": 7300.00}
+  ]
+}
+```
+
+Build the command in this folder, and ask it for the letters.
+
+    stet build
+    tmp/main letters examples/first-sale.json
+
+```text
+Property tax after closing: sale S1
+Lot 12-maple, closed April 1, 2025
+
+Dear Ann (seller) and Bo (buyer),
+
+Ann owes Bo $300.00.
+
+At closing there was a credit of $1,500.00 to the buyer. The real bills call
+for a credit of $1,800.00 to the buyer. Your contract calls for the difference
+to be paid.
+
+This letter replaces any earlier one for this sale. It doesn't count money
+that has changed hands since closing, so allow for any that has.
+
+Each owner bears the tax for their own days, and the day of closing is the
+buyer's. The buyer's side, marked *, is the buyer and any later owners. Other
+owners settle under their own contracts.
+
+Tax year 2025: January 1, 2025 to December 31, 2025
+
+Bill T25, lot 12-maple
+Owner  From        Days        Tax  Exemption      Share       Paid
+Ann    2025-01-01    90  $1,800.00      $0.00  $1,800.00      $0.00
+Bo *   2025-04-01   275  $5,500.00      $0.00  $5,500.00  $7,300.00
+We assume that whoever held the deed on the due date, August 1, 2026, paid.
+
+Paid to the county by the buyer's side  $7,300.00
+Less the buyer's side's own share       $5,500.00
+Credit that the buyer should have had   $1,800.00
+Less the credit at closing              $1,500.00
+Difference in the buyer's favor           $300.00
+```
+
+Add `--sale S1` to get just one sale's letter. In place of `letters`, `shares` shows each bill by lot and owner, and `open` lists the unfinished sales as CSV. A file of `-` is standard input. The command exits with 1 if the records are refused, 2 for a bad argument or an unreadable file, and 3 if output was lost.
 
 ## A sale from first letter to paid
 In [examples/oak-lane.json](examples/oak-lane.json), Ann sells to Bo with credits for 2024 and 2025, and their contract settles each year by itself. The bill for 2024 has come, and it's $1,700 more than Ann's credit. Make these changes to a copy, and run `letters` and `open` after each.
@@ -22,7 +74,7 @@ In [examples/oak-lane.json](examples/oak-lane.json), Ann sells to Bo with credit
 | Bo returns it | to `transfers`: `{"by": "Bo", "date": "2026-09-15", "amount": 20}` | Nothing more is due. | |
 
 ## The records
-They're one JSON object with four lists, as in [examples/elm-street.json](examples/elm-street.json). Amounts are dollars, dates are like `2025-04-11`, and a name has to be spelled the same way each time. Fields marked ? are optional.
+The records are one JSON object with four lists. [examples/elm-street.json](examples/elm-street.json) uses all four. Amounts are dollars, and fields marked ? are optional.
 
 | List | Fields |
 |-|-|
@@ -31,52 +83,10 @@ They're one JSON object with four lists, as in [examples/elm-street.json](exampl
 | `sales`? | `id`, `lot`, `closing`, `possession`? (the handover), `seller`, `buyer`, `clause`, `closing_day`? (`buyer` by default, or `seller`), `estimates`?: [`year`, `credit` (to the buyer; negative if to the seller)], `transfers`?: [`by`, `date`, `amount`, `year`?] |
 | `bills`? | `id`, `lot`, `year`, `due`, `amount` (after exemptions), `exemptions`?: [`holder`, `amount` (the tax saved), `lot`?], `payments`?: [`by`, `amount`, `lot`?] |
 
-- A `clause` is `{"type": "final"}` or `{"type": "adjust", "threshold": 50}`. The threshold is 0 if it's left out. A difference that reaches it is paid in full. An adjusting clause may add `"settle": "yearly"`, and is otherwise `"together"`.
-- A transfer is money that the sale's seller or buyer has paid the other since closing. The records are refused if it's `by` anyone else, is dated before the closing, is of 0 or less, or names a `year` that the sale has no estimate for. An estimate of 0 will do.
-- Land has one bill for a year, on the parcel or on its lots. Enter installments as that bill's `payments`, which have to add up to it, and a correction by changing the bill. With no `payments`, each lot's part is taken to be paid by whoever holds its deed on the due date. For a bill that was paid late, give the day that it was paid as `due`, and for installments, the day of the last one.
-- A bill that's due before the first day of its land's previous tax year is refused, whether or not it lists payments. There's no latest date, since a bill can be paid years late. So a due date that's mistyped too late, or only a little too early, isn't caught, and it can change who owes.
-- An exemption is the tax saved, and not the assessed value. If a bill's exemptions, on all of its lots, add up to more than its amount, the amounts are kept, and every letter that shows the bill asks for a check. A wrong exemption that's no more than the bill isn't flagged.
-- If someone has owned more than one of a bill's lots, name the `lot` of each of their payments and exemptions. Otherwise the library guesses, which can move money from one of their sales to another.
-- A sale waits for the bill of the tax year that has the seller's last day, of each year of a stay (see below), and of each year that it has an estimate for. To make it wait for last year's bill too, give it an estimate of 0 for that year.
-- A sale is of one lot, and lots can't be merged.
-
-### A seller who stays on
-If the contract has the seller bear the tax until they hand the house over, enter the true `closing`, and that date as `possession`. It works with any clause. Say that Ann closes on `2025-02-14` with `"possession": "2025-04-01"`, and the tax is $20 a day. She then bears 90 days and $1,800, in place of 44 days and $880.
-
-- **The tax is split at possession.** The seller bears it through the day before, and the buyer from that day. With `"closing_day": "seller"`, the day of possession is the seller's. The shares, the days that an exemption comes off and the seller's last day all go by this.
-- **The sale takes in every year of the stay,** from the tax year that would have the seller's last day with no `possession`, through the one that has it. They're waited for, settled and shown like its other years, with or without an estimate. So a stay from `2025-12-15` to `2026-02-01` waits for the bills of both 2025 and 2026.
-- **The deed still passes at closing.** Who is taken to have paid a bill, which lots a payment could be for and the earliest date for a transfer are as they would be with no `possession`. So the buyer is taken to have paid a bill that's due during the stay. If the seller paid it, list that in its `payments`.
-- The letter gives both dates, as in "Lot p, closed February 14, 2025, possession April 1, 2025". Above the shares, it says that the tax is split at possession, and whose that day is.
-- The records are refused if a possession is before its closing, or more than 1,000 days after it. One that's mistyped within the 1,000 days isn't flagged, and it can change who owes.
-- They're also refused if a buyer has an exemption for a year in which they have no day of tax, or if a resale would give its buyer a day that an earlier seller stays on for. So if the land is sold again during a stay, give the resale a `possession` too.
-
-### Payments that are guessed
-A payment *could be for* each of the bill's lots whose deed its payer holds in the tax year, on the due date, or between the two. If there are none, it could be for those that they own at any other time. Naming a `lot` narrows this to that lot's land. A payment that could be for two or more lots is *guessed*, even if it names the lot that they were split from. A person's payments that name the same lot, or none, count as one.
-
-All payments are spread as [NOTES.md](NOTES.md) says. Then, on each lot that a guessed payment could be for, what everyone is credited with has to equal the lot's part of the bill after exemptions, give or take a cent for each guessed payment that could be for it. If not, the records are refused. The message names the bill, and the payer of the first guessed payment that could be for a lot that's out. Name the lot of each of their payments, dividing any that was for several.
-
-A guess that adds up can still be wrong. If two people each paid for one of two lots that both have owned, each may be credited with half of both.
-
-## How a sale is settled
-A bill's tax before exemptions is divided among lots by weight, and among each lot's owners by the day. Each exemption then comes off its holder's share.
-
-The seller owes the buyer what the buyer and any later owners paid the county, less their own shares, less the credit at closing. If that's negative, the buyer owes. So money passes only between the two parties to a contract, and one sale's clause never changes what's owed on another. [NOTES.md](NOTES.md) has the finer rules, and the owner's decisions on what the spec left open.
-
-If a lot's owners paid more or less than its part of a bill, even by a cent, each letter says so below that lot's table. The difference is another lot's tax. It passes through the lots' common seller, who bears it if that other lot's sale is final.
-
-A `together` sale waits for the bills of all its years, and its threshold is for their total. A `yearly` sale settles each year once all of the sale's land is billed for it. Its threshold is for each year's difference alone, and the contract calls for the sum of those that reach it.
-
-### The balance
-The balance is what the contract calls for, less what the seller has transferred, plus what the buyer has. If it's negative, the buyer owes.
-- The threshold never applies to it, so a remainder of $5 is still owed.
-- Whoever has received too much returns it. If a corrected bill takes the difference below the threshold, all that was paid goes back.
-- A transfer that names a year isn't counted while that year waits. So name the year of money that's paid ahead on a yearly sale, or the letter will ask for it to be returned.
-- The balance is 0, and no transfer is counted, on a final sale, on a `together` sale while any year waits, and on a `yearly` sale while every year waits.
-
-If a sale is yearly or has transfers, its letter lists them, marks those that aren't counted, and shows how the balance is reached.
-
-### The list of open sales
-`open` prints CSV with the header `sale,lot,payer,payee,amount,waiting_for`, and a row for each adjusting sale that has a balance or a waiting year, in the records' order. With no balance, the amount is `0.00` and there's no payer or payee. Waiting years are separated by spaces. Names and ids are printed as they were entered, so a spreadsheet may run one that starts with `=` as a formula.
+- A `clause` is `{"type": "final"}` or `{"type": "adjust", "threshold": 50}`. The threshold is 0 if it's left out. An adjusting clause may add `"settle": "yearly"`, and is otherwise `"together"`.
+- A transfer is money that the seller or the buyer has paid the other since closing. It has to be more than 0, and can only name a year that the sale has an estimate for, even one of 0.
+- Land has one bill for a year, on the parcel or on its lots. Enter installments as its `payments`, which have to add up to it, and a correction by changing the bill.
+- If a bill lists no payments, whoever holds each lot's deed on the due date is taken to have paid its part. For a bill that was paid late or in installments, give the day of the last payment as `due`.
 
 ## The library
 To use it from another Stet project, set `LIBRARY` to the full path of this folder (here, `LIBRARY=$PWD`). Then run these steps in any folder outside it. A project that you already have needs only the `stet add` and the `import`.
@@ -115,47 +125,82 @@ That prints a letter for each sale. `stet add` copies the library, so run it aga
 [reprorate.stet](reprorate.stet) lists the types.
 
 ## What's proved, and what's tested
-These are proved for every report that the library returns. To read the claims, start at `settle` in [src/proration.stet](src/proration.stet). What someone *paid the county* always means what they're credited with, so it's only as right as the bill's due date, its listed payments and any guess.
+These are proved for every report that the library returns. The claims start at `settle` in [src/proration.stet](src/proration.stet). What someone *paid* means what they're credited with, which is only as right as the due date, the listed payments and any guess.
 
 **Land and bills**
-- The lots, their splits and their owners are just what the records say. Each bill and each sale appears once, and no land has two bills for one year.
-- No bill is due before the first day of its land's previous tax year.
-- A bill is divided among all of its own land, each part just once, for its own tax year. At each split, a lot's part before exemptions goes by its weight, to within a cent.
-- On each lot, each day of that year is in exactly one share, which is that day's owner's, counting from possession if a sale has one. Before exemptions, they all pay the lot's daily rate, and each share is right to within a cent. Over many lots, those cents can add up.
-- A bill's shares add up to it, to the cent, and so do the payments that its owners are credited with.
-- What's taken off a person's tax is their own exemptions, in full. Apart from that, each share is what it would be if nobody had an exemption.
-- If a bill lists its payments, each person is credited with just their own. If not, only those who hold the deeds on the due date are credited. Each is credited with their own lot's part, so long as no lot's part is below zero.
-- Each lot that a guessed payment could be for is credited with its part of the bill, to within a cent for each such payment. That's checked on every call, and a refusal for it only ever names someone who made a guessed payment ([src/payments.stet](src/payments.stet)).
+- The lots, splits and owners are just what the records say. Each bill and sale appears once, and no land has two bills for one year.
+- No bill is due before its land's previous tax year begins. No possession is before its closing, or more than 1,000 days after it.
+- A bill is divided among just its own land, for its own tax year. Before exemptions, each split goes by the weights, to within a cent.
+- On each lot, each day is in exactly one share, which is that day's owner's, counting from possession if a sale has one. Before exemptions, each share is at the lot's daily rate, to within a cent.
+- A bill's shares add up to it, to the cent, and so does what its owners paid.
+- A person's own exemptions come off their tax in full, and change nobody else's share.
+- If a bill lists payments, each person is credited with just their own. If not, only the deeds' holders on the due date are, each with their own lot's part if no lot's part is below zero.
+- Each lot that a guessed payment could be for is paid its part, to within a cent for each such payment. That's checked on every call, and a refusal for it only names someone whose payment was guessed.
 
-**Sales**
+**Sales,** in the terms of [the finer rules](#the-finer-rules)
+- In the shares, the days before possession, or closing if there's none, are the seller's side's, and those after it are the buyer's side's. Unless a bill lists payments, neither side is taken to have paid one that's due when the other has the deed ([src/proofs/possession.stet](src/proofs/possession.stet)).
+- A sale has just the tax years that are given below. Each has the right estimate, the right total of what the buyer's side paid beyond its shares, and just the land that's still unbilled. Every bill and estimate counts once.
+- What the contract calls for, who pays it, the waiting years and the balance follow the rules below. The reason that a letter is written from is the true one.
+- Each transfer is by the seller or the buyer, is dated no earlier than the closing, and names no year or one with an estimate.
+- Nobody is asked to return more than they've received and kept, or to pay more beyond that than the contract calls for.
+- Entering the balance as a transfer that names no year makes it 0, so long as each year's figures stay the same.
+- Each owner ends up having paid just their own share, if no sale in the records is final, waiting or held back by its threshold ([src/proofs/balances.stet](src/proofs/balances.stet)). The proof says nothing about records with even one such sale.
 
-The *buyer's side* is the buyer and any later owners, and the *seller's side* is the seller and any earlier ones. A sale's *difference* is what the buyer's side paid the county, less its own shares, less the credit at closing.
+**Only tested**
+- Good records are accepted, including guesses that add up, and other contradictions are refused. The proofs don't say that there will be a report.
+- Tests alone cover who gets an odd cent, the order of one day's sales, which guess a refusal blames, and who pays what when a lot's part is below zero.
+- They also cover how one person's exemption or payment is spread over their own lots and times as owner, which can change who is out of pocket.
+- A sale's transfers and clause change no year's figures, no share and no other sale's balance.
+- Giving a sale a possession never stops it from waiting for a year.
+- Reading the records, the command and all that it prints are only tested. That includes a letter's rows of shares, its cautions and its reason for each year.
 
-- No possession is before its closing, or more than 1,000 days after it.
-- In the shares, the days before possession are the seller's side's, and the days after it are the buyer's side's. The day itself goes as `closing_day` says, and a sale with no possession is split at closing. A final clause or a threshold can still leave one side out of pocket for the other's days.
-- Unless a bill lists its payments, neither side is taken to have paid one that's due when the other has the deed ([src/proofs/possession.stet](src/proofs/possession.stet)).
-- A sale is settled over just these tax years: each from the one with the seller's last day with the deed through the one with their last day of tax, each with an estimate, and each whose bills show that one side paid the other's tax.
-- For each of those years, it has the right estimate, the right total for what the buyer's side paid beyond its shares, and just the land that's still unbilled. Its difference counts every bill and each of its estimates just once.
-- A final sale's contract calls for no payment. Nor does a `together` sale's, if its difference is below the threshold or it has land still unbilled in one of those years. Otherwise it calls for exactly the difference, from the party who's behind. The reason that its letter is written from is the true one.
-- A yearly sale's contract calls for the sum of the differences that reach the threshold, over just the years whose land is all billed. An adjusting sale's waiting years are just those with land still unbilled.
-- Each transfer is by its sale's seller or buyer, is dated no earlier than the closing, and names no year or one with an estimate.
-- The balance, and which transfers count in it, follow the rules above ([src/settlements.stet](src/settlements.stet)). Nobody is asked to return more than they've received and kept, or to pay more beyond that than the contract calls for from them.
-- Entering the balance as a transfer that names no year makes it 0, so long as each year's figures stay the same. That a transfer doesn't change them is only tested.
-- If no sale in the records is final, waiting for a bill, or held back by its threshold in any year, each owner ends up having paid just their own share. That counts what they paid the county, the credits at closing, transfers and balances ([src/proofs/balances.stet](src/proofs/balances.stet)). The proof says nothing about records that have even one such sale, on any parcel.
+The tests are examples, including those on this page, and generated histories that are checked to the cent against a day-by-day model ([src/histories/](src/histories/)). Arithmetic and indexes that aren't proved safe are checked at run time.
 
-The proofs stop short of these, which are only tested:
-- That good records are accepted, and that other contradictions, such as the sale of a lot that was already split, are refused. The proofs don't say that there will be a report.
-- Who gets an odd cent, and the order of a lot's sales on one day.
-- How one person's exemption or payment is spread over their own lots and their times as owner, including when it names a lot. That can change which sales the money passes through, and so who ends up out of pocket if one is final or has a threshold.
-- That guesses which add up are accepted, and which of several guessed payments a refusal blames.
-- How much each deed's holder on the due date pays when some lot's part is below zero.
-- The rows of a letter's tables of shares. Only each year's total, of what the buyer's side paid beyond its shares, is proved.
-- That one sale's transfers or clause change no other sale's balance, and no share.
-- That giving a sale a possession never stops it from waiting for a year. The proofs leave out a year that it only has because one side paid the other's tax.
-- That a letter asks for a check of exemptions that are more than their bill, and points out a lot that's overpaid or underpaid.
-- The reason that a yearly letter gives for each year.
-- Reading the records, the text of the letters, statements and refusals, the list of open sales, and the command.
+## Limits
+**What the records can't say**
+- A sale is of one lot, and lots can't be merged.
+- Different people need different names, and each name has to be spelled the same way every time.
+- A lot that keeps the parcel's old number needs its own id, or its bill is spread over all of the lots.
+- Someone who owned a lot twice can't say which time they paid.
 
-The tests are examples, and generated histories that are checked to the cent against a day-by-day model ([src/model.tests](src/model.tests)). A history has up to three parcels, splits of up to four ways, estimates for up to three years of a sale, bills that may be missing, and exemptions and payments that may name a lot. Its sales may be yearly, and have a possession and up to three transfers. The model also gives each balance, verdict and row of the list, and says which bills are refused for a guess, and who's named, and which possessions are refused. The letters of those histories are read back, for what they say of exemptions, of other lots' tax and of who's taken to have paid. Other generated trades check who's credited when the same people own lots again and again ([src/payments.tests](src/payments.tests)). A test follows the sale above from first letter to paid. A script follows the steps above for adding the library to a new project.
+**Slips that aren't caught, and can change who owes**
+- An exemption or a transfer that's entered twice counts twice.
+- A bill is refused if it's due before its land's previous tax year begins. Any later due date is believed, since a bill can be paid years late.
+- A possession is refused if it's before its closing, or more than 1,000 days after it. One that's mistyped within those days isn't flagged.
+- An exemption is the tax saved, and not the assessed value. If a bill's exemptions add up to more than its amount, they're kept, and the letters ask for a check. A smaller mistake isn't flagged.
+- If someone has owned several of a bill's lots, name the `lot` of each of their payments and exemptions. Otherwise the library guesses, and a guess that adds up can still be wrong. Two people who each paid for one of two lots that both have owned may each be credited with half of both.
 
-Arithmetic and indexes that aren't proved safe are checked at run time. Records whose amounts, with their transfers, total more than about 46 quadrillion dollars are refused, so that sums fit. Writing letters and shares for 100,000 parcels takes a few seconds. One bill for 10,000 lots, each with its own exemption and payment, takes about 10 seconds, which grows with the square of the lots.
+**Output and size**
+- Each lot is rounded by itself, so the cents can add up for someone who sold land that was then split. On an $8,000 bill, that came to 22 cents for 200 equal lots, and $8.22 for 2,000.
+- `open` prints names and ids as they were entered, so a spreadsheet may run one that starts with `=` as a formula.
+- Records whose amounts, with their transfers, total more than about 46 quadrillion dollars are refused.
+- Letters and shares for 100,000 parcels take a few seconds. One bill for 10,000 lots, each with its own exemption and payment, takes about 5 to 25 seconds, and is slowest when its entries name the parcel. That time grows with the square of the lots.
+
+## The finer rules
+[NOTES.md](NOTES.md) has the rules that must always hold, and those for rarer cases.
+
+### How a sale is settled
+A bill's tax before exemptions is divided among lots by weight, and among each lot's owners by the day. Each exemption then comes off its holder's share.
+
+The *buyer's side* is the buyer and any later owners, and the *seller's side* is the seller and any earlier ones. A sale's *difference* is what the buyer's side paid the county, less its own shares, less the credit at closing. The seller owes it, or if it's negative, the buyer does. So money only passes between the parties to a contract. If a lot's owners paid more or less than its part of a bill, that passes through the lots' common seller, who bears it if the other lot's sale is final.
+
+A sale's tax years run from the one with the seller's last day with the deed through the one with their last day of tax. They also include each year with an estimate, and each whose bills show that one side paid the other's tax. To make a sale wait for last year's bill, give it an estimate of 0 for that year.
+
+A final sale's contract calls for nothing. A `together` sale waits until all of its land is billed for all of its years, and then calls for the whole difference if that reaches the threshold. A `yearly` sale does that for each year by itself, and calls for the sum.
+
+### The balance
+The balance is what the contract calls for, less what the seller has transferred, plus what the buyer has. The threshold never applies to it, so a remainder of $5 is still owed, and whoever has received too much returns it.
+
+The balance is 0, and no transfer counts, on a final sale, on a `together` sale while any year waits, and on a `yearly` sale while every year waits. A transfer that names a year isn't counted while that year waits. So name the year of money that's paid ahead on a yearly sale, or the letter will ask for it back.
+
+`open` has a row for each adjusting sale with a balance or a waiting year, in the records' order. Its header is `sale,lot,payer,payee,amount,waiting_for`, and waiting years are separated by spaces.
+
+### A seller who stays on
+If the seller bears the tax until they hand the house over, enter the true `closing`, and that date as `possession`. With any clause, the tax is then split at possession, and `closing_day` says whose that day is. So a stay from `2025-12-15` to `2026-02-01` waits for the bills of both years.
+
+The deed still passes at closing, so the buyer is taken to have paid a bill that's due during the stay, unless its `payments` say otherwise. The records are refused if a buyer has an exemption for a year in which they have no day of tax. They're also refused if a resale gives its buyer a day that an earlier seller stays on for, so give such a resale a `possession` too.
+
+### Payments that are guessed
+A payment *could be for* each of the bill's lots whose deed its payer holds in the tax year, on the due date, or between the two. If there are none, any other time counts. Naming a `lot` narrows this to that lot's land. A payment that could be for several lots is *guessed*, even if it names the lot that they were split from.
+
+If a guess leaves one of those lots overpaid or underpaid, beyond a cent for each guess, the records are refused. The message names the bill and a payer. Name the lot of each of that person's payments, dividing any that was for several.

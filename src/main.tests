@@ -129,7 +129,16 @@ test "a reader that goes away ends the tool with 141" with scenarios {
 }
 
 const readme: Str = embed "../README.md"
+const first_sale: Str = embed "../examples/first-sale.json"
 const oak_lane: Str = embed "../examples/oak-lane.json"
+
+test "README.md opens with a whole record, and the letter that its command prints" with scenarios {
+  command = "letters examples/first-sale.json"
+  expect readme.contains("```json\n{first_sale}```") and readme.contains("tmp/main {command}\n")
+  scenarios.run(main, autostart: false, files: [("examples/first-sale.json", first_sale)], () => {
+    expect readme.contains("```text\n{run_command(command).stdout}```")
+  })
+}
 
 // Adds an entry at the start of one of the records' lists.
 fn with_entry(source: Str, list: Str, entry: Str) -> Text {
