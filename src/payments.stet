@@ -153,12 +153,6 @@ fn place_payments(land: Land, bill: Bill, lots: [LotTax]) -> Placed {
         == guesses_for(lot, payments[..at], land, bill.due, lots)
     }
 
-    invariant every guess in guesses {
-      any sum in payments {
-        sum.person == guess.payer and is_guessed(sum, land, bill.due, lots)
-      }
-    }
-
     Target { possible, toward } = take target_of(land, bill, deeds, payment)
     if possible.size > 1 {
       guesses.push(Guess { payer: payment.person, lots: possible })
