@@ -40,7 +40,7 @@ pub fn transfer(by: Name, amount: PositiveAmount, year: Year? = none) -> Transfe
 pub const together: Clause = :adjust(Adjustment { threshold: 50 })
 pub const yearly: Clause = :adjust(Adjustment { threshold: 50, settle: :yearly })
 
-// The tickets' cases are about parcel p, its sale S1 and its bills T24 and T25.
+// Many tests are about parcel p, its sale S1 and its bills T24 and T25.
 pub const p = Parcel { id: "p", owner: "Ann" }
 
 pub fn s1(closing: Str) -> Sale { Sale { ..sale("p", closing, "Ann", "Bo"), id: "S1" } }
